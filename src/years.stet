@@ -1,0 +1,72 @@
+// Finds years in a text, and writes their suffixes.
+import ./words
+
+// What may stand in place of a year. A hyphen joins a suffix to it, as in "v tisku-a".
+const undated: List<Text> = [
+  "b. r.", "b. d.", "n. d.", "s. a.", "s. d.", "nedat.", "nedatováno", "v tisku", "in press",
+]
+
+const digits = ascii_set_where(c => c is '0'..='9')
+const suffix_letters = ascii_set_where(c => c is 'a'..='z')
+
+// A year is at `start..suffix_start`, and its suffix runs from there to `end`. `name` is the same
+// whichever spaces or dash it's written with.
+pub data Year { name: Text, start: Int, suffix_start: Int, end: Int }
+
+pub fn Year.is_range(self) -> Bool { @name.contains("–") }
+
+pub fn find_all(text: Str) -> List<Year> {
+  var found = List<Year>()
+  for start in words.starts(text) {
+    if found.last() is some(previous) and start < previous.end { continue }
+    (name, after_year) = read_year(text[start..]) else continue
+    rest = skip_suffix(after_year, joiner(name))
+    if words.starts_with_word(rest) { continue }
+    found.push(Year {
+      name,
+      start,
+      suffix_start: text.size - after_year.size,
+      end: text.size - rest.size,
+    })
+  }
+
+  found
+}
+
+// Reads 2019, 1990–1995, 1990/91 or "b. r.". Returns its name and the text that's left.
+fn read_year(text: Str) -> (Text, Str)? {
+  for phrase in undated {
+    if words.skip_phrase(text, phrase) is some(rest) { return (phrase, rest) }
+  }
+
+  if text.skip(0, digits) != 4 { return none }
+  for dash in ["–", "--", "-", "/"] {
+    last = text[4..].strip_prefix(dash) else continue
+    size = last.skip(0, digits)
+    if size is 2 | 4 { return ("{text[..4]}–{last[..size]}", last[size..]) }
+  }
+
+  (text[..4], text[4..])
+}
+
+fn skip_suffix(text: Str, joined_by: Str) -> Str {
+  letters = text.strip_prefix(joined_by) else return text
+  rest = letters.trim_start_chars(suffix_letters)
+  if rest.size < letters.size { rest } else { text }
+}
+
+fn joiner(year: Str) -> Text {
+  if undated.has(year) { "-" } else { "" }
+}
+
+// Returns nothing for 0, and then a to z, aa, ab and so on.
+pub fn suffix(year: Str, number: Int) -> Text {
+  if number == 0 { return "" }
+  var letters = "", left = number
+  while left > 0 {
+    letters = "{Char(u8('a' + (left - 1) % 26))}{letters}"
+    left = (left - 1) / 26
+  }
+
+  joiner(year) + letters
+}
