@@ -1,0 +1,92 @@
+// Reads the authors and the year with which a bibliography entry begins.
+import unicode
+import ./alphabet { Alphabet }
+import ./labels { Byline, Person, Work }
+import ./words
+import ./years { Year }
+
+pub const et_al_phrases: List<Text> = ["et al.", "a kol.", "aj."]
+
+// Lowercase words that may follow the first names, as in "Dijk, Teun van".
+pub const particles = "da de del della den der di dos du la le ten ter van von zu".words().map(Text)
+
+// What may follow a name without being part of it.
+const roles: List<Text> = ["ed", "eds", "Ed", "Eds", "red", "Hg", "Hrsg", "Jr", "Sr", "ml", "st"]
+
+pub data GivenName { name: Text, initial: Text }
+
+// An institution has its whole name as its surname.
+pub data Author { surname: Text, given: List<GivenName> = [] }
+
+pub data Reference { authors: List<Author>, et_al: Bool, year: Year }
+
+pub table Problem | message: Str {
+  no_year         | "expected its authors and then a year, as in \"Novák, Jan (2019)\""
+  bad_author      | "expected only authors before the year, as in \"Novák, Jan; Malá, Eva (2019)\""
+}
+
+pub fn Reference.work(self) -> Work {
+  people = @authors.map(author => Person {
+    surname: unicode.name_key(author.surname),
+    initials: unicode.name_key(author.given.map(given => given.initial).join("").replace("-", "")),
+  })
+
+  Work { byline: Byline { people, et_al: @et_al }, year: @year.name }
+}
+
+pub fn parse(text: Str, alphabet: Alphabet) -> Reference {
+  found = years.find_all(text)
+  year = found.first_where(year => can_end_authors(text[..year.start])) else fail Problem.no_year
+  head = plain(text[..year.start]).trim_end_chars(ascii_set(" ([,.:"))
+  before_et_al = et_al_phrases.filter_map(phrase => head.strip_suffix(" {phrase.trim_suffix(".")}"))
+  names = (before_et_al.first() else head).trim_suffix(",").replace(" – ", ";")
+  Reference {
+    authors: names.split(';').map(name => parse_author(name, alphabet)),
+    et_al: not before_et_al.is_empty(),
+    year,
+  }
+}
+
+// The number in "Forum 2000" isn't a year, since it follows neither punctuation nor a first name.
+fn can_end_authors(head: Str) -> Bool {
+  head.has(',') or plain(head).bytes.last() is some('(' | '[' | '.' | ':')
+}
+
+// Drops emphasis, and leaves one ordinary space between words.
+fn plain(text: Str) -> Text {
+  unicode.nfc(
+    unicode.words(text.replace("&nbsp;", " ").replace("*", "").replace("_", "")).join(" ")
+  )
+}
+
+fn parse_author(text: Str, alphabet: Alphabet) -> Author {
+  var name = text.trim()
+  for role in roles {
+    name = name.trim_suffix(" ({role}.)").trim_suffix(".").trim_suffix(", {role}")
+  }
+
+  (surname, given_names) = name.cut(',')
+  if not surname.char_list().any(unicode.is_letter) or surname.has(':') { fail Problem.bad_author }
+  Author { surname: surname.trim(), given: parse_given_names(given_names else "", alphabet) }
+}
+
+// This is strict, so that a title or a second author is never taken for someone's first names.
+fn parse_given_names(text: Str, alphabet: Alphabet) -> List<GivenName> {
+  spaced = text.replace(".-", "-").replace(".", ". ")
+  var given = List<GivenName>()
+  for word in spaced.words() {
+    if particles.has(word) { continue }
+    name = word.trim_suffix(".")
+    ends_sentence = word.ends_with(".") and name.char_count() > 2
+    is_name = name.char_list().all(c => unicode.is_letter(c) or c is '-' | '\'' | '’')
+    if ends_sentence or not is_name or not words.is_capitalized(name) { fail Problem.bad_author }
+
+    parts = name.split('-').filter(part => not part.is_empty())
+    given.push(GivenName {
+      name,
+      initial: parts.map(part => "{alphabet.first_letter(part)}.").join("-"),
+    })
+  }
+
+  given
+}

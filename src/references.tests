@@ -1,0 +1,46 @@
+import ./alphabet { czech }
+
+fn summary(text: Str) -> Text {
+  reference = parse(text, czech())
+  names = reference.authors.map(author => {
+    (author.given.map(given => given.initial) + [author.surname]).join(" ")
+  })
+
+  "{names.join("|")}{if reference.et_al { "|+" } else { "" }} {reference.year.name}"
+}
+
+test "reads the usual ways to begin an entry" {
+  text = each(
+    "Novák, Jan; Malá, Eva (2019b). Rok 1968.",
+    "Novák, Jan – Malá, Eva 2019: Města.",
+    "**Novák**, J.;\n  **Malá**,&nbsp;E., 2019. Města.",
+    "Novák, Jan (ed.); Mala\u{301}, Eva, ed. 2019. Města.",
+  )
+
+  expect summary(text) == "J. Novák|E. Malá 2019"
+}
+
+expect summary("Masaryk, T.G.; Sartre, Jean-Paul (1938)") == "T. G. Masaryk|J.-P. Sartre 1938"
+expect summary("Dijk, Christian van; Sartre, J.-P. (b.r.)") == "Ch. Dijk|J.-P. Sartre b. r."
+expect summary("Forum 2000. 2019. Zpráva.") == "Forum 2000 2019"
+expect summary("Novák, Jan a kol. 2019.") == "J. Novák|+ 2019"
+expect summary("Novák, J., et al. (2019)") == "J. Novák|+ 2019"
+
+test "case and hyphens don't make another author" {
+  expect parse("SARTRE, Jean-Paul (1938)", czech()).work()
+    == parse("Sartre, J. P. (1938a)", czech()).work()
+}
+
+test "refuses what it would misread" {
+  expect summary("Novák, Jan. Města.") fails :no_year
+  text = each(
+    "(2019) Města.",
+    "Novák, Jan;; Malá, Eva (2019)",
+    "Novák, Jan a Eva Malá (2019)",
+    "Novák, J., Malá, E. (2019)",
+    "Novák, Jan. *Města*. Praha, 2019.",
+    "Novák, J. Dějiny měst. 2019.",
+  )
+
+  expect summary(text) fails :bad_author
+}
