@@ -1,0 +1,124 @@
+// Finds what Markdown doesn't treat as text, and the items of its lists.
+
+// `visible` is `text` with its code and escapes crossed out and its comments blanked. They have the
+// same size, so what's found in one can be cut from the other.
+pub data Source { text: Str, visible: Text }
+
+// An item runs from its bullet to the end of its last line, without the line break. `unindented` is
+// where a line begins that's only part of it because no blank line comes between.
+pub data Item { start: Int, end: Int, unindented: Int? = none }
+
+const markup = ascii_set("\\`~<")
+
+pub fn Source.new(text: Str) -> Source {
+  var visible = ""
+  while visible.size < text.size {
+    at = visible.size
+    rest = text[at..]
+    if rest.starts_with("<!--") and rest.bytes.find_bytes("-->") is some(close) {
+      visible.add(" ".repeat(close + 3))
+    } else if code_size(text, at) is some(size) {
+      visible.add("x".repeat(size))
+    } else {
+      visible.add(rest[..(rest.bytes[1..].find_in(markup) else rest.size - 1) + 1])
+    }
+  }
+
+  Source { text, visible }
+}
+
+// Returns the size of the fenced block, the code span or the escape that begins at `at`.
+fn code_size(text: Str, at: Int) -> Int? {
+  rest = text[at..]
+  if rest.bytes is ['\\', '\\' | '`' | '[' | ']' | '<', ..] { return 2 }
+  if rest[0] is not '`' | '~' { return none }
+
+  fence = run_at_start(rest)
+  if fence.size >= 3 and begins_line(text, at) and not rest[fence.size..].cut('\n').0.has('`') {
+    fenced_size(rest, fence)
+  } else if rest[0] == '`' {
+    span_size(rest, fence)
+  } else {
+    none
+  }
+}
+
+fn run_at_start(text: Str) -> Str {
+  text[..text.bytes.find_where(b => b != text[0]) else text.size]
+}
+
+fn begins_line(text: Str, at: Int) -> Bool {
+  before = text[..at].trim_end_chars(ascii_set(" \t>-*+"))
+  before.is_empty() or before.ends_with("\n")
+}
+
+fn fenced_size(text: Str, fence: Str) -> Int {
+  var end = text.bytes.find_or_end('\n')
+  while end < text.size {
+    line = text[end + 1..].cut('\n').0
+    end += 1 + line.size
+    content = line.trim_chars(ascii_set(" \t\r>"))
+    if content.starts_with(fence) and content == run_at_start(content) { break }
+  }
+
+  text[..end].trim_suffix("\r").size
+}
+
+// Backticks that aren't closed in their paragraph are only themselves.
+fn span_size(text: Str, ticks: Str) -> Int {
+  var at = ticks.size
+  while at < text.size {
+    if text[at] == '`' {
+      run = run_at_start(text[at..])
+      at += run.size
+      if run == ticks { return at }
+    } else {
+      if text[at] == '\n' and ends_paragraph(text[at + 1..].cut('\n').0) { break }
+      at += 1
+    }
+  }
+
+  ticks.size
+}
+
+fn ends_paragraph(line: Str) -> Bool {
+  line.is_blank() or has_bullet(line) or line.starts_with("#")
+}
+
+// Returns the items of each bulleted list at the left margin.
+pub fn Source.lists(self) -> List<List<Item>> {
+  var lists = List<List<Item>>(), items = List<Item>()
+  var next = @text.size - @text.trim_prefix("\u{feff}").size, follows_blank = false
+  for line in @visible[next..].split('\n') {
+    start = next
+    end = start + line.trim_suffix("\r").size
+    next += line.size + 1
+    is_indented = @text.get(start) is some(' ' | '\t') and not @text[start..end].is_blank()
+
+    if has_bullet(line) {
+      items.push(Item { start, end })
+    } else if edit items.last() is some(item) {
+      if is_indented {
+        item.end = end
+      } else if line.is_blank() {
+        follows_blank = true
+        continue
+      } else if follows_blank or line.starts_with("#") {
+        lists.push(replace(edit items, []))
+      } else {
+        item = Item { ..item, end, unindented: item.unindented else start }
+      }
+    }
+
+    follows_blank = false
+  }
+
+  if not items.is_empty() { lists.push(items) }
+  lists
+}
+
+// A rule such as "* * *" isn't an item.
+fn has_bullet(line: Str) -> Bool {
+  line.bytes is ['-' | '*' | '+', ' ' | '\t', ..]
+    and not line.trim_chars(ascii_set("-* \t\r")).is_empty()
+}

@@ -1,0 +1,45 @@
+expect Source("č `ř` ``a`b`` \\[ ~a <b>").visible == "č xxxx xxxxxxx xx ~a <b>"
+expect Source("a<!-- `\n-->b <!-- c").visible == "a          b <!-- c"
+expect Source("a ` b\n\nc ` d").visible == "a x b\n\nc x d"
+expect Source("- O`Neill\n- O`Hara").visible == "- OxNeill\n- OxHara"
+expect Source("~~~~\n~~~\n\n~~~~\r\na").visible == "xxxxxxxxxxxxxx\r\na"
+expect Source("```a``` b\nc").visible == "xxxxxxx b\nc"
+expect Source("a\n> ```\n> b").visible == "a\n> xxxxxxx"
+
+table Token     | text: Str {
+  tick          | "`"
+  fence         | "```"
+  tildes        | "~~~"
+  open_comment  | "<!--"
+  close_comment | "-->"
+  backslash     | "\\"
+  newline       | "\n"
+  crlf          | "\r\n"
+  bullet        | "- "
+  space         | " "
+  letter        | "ž"
+}
+
+test "offsets in the visible text are offsets in the whole" (tokens: List<Token>) {
+  text = tokens.map(token => token.text).join("")
+  source = Source(text)
+  expect source.visible.size == text.size
+  for at, byte in source.visible.bytes { expect byte == text[at] or byte is 'x' | ' ' }
+  for item in items_of(text).join([]) { expect item.starts_with("-") }
+}
+
+fn items_of(text: Str) -> List<List<Text>> {
+  Source(text).lists().map(items => items.map(item => Text(text[item.start..item.end])))
+}
+
+test "an item has its indented lines, and other text ends the list" {
+  expect items_of("\u{feff}- a\r\n  b\r\n\r\n  c\r\n\r\n* d\n\ntext\n- e\n# f\n- g\n\n* * *")
+    == [["- a\r\n  b\r\n\r\n  c", "* d"], ["- e"], ["- g"]]
+}
+
+test "a comment doesn't end a list, and is never cut in two" {
+  expect items_of("- a <!--\n- b\n-->\n<!-- c -->\n- d\n  <!-- e -->")
+    == [["- a <!--\n- b\n-->", "- d\n  <!-- e -->"]]
+}
+
+expect Source("- a\nb\nc").lists() == [[Item { start: 0, end: 7, unindented: 4 }]]
