@@ -2,9 +2,9 @@
 import ./words
 
 // What may stand in place of a year. A hyphen joins a suffix to it, as in "v tisku-a".
-const undated: List<Text> = [
-  "b. r.", "b. d.", "n. d.", "s. a.", "s. d.", "nedat.", "nedatováno", "v tisku", "in press",
-]
+const unknown: List<Text> = ["b. r.", "b. d.", "n. d.", "s. a.", "s. d.", "nedat.", "nedatováno"]
+const forthcoming: List<Text> = ["v tisku", "in press"]
+const undated = unknown + forthcoming
 
 const digits = ascii_set_where(c => c is '0'..='9')
 const suffix_letters = ascii_set_where(c => c is 'a'..='z')
@@ -14,6 +14,8 @@ const suffix_letters = ascii_set_where(c => c is 'a'..='z')
 pub data Year { name: Text, start: Int, suffix_start: Int, end: Int }
 
 pub fn Year.is_range(self) -> Bool { @name.contains("–") }
+
+pub fn Year.is_forthcoming(self) -> Bool { forthcoming.has(@name) }
 
 pub fn find_all(text: Str) -> List<Year> {
   var found = List<Year>()

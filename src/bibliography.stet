@@ -1,0 +1,52 @@
+// Puts a bibliography in order.
+import unicode
+import ./alphabet { Alphabet, SortKey }
+import ./articles { Entry }
+import ./words
+
+// Entries are compared by these fields, from first to last.
+type Place {
+  list: Int,
+  authors: List<(SortKey, SortKey)>,
+  et_al: Bool,
+  is_forthcoming: Bool,
+  year: SortKey,
+  // These are apart so that "Města. Praha" precedes "Města a lidé. Brno".
+  sentences: List<SortKey>,
+}
+
+Place is Ordered
+
+// Entries that tie stay in their order, so that their suffixes don't change from run to run.
+pub fn sorted(entries: [Entry], alphabet: Alphabet) -> List<Entry> {
+  claim is_permutation(result, entries)
+
+  entries.sorted_by(entry => place(entry, alphabet))
+}
+
+fn place(entry: Entry, alphabet: Alphabet) -> Place {
+  reference = entry.reference
+  after_year = without_tags(entry.rest.prose())
+  (_, description) = unicode.split_prefix_where(after_year, c => not words.is_word_char(c))
+  Place {
+    list: entry.list,
+    authors: reference.authors.map(author => {
+      given_names = author.given.map(given => given.name).join(" ")
+      (alphabet.sort_key(author.surname), alphabet.sort_key(given_names))
+    }),
+    et_al: reference.et_al,
+    is_forthcoming: reference.year.is_forthcoming(),
+    year: alphabet.sort_key(reference.year.name),
+    sentences: description.split_in(ascii_set(".:?!")).map(sentence => alphabet.sort_key(sentence)),
+  }
+}
+
+fn without_tags(text: Str) -> Text {
+  var plain = "", rest = text
+  while rest.cut('<') is (before, some(tag)) and tag.cut('>').1 is some(after) {
+    plain.add(before)
+    rest = after
+  }
+
+  (plain + rest).replace("&nbsp;", " ")
+}

@@ -1,0 +1,45 @@
+import ./alphabet { czech }
+import ./articles
+import ./helpers { entry_line }
+
+fn sorted_keys(text: Str) -> List<Text> {
+  sorted(articles.parse(text, czech()).entries, czech()).map(entry => entry.key)
+}
+
+// Checks that entries that are given backward are put in this order.
+fn expect_order(texts: [Str]) {
+  keys = List.filled_by(texts.size, at => "{at}")
+  lines = List.filled_by(texts.size, at => entry_line(keys[at], texts[at]))
+  expect sorted_keys(lines.reversed().join("")) == keys
+}
+
+test "by surname, first names and then coauthors" {
+  expect_order([
+    "Hynek, Petr (2020)",
+    "Chalupa, Adam (2019)",
+    "Novák, Hugo (2018)",
+    "Novák, Chrudoš (2017)",
+    "Novák, Chrudoš; Cibulka, Jan (2016)",
+    "Novák, Chrudoš; Čapek, Jan (2015)",
+    "Nováková, Alena (2014)",
+  ])
+}
+
+test "then by year, with undated works first and forthcoming ones last" {
+  expect_order(["Žák (b. r.)", "Žák (1999)", "Žák (2019)", "Žák (v tisku)"])
+}
+
+test "then by title, whatever the markup and the old suffixes" {
+  expect_order([
+    "Žák (2019d) „Hrady“.",
+    "Žák (2019c). *Chrámy*. Praha.",
+    "Žák, 2019b: Chrámy a kaple.",
+    "Žák (2019a). Města.",
+    "Žák (2019). <em>Zámky</em>.",
+  ])
+}
+
+test "each list is sorted by itself, and ties stay in their order" {
+  sources = entry_line("b", "Žák (2019b)") + entry_line("a", "Žák (2019a)")
+  expect sorted_keys("{sources}# Literature\n{entry_line("c", "Adam (2019)")}") == ["b", "a", "c"]
+}
