@@ -1,0 +1,124 @@
+// Recognizes a name in any of its Czech forms. Forms are never generated, so these rules may accept
+// some that no speaker would use.
+import unicode
+import ./words
+
+// A name that ends with one of `ends` may have one of `endings` in its place. "-" means nothing.
+table Paradigm | ends: Str        | endings: Str {
+  noun         | "- a e ě o"      | "a e ě i í y u o ou em ěm ovi ů ům"
+  possessive   | "- a e ě o"      | "ův ova ovo ovu ovy ově ovou ových ovým ovými"
+  adjective    | "ý é y ij yj oj" | "ého ému ém ým ých ými"
+  feminine     | "á aja"          | "á é ou"
+  pronoun      | "-"              | "ho mu m"
+}
+
+const classical_ends = "us um es és os as is".words().map(Text)
+const feminine_endings = "ová ové".words().map(Text)
+
+// How a stem may end once an ending follows, as in Vaněk and Vaňka, or Baťa and Bati.
+const alternations: List<(Text, Text)> = [
+  ("něk", "ňk"),
+  ("děk", "ďk"),
+  ("těk", "ťk"),
+  ("ně", "ň"),
+  ("ňa", "n"),
+  ("ďa", "d"),
+  ("ťa", "t"),
+  ("ň", "n"),
+  ("ď", "d"),
+  ("ť", "t"),
+  ("ca", "k"),
+  ("co", "k"),
+  ("ka", "c"),
+  ("ra", "ř"),
+  ("ha", "z"),
+]
+
+const declaration_start = "<!-- forms of "
+
+// What one article adds to the rules. Each text is a single word, as `unicode.name_key` gives it.
+pub type Forms { surnames: Set<Text>, declared: Set<(Text, Text)> }
+
+// `surnames` are the bibliography's. The article may declare `<!-- forms of Kůň: Koně, Koněm -->`.
+pub fn Forms.new(surnames: [Text], article: Str) -> Forms {
+  var declared = Set<(Text, Text)>()
+  for declaration in article.split_text(declaration_start)[1..] {
+    (name, some(forms)) = declaration.cut_text("-->").0.cut(':') else continue
+    for form in forms.split(',') {
+      declared.add((unicode.name_key(name), unicode.name_key(form)))
+    }
+  }
+
+  Forms { surnames: Set.of(surnames.map(unicode.name_key)), declared }
+}
+
+// Skips a form of `name` at the start of `text`. Each of its words may be inflected.
+pub fn Forms.skip(self, text: Str, name: Str) -> Str? {
+  var rest = text, name_left = name
+  while not name_left.is_empty() {
+    (name_word, after_name_word) = next_token(name_left)
+    (word, after_word) = next_token(rest)
+    if not @is_form(comparable(word), comparable(name_word)) { return none }
+
+    name_left = words.skip_spaces(after_name_word)
+    rest = if name_left.is_empty() { after_word } else { words.skip_spaces(after_word) }
+  }
+
+  rest
+}
+
+// Splits off a word, or else one character.
+fn next_token(text: Str) -> (Str, Str) {
+  if words.starts_with_word(text) { return unicode.split_prefix_where(text, words.is_word_char) }
+  first = text.first_chars(1)
+  (first, text[first.size..])
+}
+
+fn comparable(token: Str) -> Text {
+  if token == "’" { "'" } else { unicode.name_key(token) }
+}
+
+fn Forms.is_form(self, word: Str, name: Str) -> Bool {
+  word == name
+    or @declared.has((Text(name), Text(word)))
+    or stems(name).any(stem => has_ending(word, stem))
+    or @is_feminine_form(word, name)
+}
+
+// Czech prose calls Judith Butler "Butlerová". But beside a Nováková, that isn't a form of Novák.
+fn Forms.is_feminine_form(self, word: Str, name: Str) -> Bool {
+  [name, name.trim_end_chars(ascii_set("aeo"))].any(stem => {
+    feminine_endings.any(ending => word == stem + ending) and not @surnames.has("{stem}ová")
+  })
+}
+
+fn has_ending(word: Str, name: Str) -> Bool {
+  for paradigm in Paradigm.all {
+    for end in paradigm.ends.words() {
+      stem = name.strip_suffix(end.trim_prefix("-")) else continue
+      ending = word.strip_prefix(stem) else continue
+      if paradigm.endings.words().has(ending) { return true }
+    }
+  }
+
+  false
+}
+
+fn stems(name: Str) -> List<Text> {
+  var found: List<Text> = [name]
+  for end in classical_ends {
+    if name.strip_suffix(end) is some(stem) { found.push(stem) }
+  }
+
+  for (end, changed) in alternations {
+    if name.strip_suffix(end) is some(stem) { found.push(stem + changed) }
+  }
+
+  // The e drops out of Havel, Němec and Čapek.
+  var start = name
+  if start.next_back() is some(last) and start.next_back() is some('e' | 'ě') {
+    found.push("{start}{last}")
+  }
+
+  found
+}
