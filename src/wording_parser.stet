@@ -1,0 +1,167 @@
+// Takes a citation's label apart. Its key has already said which names to look for.
+import unicode
+import ./inflection { Forms }
+import ./references { Author, Reference }
+import ./wordings { Name, Wording }
+import ./words
+import ./years { Year }
+
+pub table Problem | message: Str {
+  wrong_names     | "the names don't match the entry's authors"
+  no_year         | "the entry's year has to be inside the link"
+}
+
+const separators: List<Text> = [
+  ", a", ", and", ", &", ",", "a", "and", "&amp;", "&", "–", "--", "-", "/", ";",
+]
+
+const emphasis = ascii_set("*_")
+
+pub fn parse(label: Str, reference: Reference, forms: Forms) -> Wording {
+  tested claim if succeeds { result.text() == label }
+
+  (lead, names, after_names) = find_names(label, reference.authors, forms)
+  rest = skip_et_al(after_names) else after_names
+  year = choose_year(rest, reference.year.name) else fail Problem.no_year
+  middle = rest[..year.start]
+  has_other_names = if names.is_empty() {
+    rest.size < after_names.size or middle.char_list().any(unicode.is_upper)
+  } else {
+    continues_names(middle, reference.authors, forms)
+  }
+
+  if has_other_names { fail Problem.wrong_names }
+  Wording {
+    lead,
+    names,
+    et_al: skipped(after_names, rest),
+    middle,
+    year: rest[year.start..year.suffix_start],
+    suffix: rest[year.suffix_start..year.end],
+    pages: rest[year.end..],
+  }
+}
+
+// Returns the part of `text` that comes before `rest`.
+fn skipped(text: Str, rest: Str) -> Text { text[..text.size - rest.size] }
+
+// Returns the text before the names, the names and the text after them. A capitalized word can't
+// come before them, since it might be someone else's name.
+fn find_names(label: Str, authors: [Author], forms: Forms) -> (Str, List<Name>, Str) {
+  for start in [0] + words.starts(label) {
+    (names, rest) = read_names(label[start..], authors, forms)
+    if not names.is_empty() { return (label[..start], names, rest) }
+    if words.is_capitalized(label[start..]) { break }
+  }
+
+  ("", [], label)
+}
+
+// Reads as many of the authors as the text begins with.
+fn read_names(text: Str, authors: [Author], forms: Forms) -> (List<Name>, Str) {
+  var names = List<Name>(), rest = text
+  for author in authors {
+    start = if names.is_empty() { rest } else { skip_separator(rest) else break }
+    (name, after) = read_name(start, author, forms) else break
+    names.push(Name { ..name, separator: skipped(rest, start) })
+    rest = after
+  }
+
+  (names, rest)
+}
+
+fn read_name(text: Str, author: Author, forms: Forms) -> (Name, Str)? {
+  var first_names = List<Text>(), rest = text
+  for given in author.given {
+    after = forms.skip(rest, given.name) else break
+    next = words.skip_spaces(after)
+    if next.size == after.size { break }
+    first_names.push(skipped(rest, next))
+    rest = next
+  }
+
+  surname = skip_initials(rest)
+  if skip_surname(surname, author, forms) is some(after) {
+    initials = skipped(rest, surname)
+    return (Name { first_names, initials, surname: skipped(surname, after) }, after)
+  }
+
+  // What looked like a first name may be the surname, as with Pavel Pavel.
+  after = try skip_surname(text, author, forms)
+  (Name { surname: skipped(text, after) }, after)
+}
+
+// A particle counts as part of the surname, so that initials go before it: "T. van Dijk".
+fn skip_surname(text: Str, author: Author, forms: Forms) -> Str? {
+  var rest = text
+  loop {
+    if forms.skip(rest, author.surname) is some(after) { return after }
+    (word, after_word) = unicode.split_prefix_where(rest, words.is_word_char)
+    if not references.particles.has(word.lower_ascii()) { return none }
+    rest = words.skip_spaces(after_word)
+  }
+}
+
+fn skip_initials(text: Str) -> Str {
+  var rest = text
+  while words.is_capitalized(rest) {
+    (word, after) = unicode.split_prefix_where(rest, words.is_word_char)
+    if unicode.grapheme_count(word) > 3 or not after.starts_with(".") { break }
+    rest = words.skip_spaces(after[1..].trim_prefix("-"))
+  }
+
+  rest
+}
+
+fn skip_separator(text: Str) -> Str? {
+  for separator in separators {
+    rest = words.skip_phrase(words.skip_spaces(text), separator) else continue
+    is_part_of_word =
+      words.starts_with_word(separator.last_bytes(1)) and words.starts_with_word(rest)
+    if not is_part_of_word { return words.skip_spaces(rest) }
+  }
+
+  none
+}
+
+// Skips " et al." or " a kol.", which may be in italics.
+fn skip_et_al(text: Str) -> Str? {
+  marked = words.skip_spaces(text.trim_prefix(","))
+  start = marked.trim_start_chars(emphasis)
+  for phrase in references.et_al_phrases {
+    rest = words.skip_phrase(start, phrase) else continue
+    return rest.strip_prefix(marked[..marked.size - start.size])
+  }
+
+  none
+}
+
+// Returns true if the words before the year have names that couldn't be read as part of the list.
+fn continues_names(middle: Str, authors: [Author], forms: Forms) -> Bool {
+  if skip_separator(middle.trim_start_chars(emphasis)) is some(next) {
+    if words.is_capitalized(next.trim_start_chars(emphasis)) { return true }
+  }
+
+  words.starts(middle).any(start => {
+    text = middle[start..]
+    skip_et_al(text) is not none
+      or (words.is_capitalized(text)
+        and authors.any(author => forms.skip(text, author.surname) is not none))
+  })
+}
+
+// A page number or a title may look like a year, and the label's own year may be out of date. So
+// another year than the entry's counts only where a year belongs.
+fn choose_year(text: Str, entry_year: Str) -> Year? {
+  found = years.find_all(text)
+  found.first_where(year => year.name == entry_year and is_in_place(year, text))
+    else found.first_where(
+      year => year.name == entry_year or (is_in_place(year, text) and not year.is_range())
+    )
+}
+
+// A year belongs right after the names or an opening parenthesis.
+fn is_in_place(year: Year, text: Str) -> Bool {
+  before = text[..year.start].replace("&nbsp;", " ")
+  before.ends_with("(") or words.starts(before).is_empty()
+}
