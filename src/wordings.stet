@@ -1,4 +1,9 @@
-// The visible text of a citation, taken apart.
+// The visible text of a citation, and how it's reworded to show other names or another suffix.
+import unicode
+import ./labels { Byline }
+import ./references { Author, Reference }
+import ./words
+import ./years
 
 // One author in a citation. In "Nováka a Jana P. Malého", the second one's fields are " a ",
 // ["Jana "], "P. " and "Malého".
@@ -25,3 +30,69 @@ pub fn Wording.text(self) -> Text {
     @names.map(name => "{name.separator}{name.first_names.join("")}{name.initials}{name.surname}")
   "{@lead}{names.join("")}{@et_al}{@middle}{@year}{@suffix}{@pages}"
 }
+
+// Returns the wording that shows the names in `shown`, the reference's year and `suffix`.
+pub fn Wording.reworded(self, reference: Reference, shown: Byline, suffix: Str) -> Wording {
+  require shown.people.size <= reference.authors.size
+
+  claim result.lead == @lead and result.middle == @middle and result.pages == @pages
+  claim result.suffix == suffix and result.names.size == shown.people.size
+  claim every at in 0..min(@names.size, shown.people.size) {
+    result.names[at].surname == @names[at].surname
+  }
+
+  is_same_list = @names.size == shown.people.size and shown.et_al == (@et_al != "")
+  var names = List<Name>()
+  for at, person in shown.people {
+    author = reference.authors[at]
+    var name = @names.get(at) else Name { surname: @added_surname(author, reference) }
+    name.initials = initials_for(name, author, is_needed: person.initials != "")
+    if at > 0 and not is_same_list {
+      name.separator = if at == shown.people.size - 1 and not shown.et_al { " a " } else { ", " }
+    }
+
+    names.push(name)
+  }
+
+  Wording {
+    ..self,
+    names,
+    et_al: if not shown.et_al { "" } else if @et_al == "" { " et al." } else { @et_al },
+    year: if @shows_year(reference) { @year } else { reference.year.name },
+    suffix,
+  }
+}
+
+pub fn Wording.shows_year(self, reference: Reference) -> Bool {
+  years.find_all(@year).any(year => year.name == reference.year.name)
+}
+
+// A first name that's spelled out stands for its initial. Initials that are already right keep
+// their spacing, since a typesetter may have made it unbreakable.
+fn initials_for(name: Name, author: Author, is_needed: Bool) -> Text {
+  is_part_of_full_name = not name.first_names.is_empty() and name.initials != ""
+  if not is_needed and not is_part_of_full_name { return "" }
+
+  initials = author.given[name.first_names.size..].map(given => "{given.initial} ").join("")
+  is_right =
+    words.skip_phrase(name.initials, initials) is some(rest) and words.skip_spaces(rest) == ""
+  if is_right { name.initials } else { initials }
+}
+
+// A bibliography may have its surnames in capitals where the citations don't.
+fn Wording.added_surname(self, author: Author, reference: Reference) -> Text {
+  if not is_in_capitals(reference.authors[0].surname)
+      or @names.any(name => is_in_capitals(name.surname)) {
+    return author.surname
+  }
+
+  var surname = "", is_in_word = false
+  for c in author.surname.chars {
+    surname.push_char(if is_in_word { unicode.lower_char(c) } else { c })
+    is_in_word = words.is_word_char(c)
+  }
+
+  surname
+}
+
+fn is_in_capitals(text: Str) -> Bool { not text.char_list().any(unicode.is_lower) }
