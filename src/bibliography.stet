@@ -1,8 +1,30 @@
-// Puts a bibliography in order.
+// Puts a bibliography in order, and gives its entries their suffixes.
 import unicode
 import ./alphabet { Alphabet, SortKey }
 import ./articles { Entry }
+import ./labels { Work }
 import ./words
+import ./years
+
+// `works[i]` is what a reader can tell of `entries[i]`.
+pub type Bibliography {
+  pub readonly entries: List<Entry>,
+  pub readonly works: List<Work>,
+  positions: Map<Text, Int>,
+}
+
+pub fn Bibliography.new(unsorted: [Entry], alphabet: Alphabet) -> Bibliography {
+  var entries = sorted(unsorted, alphabet), positions = Map<Text, Int>()
+  works = entries.map(entry => entry.reference.work())
+  for at, number in labels.suffixes(works) {
+    entries[at].suffix = years.suffix(works[at].year, number)
+    positions[entries[at].key] = at
+  }
+
+  Bibliography { entries, works, positions }
+}
+
+pub fn Bibliography.find(self, key: Str) -> Int? { @positions.get(key) }
 
 // Entries are compared by these fields, from first to last.
 type Place {
@@ -18,7 +40,7 @@ type Place {
 Place is Ordered
 
 // Entries that tie stay in their order, so that their suffixes don't change from run to run.
-pub fn sorted(entries: [Entry], alphabet: Alphabet) -> List<Entry> {
+fn sorted(entries: [Entry], alphabet: Alphabet) -> List<Entry> {
   claim is_permutation(result, entries)
 
   entries.sorted_by(entry => place(entry, alphabet))

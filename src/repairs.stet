@@ -1,0 +1,71 @@
+// Repairs a whole article.
+import ./alphabet { Alphabet }
+import ./articles { Article, Entry }
+import ./bibliography { Bibliography }
+import ./citations
+import ./inflection { Forms }
+import ./remarks { Remark, Report }
+
+// The lines are those of the article as it was given.
+pub data Repair { text: Text, changes: List<Remark>, warnings: List<Remark> }
+
+pub data Refusal { problems: List<Remark> }
+
+pub fn repair(text: Str, alphabet: Alphabet) -> Repair {
+  article = articles.parse(text, alphabet) catch problem { fail Refusal { problems: [problem] } }
+  bibliography = Bibliography(article.entries, alphabet)
+  surnames =
+    article.entries.flat_map(entry => entry.reference.authors.map(author => author.surname))
+  forms = Forms(surnames, text)
+
+  var report = Report {
+    changes: entry_changes(article.entries, bibliography),
+    warnings: uncited(article),
+  }
+
+  passages =
+    article.passages.map(passage => citations.relabeled(passage, bibliography, forms, edit report))
+  entries = bibliography.entries.map(entry => Entry {
+    ..entry,
+    rest: citations.relabeled(entry.rest, bibliography, forms, edit report),
+  })
+
+  if not report.problems.is_empty() { fail Refusal { problems: by_line(report.problems) } }
+  Repair {
+    text: Article { passages, entries }.text(),
+    changes: by_line(report.changes),
+    warnings: by_line(report.warnings),
+  }
+}
+
+fn by_line(remarks: [Remark]) -> List<Remark> { remarks.sorted_by(remark => remark.line) }
+
+fn entry_changes(before: [Entry], bibliography: Bibliography) -> List<Remark> {
+  var changes = List<Remark>(), sorted_lists = Set<Int>()
+  for at, entry in before {
+    position = bibliography.find(entry.key) else panic("sorting keeps every entry")
+    if position != at and sorted_lists.add(entry.list) {
+      changes.push(Remark { line: entry.line, message: "the bibliography is put in order" })
+    }
+
+    year = entry.reference.year.name
+    suffix = bibliography.entries[position].suffix
+    if suffix != entry.suffix {
+      changes.push(remark(entry, "{year}{entry.suffix} becomes {year}{suffix}"))
+    }
+  }
+
+  changes
+}
+
+fn uncited(article: Article) -> List<Remark> {
+  passages = article.passages + article.entries.map(entry => entry.rest)
+  cited = Set.of(passages.flat_map(passage => passage.citations.map(citation => citation.key)))
+  article.entries
+    .filter(entry => not cited.has(entry.key))
+    .map(entry => remark(entry, "never cited"))
+}
+
+fn remark(entry: Entry, message: Str) -> Remark {
+  Remark { line: entry.line, message: "entry {entry.key}: {message}" }
+}
