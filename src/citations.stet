@@ -1,8 +1,9 @@
 // Rewrites the labels of a passage's citations, going by their keys.
+import unicode
 import ./articles { Citation, Passage }
 import ./bibliography { Bibliography }
 import ./inflection { Forms }
-import ./labels
+import ./labels { Byline }
 import ./remarks { Remark, Report }
 import ./wording_parser
 import ./wordings { Wording }
@@ -10,23 +11,26 @@ import ./wordings { Wording }
 // A citation that has been understood. `entry` is a position in the bibliography.
 data Reading { citation: Citation, entry: Int, wording: Wording }
 
-// If this reports a problem, the result is incomplete.
+fn Reading.has_names(self) -> Bool { not @wording.names.is_empty() }
+
+// If this reports a problem, the result mustn't be used.
 pub fn relabeled(
   passage: Passage,
   bibliography: Bibliography,
   forms: Forms,
   edit report: Report,
 ) -> Passage {
-  var citations = List<Citation>()
+  var readings = List<Reading>()
   for citation in passage.citations {
-    reading = understand(citation, bibliography, forms) catch problem {
+    readings.push(understand(citation, bibliography, forms)) catch problem {
       report.problems.push(problem)
-      continue
     }
-
-    citations.push(relabel(reading, bibliography, edit report))
   }
 
+  if readings.size < passage.citations.size { return passage }
+
+  citations =
+    in_series(readings).flat_map(series => relabel_series(series, bibliography, edit report))
   Passage { citations, end: passage.end }
 }
 
@@ -37,20 +41,81 @@ fn understand(citation: Citation, bibliography: Bibliography, forms: Forms) -> R
     fail remark(citation, problem.message)
   }
 
-  if wording.names.is_empty() {
-    fail remark(citation, "the names have to be inside the link")
-  }
-
   Reading { citation, entry, wording }
 }
 
-fn relabel(reading: Reading, bibliography: Bibliography, edit report: Report) -> Citation {
+// In a series, such as "Novák 2018, s. 5; 2019", the first citation's names serve for the rest.
+fn in_series(readings: [Reading]) -> List<List<Reading>> {
+  var all_series = List<List<Reading>>()
+  for reading in readings {
+    continues = not reading.has_names() and only_joins(reading.citation.before)
+    if continues and edit all_series.last() is some(series) {
+      series.push(reading)
+    } else {
+      all_series.push([reading])
+    }
+  }
+
+  all_series
+}
+
+// Returns true if the text between two citations is no more than pages and a conjunction.
+fn only_joins(gap: Str) -> Bool {
+  gap.count("\n") <= 1
+    and not gap.has(')')
+    and unicode.split_where(gap, c => not unicode.is_letter(c)).all(word => {
+      word is "" | "a" | "i" | "and" | "s" | "str" | "p" | "pp" | "n" | "nbsp"
+    })
+}
+
+fn relabel_series(
+  series: [Reading],
+  bibliography: Bibliography,
+  edit report: Report,
+) -> List<Citation> {
+  names = series_names(series, bibliography)
+  series.map(reading => {
+    if reading.has_names() { return relabel(reading, names, bibliography, edit report) }
+    if not can_go_without_names(reading, series[0], names, bibliography) {
+      message = "the year alone is unclear here, so put the names inside the link"
+      report.problems.push(remark(reading.citation, message))
+    }
+
+    relabel(reading, Byline { people: [] }, bibliography, edit report)
+  })
+}
+
+// The names have to be enough for each year in which the series cites the same authors.
+fn series_names(series: [Reading], bibliography: Bibliography) -> Byline {
+  cited = series.map(reading => bibliography.works[reading.entry])
+  years = cited.filter(work => work.byline == cited[0].byline).map(work => work.year)
+  labels.names_to_show(cited[0].byline, years, bibliography.works)
+}
+
+// `first` begins the reading's series, and `names` are the series' names. If those are in the prose
+// and not in a link, nothing can be added to them, so the usual surnames have to be enough.
+fn can_go_without_names(
+  reading: Reading,
+  first: Reading,
+  names: Byline,
+  bibliography: Bibliography,
+) -> Bool {
+  work = bibliography.works[reading.entry]
+  has_same_names = work.byline == bibliography.works[first.entry].byline
+    or names == labels.names_to_show(work.byline, [work.year], bibliography.works)
+  has_same_names and (first.has_names() or names == labels.names_to_show(work.byline, [], []))
+}
+
+fn relabel(
+  reading: Reading,
+  shown: Byline,
+  bibliography: Bibliography,
+  edit report: Report,
+) -> Citation {
   claim result == Citation { ..reading.citation, label: result.label }
 
   citation = reading.citation
   entry = bibliography.entries[reading.entry]
-  work = bibliography.works[reading.entry]
-  shown = labels.names_to_show(work.byline, [work.year], bibliography.works)
   label = reading.wording.reworded(entry.reference, shown, entry.suffix).text()
   if label != citation.label { report.changes.push(remark(citation, "becomes [{label}]")) }
   Citation { ..citation, label }

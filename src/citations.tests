@@ -1,0 +1,36 @@
+import ./alphabet { czech }
+import ./helpers { article_of }
+import ./repairs { Refusal, repair }
+
+fn repaired(prose: Str) -> Text {
+  entries = [
+    "Novák, Jan (2018). A",
+    "Novák, Jan (2018). B",
+    "Novák, Jan (2019)",
+    "Novák, Petr (2019)",
+  ]
+  repair(article_of(prose, entries), czech()).text.cut('\n').0
+}
+
+test "the first citation of a series has the initials that a later year needs" {
+  expect repaired("[Novák 2018](#ref-0), s. 5; [2019](#ref-2), s. 7")
+    == "[J. Novák 2018a](#ref-0), s. 5; [2019](#ref-2), s. 7"
+  expect repaired("[J. Novák 2018](#ref-0) a [2018](#ref-1)")
+    == "[Novák 2018a](#ref-0) a [2018b](#ref-1)"
+}
+
+test "names may be outside the link while nothing has to be added to them" {
+  expect repaired("dle Nováka ([2018: 3](#ref-1))") == "dle Nováka ([2018b: 3](#ref-1))"
+}
+
+test "a year that a reader could give to the wrong author is refused" {
+  prose = each(
+    "dle Nováka ([2019](#ref-3))",
+    "[Novák 2018](#ref-0), [2019](#ref-3)",
+    "Novák ([2018](#ref-0), [2019](#ref-3))",
+    "([Novák 2019](#ref-3)). Novák ([2019](#ref-3))",
+  )
+
+  message = "[2019] (3): the year alone is unclear here, so put the names inside the link"
+  expect repaired(prose) fails Refusal { problems: [Remark { line: 1, message }] }
+}
