@@ -1,7 +1,8 @@
 // Rewrites the labels of a passage's citations, going by their keys.
 import unicode
-import ./articles { Citation, Passage }
+import ./articles { Citation, Entry, Passage }
 import ./bibliography { Bibliography }
+import ./doubts
 import ./inflection { Forms }
 import ./labels { Byline }
 import ./remarks { Remark, Report }
@@ -30,7 +31,7 @@ pub fn relabeled(
   if readings.size < passage.citations.size { return passage }
 
   citations =
-    in_series(readings).flat_map(series => relabel_series(series, bibliography, edit report))
+    in_series(readings).flat_map(series => relabel_series(series, bibliography, forms, edit report))
   Passage { citations, end: passage.end }
 }
 
@@ -71,17 +72,28 @@ fn only_joins(gap: Str) -> Bool {
 fn relabel_series(
   series: [Reading],
   bibliography: Bibliography,
+  forms: Forms,
   edit report: Report,
 ) -> List<Citation> {
+  first = series[0]
+  reference = bibliography.entries[first.entry].reference
+  if not first.has_names()
+      and doubts.unnamed_author(first.citation.before, reference, forms) is some(message) {
+    report.warnings.push(remark(first.citation, message))
+  }
+
   names = series_names(series, bibliography)
   series.map(reading => {
-    if reading.has_names() { return relabel(reading, names, bibliography, edit report) }
-    if not can_go_without_names(reading, series[0], names, bibliography) {
+    if reading.has_names() {
+      return relabel(reading, names, bibliography, forms, edit report)
+    }
+
+    if not can_go_without_names(reading, first, names, bibliography) {
       message = "the year alone is unclear here, so put the names inside the link"
       report.problems.push(remark(reading.citation, message))
     }
 
-    relabel(reading, Byline { people: [] }, bibliography, edit report)
+    relabel(reading, Byline { people: [] }, bibliography, forms, edit report)
   })
 }
 
@@ -110,13 +122,25 @@ fn relabel(
   reading: Reading,
   shown: Byline,
   bibliography: Bibliography,
+  forms: Forms,
   edit report: Report,
 ) -> Citation {
   claim result == Citation { ..reading.citation, label: result.label }
 
-  citation = reading.citation
-  entry = bibliography.entries[reading.entry]
-  label = reading.wording.reworded(entry.reference, shown, entry.suffix).text()
+  Reading { citation, wording: before, .. } = reading
+  Entry { reference, suffix, .. } = bibliography.entries[reading.entry]
+  after = before.reworded(reference, shown, suffix)
+  for doubt in [
+    doubts.other_year(before, reference),
+    doubts.other_initials(before, reference),
+    doubts.uninflected_coauthors(before, after, reference),
+    doubts.repeated_first_name(citation.before, after, reference, forms),
+    doubts.lookalike(after, shown, reference.year.name, bibliography.works),
+  ] {
+    if doubt is some(message) { report.warnings.push(remark(citation, message)) }
+  }
+
+  label = after.text()
   if label != citation.label { report.changes.push(remark(citation, "becomes [{label}]")) }
   Citation { ..citation, label }
 }

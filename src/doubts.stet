@@ -1,0 +1,83 @@
+// What a person should look at in a repaired label, since it takes grammar or judgment.
+import unicode
+import ./inflection { Forms }
+import ./labels { Byline, Work }
+import ./references { Reference }
+import ./wordings { Wording }
+import ./words
+
+// The key wins, but it may be the key that's wrong.
+pub fn other_year(before: Wording, reference: Reference) -> Text? {
+  if before.shows_year(reference) { return none }
+  "the entry's year is {reference.year.name}, so check that the key is right"
+}
+
+pub fn other_initials(before: Wording, reference: Reference) -> Text? {
+  for at, name in before.names {
+    author = reference.authors[at]
+    initials = author.given[name.first_names.size..].map(given => given.initial).join("")
+    if not letters_of(initials).starts_with(letters_of(name.initials)) {
+      return "the entry's {author.surname} has other initials, so check that the key is right"
+    }
+  }
+
+  none
+}
+
+fn letters_of(initials: Str) -> Text {
+  bare = unicode.name_key(initials.replace("&nbsp;", ""))
+  unicode.split_where(bare, c => not unicode.is_letter(c)).join("")
+}
+
+// "Nováka" may be a genitive or an accusative, so it doesn't say which case a coauthor needs.
+pub fn uninflected_coauthors(before: Wording, after: Wording, reference: Reference) -> Text? {
+  first = try before.names.first()
+  is_in_sentence = before.middle.has('(')
+    or unicode.name_key(first.surname) != unicode.name_key(reference.authors[0].surname)
+  if not is_in_sentence or after.names.size <= before.names.size { return none }
+
+  added = after.names[before.names.size..].map(name => name.surname)
+  "added {added.join(", ")} in the nominative, so check the grammar"
+}
+
+// This finds "Jan [J. Novák (2019)]". `prose` is the text before the link.
+pub fn repeated_first_name(
+  prose: Str,
+  after: Wording,
+  reference: Reference,
+  forms: Forms,
+) -> Text? {
+  if (try after.names.first()).initials == "" { return none }
+  spaced = prose.replace("&nbsp;", " ")
+  word = (try unicode.words(spaced).last()).trim_prefix("(")
+  is_repeated = reference.authors[0].given.any(given => {
+    word == given.initial or (words.is_capitalized(word) and forms.skip(word, given.name) == "")
+  })
+
+  if not is_repeated { return none }
+  "\"{word}\" is repeated by the initials, so move it inside the link"
+}
+
+// A year by itself relies on `prose`, the text since the last citation, to name its author.
+pub fn unnamed_author(prose: Str, reference: Reference, forms: Forms) -> Text? {
+  surname = reference.authors[0].surname
+  if words.starts(prose).any(start => forms.skip(prose[start..], surname) is not none) {
+    return none
+  }
+
+  "the text before it doesn't name {surname}, so check that it's clear whose work this is"
+}
+
+// "Vaňka" is a case of Vaněk, but also a surname of its own.
+pub fn lookalike(after: Wording, shown: Byline, year: Str, works: [Work]) -> Text? {
+  written = (try after.names.first()).surname
+  var as_written = copy shown
+  as_written.people[0].surname = unicode.name_key(written)
+  if as_written == shown { return none }
+
+  if not works.any(work => work.year == year and labels.fits(as_written, work.byline)) {
+    return none
+  }
+
+  "{written} is also another author of {year}, so check that the sentence is clear"
+}

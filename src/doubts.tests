@@ -1,0 +1,51 @@
+import ./alphabet { czech }
+import ./helpers { article_of }
+import ./repairs { repair }
+
+fn doubts_in(prose: Str) -> List<Text> {
+  entries = [
+    "Vaněk, Jan Petr (2019)",
+    "Vaněk, Karel (2019)",
+    "Vaňka, Karel (2019)",
+    "Žák, Jan; Malá, Eva; Bílý, Ivo (2019)",
+    "Žák, Jan; Černá, Eva; Bílý, Ivo (2019)",
+  ]
+
+  warnings = repair(article_of(prose, entries), czech()).warnings
+  warnings
+    .filter(warning => warning.line == 1)
+    .map(warning => Text(warning.message.split_text("): ")[1]))
+}
+
+test "a label that disagrees with its key" {
+  expect doubts_in("[Vaněk 2018](#ref-0)")
+    == ["the entry's year is 2019, so check that the key is right"]
+  expect doubts_in("[K. Vaněk 2019](#ref-0)")
+    == ["the entry's Vaněk has other initials, so check that the key is right"]
+  expect doubts_in("[J.&nbsp;Vaněk 2019c](#ref-0)") == []
+}
+
+test "a coauthor who's added to a sentence" {
+  expect doubts_in("podle [Žáka a kol. (2019)](#ref-3)")
+    == ["added Malá in the nominative, so check the grammar"]
+  expect doubts_in("podle [Žáka, Malé a kol. (2019)](#ref-3) ([Žák et al. 2019](#ref-4))") == []
+}
+
+test "a first name that's outside the link" {
+  word = each("Janem", "J.")
+  expect doubts_in("s {word} [Vaňkem (2019)](#ref-0)")
+    == ["\"{word}\" is repeated by the initials, so move it inside the link"]
+  expect doubts_in("s [{word} Vaňkem (2019)](#ref-0)") == []
+}
+
+test "a year whose author isn't named" {
+  expect doubts_in("podle Žáka ([2019](#ref-2))")
+    == ["the text before it doesn't name Vaňka, so check that it's clear whose work this is"]
+  expect doubts_in("podle Vaňky ([2019](#ref-2))") == []
+}
+
+test "an inflected surname that's someone else's" {
+  expect doubts_in("podle [Vaňka (2019)](#ref-1)")
+    == ["Vaňka is also another author of 2019, so check that the sentence is clear"]
+  expect doubts_in("podle [Vaňka (2019)](#ref-0)") == []
+}
