@@ -90,6 +90,10 @@ fn Reader.entry(self, item: Item, list: Int, alphabet: Alphabet) -> Entry {
     fail @remark(at, "indent this line if it's part of entry {key}, or put a blank line before it")
   }
 
+  if not markdown.is_closed(@source.text[item.start..item.end]) {
+    fail @remark(start, "entry {key}: a comment or a block of code isn't closed")
+  }
+
   reference = references.parse(@source.visible[start..item.end], alphabet) catch problem {
     fail @remark(start, "entry {key}: {problem.message}")
   }

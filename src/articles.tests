@@ -33,6 +33,14 @@ test "an entry of another form is refused" {
   expect parse("{towns}\n{line}", czech()) fails Remark { line: 3, message: entry_form }
 }
 
+test "an entry that would hide the ones sorted after it is refused" {
+  open = each("  <!--", "  ```")
+  expect parse(towns + open, czech()) fails Remark {
+    line: 1,
+    message: "entry towns: a comment or a block of code isn't closed",
+  }
+}
+
 expect parse("", czech()) fails Remark { line: 1, .. }
 expect parse("{towns}Praha.", czech()) fails Remark { line: 2, .. }
 expect parse(towns + entry_line("x", "Malá, Eva."), czech()) fails Remark { line: 2, .. }

@@ -3,6 +3,7 @@ import unicode
 import ./alphabet { Alphabet, SortKey }
 import ./articles { Entry }
 import ./labels { Work }
+import ./markdown
 import ./words
 import ./years
 
@@ -48,7 +49,7 @@ fn sorted(entries: [Entry], alphabet: Alphabet) -> List<Entry> {
 
 fn place(entry: Entry, alphabet: Alphabet) -> Place {
   reference = entry.reference
-  after_year = without_tags(entry.rest.prose())
+  after_year = markdown.without_html(entry.rest.prose())
   (_, description) = unicode.split_prefix_where(after_year, c => not words.is_word_char(c))
   Place {
     list: entry.list,
@@ -61,14 +62,4 @@ fn place(entry: Entry, alphabet: Alphabet) -> Place {
     year: alphabet.sort_key(reference.year.name),
     sentences: description.split_in(ascii_set(".:?!")).map(sentence => alphabet.sort_key(sentence)),
   }
-}
-
-fn without_tags(text: Str) -> Text {
-  var plain = "", rest = text
-  while rest.cut('<') is (before, some(tag)) and tag.cut('>').1 is some(after) {
-    plain.add(before)
-    rest = after
-  }
-
-  (plain + rest).replace("&nbsp;", " ")
 }

@@ -1,7 +1,7 @@
 // Finds what Markdown doesn't treat as text, and the items of its lists.
 
-// `visible` is `text` with its code and escapes crossed out and its comments blanked. They have the
-// same size, so what's found in one can be cut from the other.
+// `visible` is `text` with its comments blanked, and its code and escapes overwritten by their
+// first character. They have the same size, so what's found in one can be cut from the other.
 pub data Source { text: Str, visible: Text }
 
 // An item runs from its bullet to the end of its last line, without the line break. `unindented` is
@@ -18,7 +18,7 @@ pub fn Source.new(text: Str) -> Source {
     if rest.starts_with("<!--") and rest.bytes.find_bytes("-->") is some(close) {
       visible.add(" ".repeat(close + 3))
     } else if code_size(text, at) is some(size) {
-      visible.add("x".repeat(size))
+      visible.add(rest[..1].repeat(size))
     } else {
       visible.add(rest[..(rest.bytes[1..].find_in(markup) else rest.size - 1) + 1])
     }
@@ -26,6 +26,9 @@ pub fn Source.new(text: Str) -> Source {
 
   Source { text, visible }
 }
+
+// Returns false if `text` leaves a comment or a fence open, which could hide what's put after it.
+pub fn is_closed(text: Str) -> Bool { Source("{text}\n\n-->").visible.ends_with("-->") }
 
 // Returns the size of the fenced block, the code span or the escape that begins at `at`.
 fn code_size(text: Str, at: Int) -> Int? {
@@ -121,4 +124,14 @@ pub fn Source.lists(self) -> List<List<Item>> {
 fn has_bullet(line: Str) -> Bool {
   line.bytes is ['-' | '*' | '+', ' ' | '\t', ..]
     and not line.trim_chars(ascii_set("-* \t\r")).is_empty()
+}
+
+pub fn without_html(text: Str) -> Text {
+  var plain = "", rest = text
+  while rest.cut('<') is (before, some(tag)) and tag.cut('>').1 is some(after) {
+    plain.add(before)
+    rest = after
+  }
+
+  (plain + rest).replace("&nbsp;", " ")
 }

@@ -1,10 +1,10 @@
-expect Source("č `ř` ``a`b`` \\[ ~a <b>").visible == "č xxxx xxxxxxx xx ~a <b>"
+expect Source("č `ř` ``a`b`` \\[ ~a <b>").visible == "č ```` ``````` \\\\ ~a <b>"
 expect Source("a<!-- `\n-->b <!-- c").visible == "a          b <!-- c"
-expect Source("a ` b\n\nc ` d").visible == "a x b\n\nc x d"
-expect Source("- O`Neill\n- O`Hara").visible == "- OxNeill\n- OxHara"
-expect Source("~~~~\n~~~\n\n~~~~\r\na").visible == "xxxxxxxxxxxxxx\r\na"
-expect Source("```a``` b\nc").visible == "xxxxxxx b\nc"
-expect Source("a\n> ```\n> b").visible == "a\n> xxxxxxx"
+expect Source("a ` b\n\nc ` d").visible == "a ` b\n\nc ` d"
+expect Source("- O`Neill\n- O`Hara").visible == "- O`Neill\n- O`Hara"
+expect Source("~~~~\n~~~\n\n~~~~\r\na").visible == "~~~~~~~~~~~~~~\r\na"
+expect Source("```a``` b\nc").visible == "``````` b\nc"
+expect Source("a\n> ```\n> b").visible == "a\n> ```````"
 
 table Token     | text: Str {
   tick          | "`"
@@ -24,7 +24,7 @@ test "offsets in the visible text are offsets in the whole" (tokens: List<Token>
   text = tokens.map(token => token.text).join("")
   source = Source(text)
   expect source.visible.size == text.size
-  for at, byte in source.visible.bytes { expect byte == text[at] or byte is 'x' | ' ' }
+  for at, byte in source.visible.bytes { expect byte == text[at] or byte is '`' | '~' | '\\' | ' ' }
   for item in items_of(text).join([]) { expect item.starts_with("-") }
 }
 

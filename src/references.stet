@@ -2,6 +2,7 @@
 import unicode
 import ./alphabet { Alphabet }
 import ./labels { Byline, Person, Work }
+import ./markdown
 import ./words
 import ./years { Year }
 
@@ -55,18 +56,21 @@ fn can_end_authors(head: Str) -> Bool {
 // Drops emphasis, and leaves one ordinary space between words.
 fn plain(text: Str) -> Text {
   unicode.nfc(
-    unicode.words(text.replace("&nbsp;", " ").replace("*", "").replace("_", "")).join(" ")
+    unicode.words(markdown.without_html(text).replace("*", "").replace("_", "")).join(" ")
   )
 }
 
+// A surname may be copied into a link, so it can't be left with any markup that would break one.
 fn parse_author(text: Str, alphabet: Alphabet) -> Author {
-  var name = text.trim()
+  without_brackets = text.split_in(ascii_set("[]\\")).join("")
+  var name = without_brackets.trim().trim_prefix("a ").trim_prefix("and ").trim_prefix("& ")
   for role in roles {
     name = name.trim_suffix(" ({role}.)").trim_suffix(".").trim_suffix(", {role}")
   }
 
   (surname, given_names) = name.cut(',')
-  if not surname.char_list().any(unicode.is_letter) or surname.has(':') { fail Problem.bad_author }
+  has_markup = surname.bytes.any(b => b is ':' | '`' | '<' | '>' | '#')
+  if not surname.char_list().any(unicode.is_letter) or has_markup { fail Problem.bad_author }
   Author { surname: surname.trim(), given: parse_given_names(given_names else "", alphabet) }
 }
 
@@ -81,7 +85,7 @@ fn parse_given_names(text: Str, alphabet: Alphabet) -> List<GivenName> {
     is_name = name.char_list().all(c => unicode.is_letter(c) or c is '-' | '\'' | '’')
     if ends_sentence or not is_name or not words.is_capitalized(name) { fail Problem.bad_author }
 
-    parts = name.split('-').filter(part => not part.is_empty())
+    parts = name.split('-').filter(words.is_capitalized)
     given.push(GivenName {
       name,
       initial: parts.map(part => "{alphabet.first_letter(part)}.").join("-"),

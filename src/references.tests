@@ -14,6 +14,8 @@ test "reads the usual ways to begin an entry" {
     "Novák, Jan; Malá, Eva (2019b). Rok 1968.",
     "Novák, Jan – Malá, Eva 2019: Města.",
     "**Novák**, J.;\n  **Malá**,&nbsp;E., 2019. Města.",
+    "<b>Novák</b>, J[an]; \\[Malá, Eva\\] (2019)",
+    "Novák, J.; a Malá, E. (2019)",
     "Novák, Jan (ed.); Mala\u{301}, Eva, ed. 2019. Města.",
   )
 
@@ -22,6 +24,7 @@ test "reads the usual ways to begin an entry" {
 
 expect summary("Masaryk, T.G.; Sartre, Jean-Paul (1938)") == "T. G. Masaryk|J.-P. Sartre 1938"
 expect summary("Dijk, Christian van; Sartre, J.-P. (b.r.)") == "Ch. Dijk|J.-P. Sartre b. r."
+expect summary("Ban, Ki-moon (2019)") == "K. Ban 2019"
 expect summary("Forum 2000. 2019. Zpráva.") == "Forum 2000 2019"
 expect summary("Novák, Jan a kol. 2019.") == "J. Novák|+ 2019"
 expect summary("Novák, J., et al. (2019)") == "J. Novák|+ 2019"
@@ -35,6 +38,7 @@ test "refuses what it would misread" {
   expect summary("Novák, Jan. Města.") fails :no_year
   text = each(
     "(2019) Města.",
+    "Novák, Jan; O`Neill, Eva (2019)",
     "Novák, Jan;; Malá, Eva (2019)",
     "Novák, Jan a Eva Malá (2019)",
     "Novák, J., Malá, E. (2019)",

@@ -48,3 +48,41 @@ test "every citation that can't be repaired is reported" {
     ],
   }
 }
+
+const example: Str = embed "../examples/article.md"
+
+const scraps: List<Text> = "[|]|(|)|`|<!--|-->|\n|\n\n|\r\n|\n  |- |*| |\u{a0}|&nbsp;|,|;|.|-|a| a |ž|\u{301}|J. |Jan |van |Novák| et al.|2019|b. r.|#ref-|".split(
+  '|'
+).map(Text)
+
+data Damage { position: u32, removed: u8, scrap: u8 }
+
+// Everything in an article but its labels, its suffixes and the order of its entries.
+fn untouchable(text: Str) -> List<Text> {
+  article = articles.parse(text, czech())
+  entries = article.entries.map(entry => entry.head + without_labels(entry.rest))
+  article.passages.map(without_labels) + entries.sorted()
+}
+
+fn without_labels(passage: articles.Passage) -> Text {
+  passage.citations.map(citation => "{citation.before}[]({citation.target})").join("") + passage.end
+}
+
+fn expect_refused_or_settled(text: Str) {
+  repaired = repair(text, czech()) catch _ { return }
+  expect untouchable(repaired.text) == untouchable(text)
+  expect repaired.changes.is_empty() == (repaired.text == text)
+  expect repair(repaired.text, czech()).text == repaired.text
+}
+
+test "a damaged article is refused, or repaired once and for all" (damages: [Damage; 3]) {
+  var text = Text(example)
+  for damage in damages {
+    before = text.first_chars(Int(damage.position) % text.char_count())
+    rest = text[before.size..]
+    after = rest[rest.first_chars(damage.removed % 4).size..]
+    text = "{before}{scraps[Int(damage.scrap) % scraps.size]}{after}"
+  }
+
+  expect_refused_or_settled(text)
+}

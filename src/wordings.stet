@@ -57,10 +57,19 @@ pub fn Wording.reworded(self, reference: Reference, shown: Byline, suffix: Str) 
   Wording {
     ..self,
     names,
-    et_al: if not shown.et_al { "" } else if @et_al == "" { " et al." } else { @et_al },
+    et_al: @et_al_for(shown),
     year: if @shows_year(reference) { @year } else { reference.year.name },
     suffix,
   }
+}
+
+fn Wording.et_al_for(self, shown: Byline) -> Text {
+  if shown.et_al {
+    return if @et_al == "" { " et al." } else { @et_al }
+  }
+
+  // Without this space, "Novák et al.2019" would become one word.
+  if @et_al != "" and words.starts_with_word(@middle + @year) { " " } else { "" }
 }
 
 pub fn Wording.shows_year(self, reference: Reference) -> Bool {

@@ -37,3 +37,4 @@ test "coauthors come and go" {
 }
 
 expect reword("Novák et al. (v tisku-a, s. 3)", "n+") == "Novák et al. (2019, s. 3)"
+expect reword("Novák et al.2019", "n") == "Novák 2019"
