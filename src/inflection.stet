@@ -36,24 +36,33 @@ const alternations: List<(Text, Text)> = [
 
 const declaration_start = "<!-- forms of "
 
-// What one article adds to the rules. Each text is a single word, as `unicode.name_key` gives it.
-pub type Forms { surnames: Set<Text>, declared: Set<(Text, Text)> }
+// What one article adds to the rules. Surnames are as `unicode.name_key` gives them.
+pub type Forms { surnames: Set<Text>, declared: Map<Text, List<Text>> }
 
 // `surnames` are the bibliography's. The article may declare `<!-- forms of Kůň: Koně, Koněm -->`.
 pub fn Forms.new(surnames: [Text], article: Str) -> Forms {
-  var declared = Set<(Text, Text)>()
+  var declared = Map<Text, List<Text>>()
   for declaration in article.split_text(declaration_start)[1..] {
-    (name, some(forms)) = declaration.cut_text("-->").0.cut(':') else continue
-    for form in forms.split(',') {
-      declared.add((unicode.name_key(name), unicode.name_key(form)))
-    }
+    (name, some(list)) = declaration.cut_text("-->").0.cut(':') else continue
+    forms = list.split(',').filter(form => not form.is_blank()).map(form => Text(form.trim()))
+    declared.get_or_insert(unicode.name_key(name), []).append(forms)
   }
 
   Forms { surnames: Set.of(surnames.map(unicode.name_key)), declared }
 }
 
-// Skips a form of `name` at the start of `text`. Each of its words may be inflected.
+// Skips a form of `name` at the start of `text`.
 pub fn Forms.skip(self, text: Str, name: Str) -> Str? {
+  if @skip_inflected(text, name) is some(rest) { return rest }
+  for form in try @declared.get(unicode.name_key(name)) {
+    if @skip_inflected(text, form) is some(rest) { return rest }
+  }
+
+  none
+}
+
+// Each of the name's words may be inflected.
+fn Forms.skip_inflected(self, text: Str, name: Str) -> Str? {
   var rest = text, name_left = name
   while not name_left.is_empty() {
     (name_word, after_name_word) = next_token(name_left)
@@ -79,10 +88,7 @@ fn comparable(token: Str) -> Text {
 }
 
 fn Forms.is_form(self, word: Str, name: Str) -> Bool {
-  word == name
-    or @declared.has((Text(name), Text(word)))
-    or stems(name).any(stem => has_ending(word, stem))
-    or @is_feminine_form(word, name)
+  word == name or stems(name).any(stem => has_ending(word, stem)) or @is_feminine_form(word, name)
 }
 
 // Czech prose calls Judith Butler "Butlerová". But beside a Nováková, that isn't a form of Novák.

@@ -46,3 +46,7 @@ test "an article can declare irregular forms" {
   expect is_recognized("Koněm", "Kůň", article)
   expect not is_recognized("Koněm", "Novák", article)
 }
+
+test "a declared form may stand for several words" {
+  expect is_recognized("ČNB", "Česká národní banka", "<!-- forms of Česká národní banka: ČNB, -->")
+}
