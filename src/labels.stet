@@ -147,3 +147,13 @@ pub proof fn a_label_fits_one_work(works: [Work], years: [Text], cited: Size, fo
       and works[found].year == works[cited].year
       and suffixes(works)[found] == suffixes(works)[cited])
 }
+
+// Two works never get the same label, however a reader goes about looking one up.
+pub proof fn no_label_is_shared(works: [Work], a: Size, b: Size, a_years: [Text], b_years: [Text]) {
+  require a < b < works.size, a_years.has(works[a].year), b_years.has(works[b].year)
+
+  claim names_to_show(works[a].byline, a_years, works)
+      != names_to_show(works[b].byline, b_years, works)
+    or works[a].year != works[b].year
+    or suffixes(works)[a] != suffixes(works)[b]
+}

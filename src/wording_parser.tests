@@ -21,6 +21,7 @@ expect parts("Jana P. Nováka, E.&nbsp;Malé a van Dijka 2019")
 
 expect parts("Novák–Malá *et al.*, 2019") == "[||Novák]–[||Malá] *et al.*|, |2019||"
 expect parts("Pavla (2019)", "Pavel, Pavel (2019)") == "[||Pavla]| (|2019||)"
+expect parts("Butlerové\n> (b. r.)", "Butler, Judith (b. r.)") == "[||Butlerové]|\n> (|b. r.||)"
 expect parts("2019a, tab. II") == "||2019|a|, tab. II"
 
 test "a page or a title isn't taken for the year" {

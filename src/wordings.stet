@@ -26,6 +26,8 @@ pub data Wording {
 }
 
 pub fn Wording.text(self) -> Text {
+  claim result.ends_with(@pages)
+
   names =
     @names.map(name => "{name.separator}{name.first_names.join("")}{name.initials}{name.surname}")
   "{@lead}{names.join("")}{@et_al}{@middle}{@year}{@suffix}{@pages}"

@@ -13,3 +13,10 @@ test "a suffix reads back" (number: u16) {
   letters = suffix(year, number)
   expect found_in("({year}{letters})") == ["{year}|{letters}"]
 }
+
+test "suffixes rise with their numbers" {
+  for number in 0..20_000 {
+    (letters, next) = (suffix("2019", number), suffix("2019", number + 1))
+    expect (letters.size, letters) < (next.size, next)
+  }
+}
