@@ -14,3 +14,20 @@
 5. A surname keeps the ending that the author gave it.
 6. Page numbers stay with their citations, and the rest of the article isn't touched.
 7. An article is repaired completely or left as it was, and a second run changes nothing.
+
+## Other rules that a user would notice
+- Labels are "Novák", "Novák a Malá" and, from three authors, "Novák et al.". A label that already has "a kol." keeps it, and keeps its separators while its list of names is unchanged.
+- Only works of the same year clash. Initials are tried first, then coauthors, then suffixes. Uncited entries count, since a reader can find them.
+- A person gets all their initials or none, and Chrudoš's is "Ch.". An ordinary space follows new initials. A first name that's spelled out in the link stays, in place of its initial.
+- An entry that gives no first name, or ends with "et al.", could be any of its namesakes, so they get suffixes.
+- Suffixes run a to z, then aa. There's no suffix ch. After a word they take a hyphen: "v tisku-a".
+- A label's year or initials are corrected from its entry, with a warning.
+- In "Novák 2018, 2019", the first citation shows whatever either year needs. If the names are outside the link and would need additions, the article is refused.
+- A warning also says when an inflected surname is another author's (Vaněk and Vaňka), when new initials repeat a first name before the link, and when nothing names the author of a lone year.
+- Entries sort by each author's surname and first names, then by year, then by title. Undated works come first and forthcoming ones last. Ties keep their order.
+- Case and punctuation don't count in sorting. A letter that the alphabet lacks sorts with its base letter, or else after the alphabet. Numbers come last, by value.
+- Each list of entries, such as sources and literature, is sorted by itself. Suffixes run through all of them.
+- Blank lines and unindented comments between entries stay where they are, and indented ones move with their entry.
+- A citation inside an entry is repaired too, and counts as citing its work.
+- An unknown or repeated key, an item of the bibliography without a key, or a link to `#ref-` of another form stops the whole repair.
+- Files are UTF-8. The report's line numbers are those from before the repair.
