@@ -34,9 +34,11 @@ becomes this, with a warning that `vsi` is never cited:
 
 ## What's proved, and what's tested
 Proved, for every list of works:
-- The names, year and suffix chosen for a work fit that work and no other.
+- No two works are given the same names, year and suffix, and those chosen for a work fit no other.
 - Nobody's initials could be left out of those names, and fewer authors wouldn't do.
 - A work gets a suffix exactly when names can't tell it from another of its year. Suffixes rise in the bibliography's order, and skip none.
+
+Those rely on `fits` in src/labels.stet, which says what names a reader could take for which authors. That definition is only tested.
 
 Also proved:
 - Sorting neither loses nor repeats an entry.
