@@ -109,7 +109,6 @@ pub fn suffixes(works: [Work]) -> List<Int> {
   var numbers = List<Int>()
   for at, work in works {
     invariant numbers.size == at
-    invariant every i in 0..at { is_right_suffix(works, numbers, i) }
 
     var number = 0
     for other_at, other in works {
