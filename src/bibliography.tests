@@ -25,6 +25,15 @@ test "by surname, first names and then coauthors" {
   ])
 }
 
+test "an entry that ends with et al. follows all the works of its named authors alone" {
+  expect_order([
+    "Novák, Jan (2020)",
+    "Novák, Jan et al. (2018)",
+    "Novák, Jan; Adam, Ivo (2017)",
+    "Novák, Jan; Adam, Ivo a kol. (2016)",
+  ])
+}
+
 test "then by year, with undated works first and forthcoming ones last" {
   expect_order(["Žák (b. r.)", "Žák (1999)", "Žák (2019)", "Žák (v tisku)"])
 }

@@ -27,6 +27,10 @@ pub table Problem | message: Str {
 }
 
 pub fn Reference.work(self) -> Work {
+  claim result.year == @year.name and result.byline.et_al == @et_al
+  claim result.byline.people.map(person => person.surname)
+    == @authors.map(author => unicode.name_key(author.surname))
+
   people = @authors.map(author => Person {
     surname: unicode.name_key(author.surname),
     initials: unicode.name_key(author.given.map(given => given.initial).join("").replace("-", "")),

@@ -38,6 +38,12 @@ test "a late reference takes its place, and old citations keep their works and p
   expect repair(repaired.text, czech()).changes == []
 }
 
+test "an entry that ends with et al. isn't a work of its named authors alone" {
+  entries = ["Novák, Jan (2019)", "Novák, Jan {each("et al.", "a kol.", "aj.")} (2019)"]
+  expect repair(article_of("[Novák 2019](#ref-0) [Novák 2019](#ref-1)", entries), czech()).text
+    == article_of("[Novák 2019](#ref-0) [Novák et al. 2019](#ref-1)", entries)
+}
+
 test "every citation that can't be repaired is reported" {
   text = article_of("[Žák 2019](#ref-7)\n[Malá 2019](#ref-0)\n[Žák](#ref-0)", ["Žák, Jan (2019)"])
   expect repair(text, czech()) fails Refusal {
