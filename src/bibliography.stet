@@ -7,14 +7,30 @@ import ./markdown
 import ./words
 import ./years
 
-// `works[i]` is what a reader can tell of `entries[i]`.
 pub type Bibliography {
   pub readonly entries: List<Entry>,
   pub readonly works: List<Work>,
   positions: Map<Text, Int>,
 }
+  // `works[i]` is what a reader can tell of `entries[i]`.
+  claim @works.size == @entries.size
+  claim every at, entry in @entries { @works[at] == entry.reference.work() }
+
+  // Suffixes run through all the lists.
+  claim every at, entry in @entries {
+    entry.suffix == years.suffix(@works[at].year, labels.suffixes(@works)[at])
+  }
+
+  claim every key, at in @positions { 0 <= at < @entries.size and @entries[at].key == key }
+  claim every entry in @entries { @positions.has(entry.key) }
 
 pub fn Bibliography.new(unsorted: [Entry], alphabet: Alphabet) -> Bibliography {
+  // Apart from its place, only an entry's suffix changes.
+  claim result.entries.size == unsorted.size
+  claim every at, entry in result.entries {
+    entry == Entry { ..sorted(unsorted, alphabet)[at], suffix: entry.suffix }
+  }
+
   var entries = sorted(unsorted, alphabet), positions = Map<Text, Int>()
   works = entries.map(entry => entry.reference.work())
   for at, number in labels.suffixes(works) {
@@ -25,7 +41,12 @@ pub fn Bibliography.new(unsorted: [Entry], alphabet: Alphabet) -> Bibliography {
   Bibliography { entries, works, positions }
 }
 
-pub fn Bibliography.find(self, key: Str) -> Int? { @positions.get(key) }
+pub fn Bibliography.find(self, key: Str) -> Int? {
+  claim (result is not none) == @entries.any(entry => entry.key == key)
+  claim if result is some(at) { 0 <= at < @entries.size and @entries[at].key == key }
+
+  @positions.get(key)
+}
 
 // Entries are compared by these fields, from first to last.
 type Place {

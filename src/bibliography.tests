@@ -52,3 +52,15 @@ test "each list is sorted by itself, and ties stay in their order" {
   sources = entry_line("b", "Žák (2019b)") + entry_line("a", "Žák (2019a)")
   expect sorted_keys("{sources}# Literature\n{entry_line("c", "Adam (2019)")}") == ["b", "a", "c"]
 }
+
+test "suffixes run through all the lists" {
+  text = entry_line("z", "Žák (2019). Z")
+    + "# Literature\n"
+    + entry_line("b", "Žák (2019a). B")
+    + entry_line("a", "Žák (2019). A")
+    + entry_line("adam", "Adam (2019c)")
+
+  bibliography = Bibliography(articles.parse(text, czech()).entries, czech())
+  expect bibliography.entries.map(entry => "{entry.key} {entry.suffix}")
+    == ["z a", "adam ", "a b", "b c"]
+}
