@@ -2,7 +2,7 @@
 import unicode
 import ./alphabet { Alphabet, SortKey }
 import ./articles { Entry }
-import ./labels { Work }
+import ./labels { Byline, Work }
 import ./markdown
 import ./words
 import ./years
@@ -82,5 +82,33 @@ fn place(entry: Entry, alphabet: Alphabet) -> Place {
     is_forthcoming: reference.year.is_forthcoming(),
     year: alphabet.sort_key(reference.year.name),
     sentences: description.split_in(ascii_set(".:?!")).map(sentence => alphabet.sort_key(sentence)),
+  }
+}
+
+// True if a reader who looks up `names`, with the year and the suffix of entry `cited`, finds that
+// entry and no other. A label without a suffix could mean an entry with any.
+pub spec fn Bibliography.identifies(self, names: Byline, cited: Int) -> Bool {
+  0 <= cited < @entries.size and every found, entry in @entries {
+    has_suffix = @entries[cited].suffix == "" or @entries[cited].suffix == entry.suffix
+    has_year = @works[found].year == @works[cited].year
+    (found == cited) == (labels.fits(names, @works[found].byline) and has_year and has_suffix)
+  }
+}
+
+// The names that are chosen for an entry, among others of its authors, identify it.
+pub proof fn names_identify(bibliography: Bibliography, years_cited: [Text], cited: Size) {
+  require cited < bibliography.entries.size, years_cited.has(bibliography.works[cited].year)
+
+  spec works = bibliography.works
+  claim if labels.names_to_show(works[cited].byline, years_cited, works) returns names {
+    bibliography.identifies(names, cited)
+  }
+
+  numbers = labels.suffixes(works)
+  prove every found in 0..works.size {
+    (bibliography.entries[found].suffix == years.suffix(works[found].year, numbers[cited]))
+      == (numbers[found] == numbers[cited])
+  } by {
+    years.suffixes_differ(works[found].year, numbers[found], numbers[cited])
   }
 }

@@ -103,12 +103,13 @@ fn drop_spare_initials(full: Byline, rivals: [Work]) -> Byline {
 
 // Returns the suffix of each work, given in the bibliography's order: 0 for none, 1 for a, 2 for b.
 pub fn suffixes(works: [Work]) -> List<Int> {
+  claim never panics
   claim result.size == works.size
   claim every i in 0..works.size { is_right_suffix(works, result, i) }
 
   var numbers = List<Int>()
   for at, work in works {
-    invariant numbers.size == at
+    invariant numbers.size == at and every earlier in numbers { earlier <= at }
 
     var number = 0
     for other_at, other in works {

@@ -63,12 +63,45 @@ fn joiner(year: Str) -> Text {
 
 // Returns nothing for 0, and then a to z, aa, ab and so on.
 pub fn suffix(year: Str, number: Int) -> Text {
+  require number >= 0
+
+  claim result.bytes == if number == 0 { [] } else { joiner(year).bytes + letters_of(number) }
+
   if number == 0 { return "" }
   var letters = "", left = number
   while left > 0 {
+    invariant left >= 0 and letters_of(number) == letters_of(left) + letters.bytes
+
     letters = "{Char(u8('a' + (left - 1) % 26))}{letters}"
     left = (left - 1) / 26
   }
 
   joiner(year) + letters
+}
+
+spec fn letters_of(number: Int) -> [u8] {
+  claim result.is_empty() == (number <= 0)
+
+  if number <= 0 {
+    []
+  } else {
+    letters_of((number - 1) / 26) + [u8('a' + (number - 1) % 26)]
+  }
+}
+
+// Works with different numbers are never given the same letters.
+pub proof fn suffixes_differ(year: Str, a: Int, b: Int) {
+  require a >= 0, b >= 0
+
+  claim (suffix(year, a) == suffix(year, b)) == (a == b)
+
+  letters_differ(a, b)
+}
+
+proof fn letters_differ(a: Int, b: Int) {
+  require a >= 0, b >= 0
+
+  claim if letters_of(a) == letters_of(b) { a == b }
+
+  if a > 0 and b > 0 { letters_differ((a - 1) / 26, (b - 1) / 26) }
 }
