@@ -1,7 +1,7 @@
 // Rewrites the labels of a passage's citations, going by their keys.
 import unicode
 import ./articles { Citation, Entry, Passage }
-import ./bibliography { Bibliography }
+import ./bibliography { Bibliography, names_identify }
 import ./doubts
 import ./inflection { Forms }
 import ./labels { Byline }
@@ -47,8 +47,14 @@ fn understand(citation: Citation, bibliography: Bibliography, forms: Forms) -> R
 
 // In a series, such as "Novák 2018, s. 5; 2019", the first citation's names serve for the rest.
 fn in_series(readings: [Reading]) -> List<List<Reading>> {
+  claim result.flat_map(series => series) == readings
+  claim every series in result { is_series(series) }
+
   var all_series = List<List<Reading>>()
-  for reading in readings {
+  for at, reading in readings {
+    invariant all_series.flat_map(series => series) == readings[..at]
+    invariant every series in all_series { is_series(series) }
+
     continues = not reading.has_names() and only_joins(reading.citation.before)
     if continues and edit all_series.last() is some(series) {
       series.push(reading)
@@ -58,6 +64,13 @@ fn in_series(readings: [Reading]) -> List<List<Reading>> {
   }
 
   all_series
+}
+
+// Only the first citation may have names, and no blank line comes between two of them.
+spec fn is_series(readings: [Reading]) -> Bool {
+  readings.size > 0 and every at in 1..readings.size {
+    readings[at].wording.names.is_empty() and readings[at].citation.before.count("\n") < 2
+  }
 }
 
 // Returns true if the text between two citations is no more than pages and a conjunction.
@@ -75,6 +88,16 @@ fn relabel_series(
   forms: Forms,
   edit report: Report,
 ) -> List<Citation> {
+  proved require is_series(series)
+  proved require every reading in series { 0 <= reading.entry < bibliography.entries.size }
+
+  // Unless the article is refused, the series' names identify each work that it cites.
+  claim if report.problems.size == old report.problems.size {
+    every reading in series {
+      bibliography.identifies(series_names(series, bibliography), reading.entry)
+    }
+  }
+
   first = series[0]
   reference = bibliography.entries[first.entry].reference
   if not first.has_names()
@@ -83,25 +106,44 @@ fn relabel_series(
   }
 
   names = series_names(series, bibliography)
-  series.map(reading => {
-    if reading.has_names() {
-      return relabel(reading, names, bibliography, forms, edit report)
+  no_names = Byline { people: [] }
+  var citations = List<Citation>()
+  for at, reading in series {
+    invariant report.problems.size >= old report.problems.size
+    invariant if report.problems.size == old report.problems.size {
+      every done in series[..at] { bibliography.identifies(names, done.entry) }
     }
 
-    if not can_go_without_names(reading, first, names, bibliography) {
+    if not reading.has_names() and not can_go_without_names(reading, first, names, bibliography) {
       message = "the year alone is unclear here, so put the names inside the link"
       report.problems.push(remark(reading.citation, message))
     }
 
-    relabel(reading, Byline { people: [] }, bibliography, forms, edit report)
-  })
+    shown = if reading.has_names() { names } else { no_names }
+    citations.push(relabel(reading, shown, bibliography, forms, edit report))
+  }
+
+  citations
 }
 
 // The names have to be enough for each year in which the series cites the same authors.
 fn series_names(series: [Reading], bibliography: Bibliography) -> Byline {
+  claim every reading in series {
+    if bibliography.works[reading.entry].byline == bibliography.works[series[0].entry].byline {
+      bibliography.identifies(result, reading.entry)
+    }
+  }
+
   cited = series.map(reading => bibliography.works[reading.entry])
   years = cited.filter(work => work.byline == cited[0].byline).map(work => work.year)
-  labels.names_to_show(cited[0].byline, years, bibliography.works)
+  names = labels.names_to_show(cited[0].byline, years, bibliography.works)
+  prove every at, reading in series {
+    if cited[at].byline == cited[0].byline { bibliography.identifies(names, reading.entry) }
+  } by {
+    if cited[at].byline == cited[0].byline { names_identify(bibliography, years, reading.entry) }
+  }
+
+  names
 }
 
 // `first` begins the reading's series, and `names` are the series' names. If those are in the prose
@@ -112,7 +154,13 @@ fn can_go_without_names(
   names: Byline,
   bibliography: Bibliography,
 ) -> Bool {
+  claim if result {
+    bibliography.works[reading.entry].byline == bibliography.works[first.entry].byline
+      or bibliography.identifies(names, reading.entry)
+  }
+
   work = bibliography.works[reading.entry]
+  proof names_identify(bibliography, [work.year], reading.entry)
   has_same_names = work.byline == bibliography.works[first.entry].byline
     or names == labels.names_to_show(work.byline, [work.year], bibliography.works)
   has_same_names and (first.has_names() or names == labels.names_to_show(work.byline, [], []))
@@ -126,6 +174,7 @@ fn relabel(
   edit report: Report,
 ) -> Citation {
   claim result == Citation { ..reading.citation, label: result.label }
+  claim report.problems == old report.problems
 
   Reading { citation, wording: before, .. } = reading
   Entry { reference, suffix, .. } = bibliography.entries[reading.entry]

@@ -34,3 +34,40 @@ test "a year that a reader could give to the wrong author is refused" {
   message = "[2019] (3): the year alone is unclear here, so put the names inside the link"
   expect repaired(prose) fails Refusal { problems: [Remark { line: 1, message }] }
 }
+
+fn with_teams(prose: Str) -> Text {
+  entries = [
+    "Novák, Jan; Malá, Eva (2018)",
+    "Novák, Jan; Malá, Eva (2019)",
+    "Novák, Jan (2019)",
+    "Novák, Jan; Bílý, Ivo (2019)",
+    "Novák, Jan; Malá, Eva; Bílý, Ivo (2019)",
+    "Novák, Jan et al. (2020)",
+  ]
+  repair(article_of(prose, entries), czech()).text.cut('\n').0
+}
+
+test "a series goes on only with the same coauthors" {
+  series = "[Novák a Malá 2018](#ref-0), [2019](#ref-1)"
+  expect with_teams(series) == series
+
+  key = each(2..=5)
+  year = if key == 5 { 2020 } else { 2019 }
+  message = "[{year}] ({key}): the year alone is unclear here, so put the names inside the link"
+  expect with_teams("[Novák a Malá 2018](#ref-0), [{year}](#ref-{key})") fails Refusal {
+    problems: [Remark { line: 1, message }],
+  }
+}
+
+test "a series goes on over pages, a conjunction and a line break" {
+  gap = each(", ", " a ", " i ", ": 5–7; ", ", s.&nbsp;5 n., ", ",\n", ",\r\n", ",\n> ")
+  expect repaired("[Novák 2018](#ref-0){gap}[2019](#ref-2)").starts_with("[J. Novák 2018a]")
+}
+
+test "a series ends with its paragraph, its parentheses or other words" {
+  gap = each("\n\n", "\r\n\r\n", ",\n \n", "\n>\n> ", ") a (", ", ale též ", "; Malá ")
+  message = "[2019] (2): the year alone is unclear here, so put the names inside the link"
+  expect repaired("[Novák 2018](#ref-0){gap}[2019](#ref-2)") fails Refusal {
+    problems: [Remark { line: 1 + gap.count("\n"), message }],
+  }
+}
