@@ -1,6 +1,6 @@
 // Repairs a whole article.
 import ./alphabet { Alphabet }
-import ./articles { Article, Entry }
+import ./articles { Article, Entry, Passage }
 import ./bibliography { Bibliography }
 import ./citations
 import ./inflection { Forms }
@@ -20,7 +20,7 @@ pub fn repair(text: Str, alphabet: Alphabet) -> Repair {
 
   var report = Report {
     changes: entry_changes(article.entries, bibliography),
-    warnings: uncited(article),
+    warnings: uncited(article).map(entry => remark(entry, "never cited")),
   }
 
   passages =
@@ -58,12 +58,28 @@ fn entry_changes(before: [Entry], bibliography: Bibliography) -> List<Remark> {
   changes
 }
 
-fn uncited(article: Article) -> List<Remark> {
+spec fn cites(passage: Passage, key: Str) -> Bool {
+  any citation in passage.citations { citation.key == key }
+}
+
+spec fn is_cited(article: Article, key: Str) -> Bool {
+  (any passage in article.passages { cites(passage, key) })
+    or any entry in article.entries { cites(entry.rest, key) }
+}
+
+fn uncited(article: Article) -> List<Entry> {
+  claim result == article.entries.filter(entry => not is_cited(article, entry.key))
+
   passages = article.passages + article.entries.map(entry => entry.rest)
   cited = Set.of(passages.flat_map(passage => passage.citations.map(citation => citation.key)))
-  article.entries
-    .filter(entry => not cited.has(entry.key))
-    .map(entry => remark(entry, "never cited"))
+  prove every entry in article.entries {
+    cited.has(entry.key) == any passage in passages { cites(passage, entry.key) }
+  }
+
+  prove every at, passage in article.passages { passages[at] == passage }
+  prove every at, entry in article.entries { passages[article.passages.size + at] == entry.rest }
+  prove every entry in article.entries { cited.has(entry.key) == is_cited(article, entry.key) }
+  article.entries.filter(entry => not cited.has(entry.key))
 }
 
 fn remark(entry: Entry, message: Str) -> Remark {

@@ -44,6 +44,15 @@ test "an entry that ends with et al. isn't a work of its named authors alone" {
     == article_of("[Novák 2019](#ref-0) [Novák et al. 2019](#ref-1)", entries)
 }
 
+test "a work that only another entry cites is cited, and one in code or a comment isn't" {
+  entries = ["Adam (2019). In [Bílý 2019](#ref-1)", "Bílý (2019)", "Cibulka (2019)", "Dub (2019)"]
+  text = article_of("`[Cibulka 2019](#ref-2)` <!-- [Dub 2019](#ref-3) -->", entries)
+  repaired = repair(text, czech())
+  expect repaired.text == text
+  expect lines_of(repaired.warnings)
+    == ["3 entry 0: never cited", "5 entry 2: never cited", "6 entry 3: never cited"]
+}
+
 test "every citation that can't be repaired is reported" {
   text = article_of("[Žák 2019](#ref-7)\n[Malá 2019](#ref-0)\n[Žák](#ref-0)", ["Žák, Jan (2019)"])
   expect repair(text, czech()) fails Refusal {
