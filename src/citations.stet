@@ -5,6 +5,7 @@ import ./bibliography { Bibliography, names_identify }
 import ./doubts
 import ./inflection { Forms }
 import ./labels { Byline }
+import ./pages
 import ./remarks { Remark, Report }
 import ./wording_parser
 import ./wordings { Wording }
@@ -40,6 +41,10 @@ fn understand(citation: Citation, bibliography: Bibliography, forms: Forms) -> R
   reference = bibliography.entries[entry].reference
   wording = wording_parser.parse(citation.label, reference, forms) catch problem {
     fail remark(citation, problem.message)
+  }
+
+  if wording.names.is_empty() and pages.are_announced_by(citation.before + wording.middle) {
+    fail remark(citation, "this is a page number, so put the link around the year")
   }
 
   Reading { citation, entry, wording }

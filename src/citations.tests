@@ -71,3 +71,10 @@ test "a series ends with its paragraph, its parentheses or other words" {
     problems: [Remark { line: 1 + gap.count("\n"), message }],
   }
 }
+
+test "a link around a page number isn't a year of the series" {
+  message = "[2018] (1): this is a page number, so put the link around the year"
+  expect repaired("[Novák 2018](#ref-0), s. [2018](#ref-1)") fails Refusal {
+    problems: [Remark { line: 1, message }],
+  }
+}

@@ -65,8 +65,8 @@ pub fn Forms.skip(self, text: Str, name: Str) -> Str? {
 fn Forms.skip_inflected(self, text: Str, name: Str) -> Str? {
   var rest = text, name_left = name
   while not name_left.is_empty() {
-    (name_word, after_name_word) = next_token(name_left)
-    (word, after_word) = next_token(rest)
+    (name_word, after_name_word) = words.next_token(name_left)
+    (word, after_word) = words.next_token(rest)
     if not @is_form(comparable(word), comparable(name_word)) { return none }
 
     name_left = words.skip_spaces(after_name_word)
@@ -74,13 +74,6 @@ fn Forms.skip_inflected(self, text: Str, name: Str) -> Str? {
   }
 
   rest
-}
-
-// Splits off a word, or else one character.
-fn next_token(text: Str) -> (Str, Str) {
-  if words.starts_with_word(text) { return unicode.split_prefix_where(text, words.is_word_char) }
-  first = text.first_chars(1)
-  (first, text[first.size..])
 }
 
 fn comparable(token: Str) -> Text {

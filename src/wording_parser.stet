@@ -1,6 +1,7 @@
 // Takes a citation's label apart. Its key has already said which names to look for.
 import unicode
 import ./inflection { Forms }
+import ./pages
 import ./references { Author, Reference }
 import ./wordings { Name, Wording }
 import ./words
@@ -19,6 +20,7 @@ const emphasis = ascii_set("*_")
 
 pub fn parse(label: Str, reference: Reference, forms: Forms) -> Wording {
   tested claim if succeeds { result.text() == label }
+  claim if succeeds { not pages.may_come_after(result.middle) }
 
   (lead, names, after_names) = find_names(label, reference.authors, forms)
   rest = skip_et_al(after_names) else after_names
@@ -150,10 +152,10 @@ fn continues_names(middle: Str, authors: [Author], forms: Forms) -> Bool {
   })
 }
 
-// A page number or a title may look like a year, and the label's own year may be out of date. So
-// another year than the entry's counts only where a year belongs.
+// A page number or a title may look like a year, and the label's own year may be out of date. So a
+// page never counts, and another year than the entry's counts only where a year belongs.
 fn choose_year(text: Str, entry_year: Str) -> Year? {
-  found = years.find_all(text)
+  found = years.find_all(text).filter(year => not pages.may_come_after(text[..year.start]))
   found.first_where(year => year.name == entry_year and is_in_place(year, text))
     else found.first_where(
       year => year.name == entry_year or (is_in_place(year, text) and not year.is_range())
@@ -163,5 +165,5 @@ fn choose_year(text: Str, entry_year: Str) -> Year? {
 // A year belongs right after the names or an opening parenthesis.
 fn is_in_place(year: Year, text: Str) -> Bool {
   before = text[..year.start].replace("&nbsp;", " ")
-  before.ends_with("(") or words.starts(before).is_empty()
+  before.ends_with("(") or (words.starts(before).is_empty() and not before.has(':'))
 }

@@ -32,6 +32,21 @@ test "a page or a title isn't taken for the year" {
   expect parts(each("Novák, s. 1234", "Novák 2019/15", "Novák", "")) fails Problem.no_year
 }
 
+test "a number after a mark of pages is never the year, even if the entry has that year" {
+  start = each("Novák", "Novák 2017–18", "Novákův rok 1968", "")
+  mark =
+    each(", s. ", " (s.", " s ", ", str.&nbsp;", " pp.\u{a0}", ",\n> s.\n> ", " na straně ", ", § ")
+  earlier = each("", "5, ", "xii a ", "998–", "3 n., ")
+  label = start + mark + earlier + each("2019", "1234", "2019a")
+  expect parts(label) fails Problem.no_year
+}
+
+test "a colon leads to a page, or right after the names to the entry's own year" {
+  expect parts("Novák: 2019: 1234") == "[||Novák]|: |2019||: 1234"
+  expect parts("Novák: Města (2019)") == "[||Novák]|: Města (|2019||)"
+  expect parts(each("Novák: 1234", "Novák: 5, 2019", "Novák 2017–18: 2019")) fails Problem.no_year
+}
+
 test "names that aren't the entry's are refused" {
   label = each(
     "Černý 2019",

@@ -46,6 +46,26 @@ pub fn starts(text: Str) -> List<Int> {
   offsets
 }
 
+// Returns the words of `text`, and each of its other characters apart from spaces.
+pub fn tokens(text: Str) -> List<Str> {
+  var found = List<Str>(), rest = skip_spaces(text)
+  while not rest.is_empty() {
+    (token, after) = next_token(rest)
+    found.push(token)
+    rest = skip_spaces(after)
+  }
+
+  found
+}
+
+// Splits off a word, or else one character.
+pub fn next_token(text: Str) -> (Str, Str) {
+  if starts_with_word(text) { return unicode.split_prefix_where(text, is_word_char) }
+  first = text.first_chars(1)
+  (first, text[first.size..])
+}
+
+expect tokens(" (Žák, s.&nbsp;5a)") == ["(", "Žák", ",", "s", ".", "5a", ")"]
 expect skip_spaces(" \u{a0}&nbsp;\r\n> > a b") == "a b"
 expect skip_spaces(" > a") == "> a"
 expect skip_phrase("et\u{a0}al. 2019", "et al.") == " 2019"
