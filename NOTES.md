@@ -23,6 +23,7 @@
 - Suffixes run a to z, then aa. There's no suffix ch. After a word they take a hyphen: "v tisku-a".
 - A label's year or initials are corrected from its entry, with a warning.
 - A number after "s.", "str.", "§" or the like is a page, and so is the rest of its list, so "Novák, s. 2019" is refused for having no year. A number after a colon is a page too, unless it's the entry's year right after the names.
+- A link holds one work. It's refused if it also has another year in which its first author's surname has an entry, a name and a year after its own year, or a second suffix, as in "2019a, b". A number right after "s." or a colon doesn't count, and nor does a year in square brackets.
 - In "Novák 2018, 2019", the first citation shows whatever either year needs. If the names are outside the link and would need additions, the article is refused.
 - A warning also says when an inflected surname is another author's (Vaněk and Vaňka), when new initials repeat a first name before the link, and when nothing names the author of a lone year.
 - Entries sort by each author's surname and first names, then by year, then by title. Undated works come first and forthcoming ones last. Ties keep their order.

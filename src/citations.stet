@@ -3,6 +3,7 @@ import unicode
 import ./articles { Citation, Entry, Passage }
 import ./bibliography { Bibliography, names_identify }
 import ./doubts
+import ./further_works
 import ./inflection { Forms }
 import ./labels { Byline }
 import ./pages
@@ -45,6 +46,10 @@ fn understand(citation: Citation, bibliography: Bibliography, forms: Forms) -> R
 
   if wording.names.is_empty() and pages.are_announced_by(citation.before + wording.middle) {
     fail remark(citation, "this is a page number, so put the link around the year")
+  }
+
+  if further_works.are_named_in(wording, bibliography.works[entry], bibliography.works) {
+    fail remark(citation, "this may name a second work, so move that part out of the link")
   }
 
   Reading { citation, entry, wording }

@@ -14,10 +14,20 @@ const joiners = ". , - – * _ > a i až and n nn f ff násl".words().map(Text)
 // `before` starts after the names, so a colon by itself may only lead to the year.
 pub fn may_come_after(before: Str) -> Bool {
   tokens = words.tokens(before)
-  if tokens == [":"] { return false }
-  tokens.last_where(token => not joiners.has(token) and not is_number(token)) is some(last)
-    and marks.has(last)
+  tokens != [":"] and ends_with_mark(tokens.filter(token => not is_number(token)))
 }
+
+// Returns true if a number of four digits after `before` can only be a page. After "s. 5, " it
+// could be a year too, but hardly after "s. 1234, ".
+pub fn must_come_after(before: Str) -> Bool {
+  ends_with_mark(words.tokens(before).filter(token => token.size != 4 or not token[0].is_digit()))
+}
+
+fn ends_with_mark(tokens: [Str]) -> Bool {
+  tokens.last_where(token => not joiners.has(token)) is some(last) and marks.has(last)
+}
+
+pub fn is_part_of_list(token: Str) -> Bool { marks.has(token) or is_number(token) }
 
 fn is_number(token: Str) -> Bool {
   token[0].is_digit() or token.lower_ascii().trim_chars(ascii_set("ivxlc")).is_empty()
