@@ -173,7 +173,22 @@ fn can_go_without_names(
   proof names_identify(bibliography, [work.year], reading.entry)
   has_same_names = work.byline == bibliography.works[first.entry].byline
     or names == labels.names_to_show(work.byline, [work.year], bibliography.works)
-  has_same_names and (first.has_names() or names == labels.names_to_show(work.byline, [], []))
+  has_same_names
+    and (first.has_names() or names == labels.names_to_show(work.byline, [], []))
+    and shares_first_names(reading, first, bibliography)
+}
+
+// First names that are spelled out stay in the label, so "Jan Novák 2018, 2019" can't cite Petr.
+fn shares_first_names(reading: Reading, first: Reading, bibliography: Bibliography) -> Bool {
+  authors = bibliography.entries[reading.entry].reference.authors
+  for at, name in first.wording.names.first_items(authors.size) {
+    spelled = bibliography.entries[first.entry].reference.authors[at].given[..name.first_names.size]
+    for place, given in authors[at].given.first_items(spelled.size) {
+      if not given.could_be(spelled[place]) { return false }
+    }
+  }
+
+  true
 }
 
 fn relabel(

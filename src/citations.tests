@@ -78,3 +78,21 @@ test "a link around a page number isn't a year of the series" {
     problems: [Remark { line: 1, message }],
   }
 }
+
+fn after_jan(entry: Str) -> Text {
+  entries = ["Novák, Jan (2018)", entry]
+  repair(article_of("[Jana Nováka 2018](#ref-0), [2019](#ref-1)", entries), czech()).text
+    .cut('\n').0
+}
+
+test "a series that spells out a first name goes on with the works that could be his" {
+  expect after_jan("{each("Novák, Jan", "NOVÁK, JAN", "Novák, J.", "Novák")} (2019)")
+    == "[Jana Nováka 2018](#ref-0), [2019](#ref-1)"
+}
+
+test "a series that spells out a first name can't go on with a namesake's work" {
+  message = "[2019] (1): the year alone is unclear here, so put the names inside the link"
+  expect after_jan("Novák, {each("Petr", "Josef", "P.")} (2019)") fails Refusal {
+    problems: [Remark { line: 1, message }],
+  }
+}

@@ -26,6 +26,12 @@ pub table Problem | message: Str {
   bad_author      | "expected only authors before the year, as in \"Novák, Jan; Malá, Eva (2019)\""
 }
 
+// An entry may give a first name in full, or only its initial.
+pub fn GivenName.could_be(self, spelled: GivenName) -> Bool {
+  if @name.replace("-", ".-") + "." == @initial { return @initial == spelled.initial }
+  unicode.name_key(@name) == unicode.name_key(spelled.name)
+}
+
 pub fn Reference.work(self) -> Work {
   claim result.year == @year.name and result.byline.et_al == @et_al
   claim result.byline.people.map(person => person.surname)
