@@ -23,8 +23,29 @@ pub fn relabeled(
   forms: Forms,
   edit report: Report,
 ) -> Passage {
+  // Nothing changes but labels.
+  claim result.end == passage.end and result.citations.size == passage.citations.size
+  claim every at, citation in result.citations {
+    has_only_new_label(citation, passage.citations[at])
+  }
+
+  // Unless the article is refused, every citation has an entry.
+  claim report.problems.size >= old report.problems.size
+  claim if report.problems.size == old report.problems.size {
+    every citation in passage.citations { bibliography.find(citation.key) is not none }
+  }
+
   var readings = List<Reading>()
-  for citation in passage.citations {
+  for at, citation in passage.citations {
+    invariant readings.size <= at
+    invariant report.problems.size == old report.problems.size + at - readings.size
+    invariant if readings.size == at {
+      every done, reading in readings {
+        reading.citation == passage.citations[done]
+          and bibliography.find(reading.citation.key) == reading.entry
+      }
+    }
+
     readings.push(understand(citation, bibliography, forms)) catch problem {
       report.problems.push(problem)
     }
@@ -32,12 +53,30 @@ pub fn relabeled(
 
   if readings.size < passage.citations.size { return passage }
 
-  citations =
-    in_series(readings).flat_map(series => relabel_series(series, bibliography, forms, edit report))
+  var citations = List<Citation>()
+  all_series = in_series(readings)
+  for at, series in all_series {
+    invariant report.problems.size >= old report.problems.size
+    invariant citations.size == all_series[..at].flat_map(each => each).size
+    invariant every done, citation in citations {
+      has_only_new_label(citation, all_series[..at].flat_map(each => each)[done].citation)
+    }
+
+    citations.append(relabel_series(series, bibliography, forms, edit report))
+  }
+
   Passage { citations, end: passage.end }
 }
 
+spec fn has_only_new_label(after: Citation, before: Citation) -> Bool {
+  after == Citation { ..before, label: after.label }
+}
+
 fn understand(citation: Citation, bibliography: Bibliography, forms: Forms) -> Reading {
+  claim if succeeds {
+    result.citation == citation and bibliography.find(citation.key) == result.entry
+  }
+
   entry = bibliography.find(citation.key) else fail remark(citation, "no entry has this key")
   reference = bibliography.entries[entry].reference
   wording = wording_parser.parse(citation.label, reference, forms) catch problem {
@@ -101,7 +140,14 @@ fn relabel_series(
   proved require is_series(series)
   proved require every reading in series { 0 <= reading.entry < bibliography.entries.size }
 
+  claim result.size == series.size
+  claim every at, citation in result { is_rewritten(citation, series[at], bibliography) }
+  claim if series[0].has_names() {
+    result[0].label == reworded(series[0], series_names(series, bibliography), bibliography).text()
+  }
+
   // Unless the article is refused, the series' names identify each work that it cites.
+  claim report.problems.size >= old report.problems.size
   claim if report.problems.size == old report.problems.size {
     every reading in series {
       bibliography.identifies(series_names(series, bibliography), reading.entry)
@@ -119,6 +165,15 @@ fn relabel_series(
   no_names = Byline { people: [] }
   var citations = List<Citation>()
   for at, reading in series {
+    invariant citations.size == at
+    invariant every done, citation in citations {
+      is_rewritten(citation, series[done], bibliography)
+    }
+
+    invariant if at > 0 and first.has_names() {
+      citations[0].label == reworded(first, names, bibliography).text()
+    }
+
     invariant report.problems.size >= old report.problems.size
     invariant if report.problems.size == old report.problems.size {
       every done in series[..at] { bibliography.identifies(names, done.entry) }
@@ -198,12 +253,13 @@ fn relabel(
   forms: Forms,
   edit report: Report,
 ) -> Citation {
-  claim result == Citation { ..reading.citation, label: result.label }
+  claim is_rewritten(result, reading, bibliography)
+  claim result.label == reworded(reading, shown, bibliography).text()
   claim report.problems == old report.problems
 
   Reading { citation, wording: before, .. } = reading
-  Entry { reference, suffix, .. } = bibliography.entries[reading.entry]
-  after = before.reworded(reference, shown, suffix)
+  reference = bibliography.entries[reading.entry].reference
+  after = reworded(reading, shown, bibliography)
   for doubt in [
     doubts.other_year(before, reference),
     doubts.other_initials(before, reference),
@@ -217,6 +273,20 @@ fn relabel(
   label = after.text()
   if label != citation.label { report.changes.push(remark(citation, "becomes [{label}]")) }
   Citation { ..citation, label }
+}
+
+fn reworded(reading: Reading, shown: Byline, bibliography: Bibliography) -> Wording {
+  Entry { reference, suffix, .. } = bibliography.entries[reading.entry]
+  reading.wording.reworded(reference, shown, suffix)
+}
+
+// Only the label changes, and it ends with the entry's suffix and the pages that it had.
+spec fn is_rewritten(citation: Citation, reading: Reading, bibliography: Bibliography) -> Bool {
+  has_only_new_label(citation, reading.citation)
+    and 0 <= reading.entry < bibliography.entries.size
+    and citation.label.bytes.ends_with(
+      bibliography.entries[reading.entry].suffix.bytes + reading.wording.pages.bytes
+    )
 }
 
 fn remark(citation: Citation, message: Str) -> Remark {

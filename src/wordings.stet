@@ -26,7 +26,7 @@ pub data Wording {
 }
 
 pub fn Wording.text(self) -> Text {
-  claim result.ends_with(@pages)
+  claim result.bytes.ends_with(@middle.bytes + @year.bytes + @suffix.bytes + @pages.bytes)
 
   names =
     @names.map(name => "{name.separator}{name.first_names.join("")}{name.initials}{name.surname}")
@@ -41,6 +41,20 @@ pub fn Wording.reworded(self, reference: Reference, shown: Byline, suffix: Str) 
   claim result.suffix == suffix and result.names.size == shown.people.size
   claim every at in 0..min(@names.size, shown.people.size) {
     result.names[at].surname == @names[at].surname
+  }
+
+  claim result.year == reference.year.name or (result.year == @year and @shows_year(reference))
+  claim if shown.et_al { result.et_al != "" } else { result.et_al is "" | " " }
+
+  // A surname without a first name has initials if they were chosen, and otherwise none.
+  claim every at, name in result.names {
+    if name.first_names.is_empty() {
+      if shown.people[at].initials == "" {
+        name.initials == ""
+      } else {
+        name.initials != "" or reference.authors[at].given.is_empty()
+      }
+    }
   }
 
   is_same_list = @names.size == shown.people.size and shown.et_al == (@et_al != "")
@@ -85,6 +99,8 @@ fn initials_for(name: Name, author: Author, is_needed: Bool) -> Text {
   if not is_needed and not is_part_of_full_name { return "" }
 
   initials = author.given[name.first_names.size..].map(given => "{given.initial} ").join("")
+  if name.initials == "" { return initials }
+
   is_right =
     words.skip_phrase(name.initials, initials) is some(rest) and words.skip_spaces(rest) == ""
   if is_right { name.initials } else { initials }
