@@ -53,6 +53,8 @@ pub fn Forms.new(surnames: [Text], article: Str) -> Forms {
 
 // Skips a form of `name` at the start of `text`.
 pub fn Forms.skip(self, text: Str, name: Str) -> Str? {
+  claim if result is some(left) { text.ends_with(left) }
+
   if @skip_inflected(text, name) is some(rest) { return rest }
   for form in try @declared.get(unicode.name_key(name)) {
     if @skip_inflected(text, form) is some(rest) { return rest }
@@ -63,8 +65,12 @@ pub fn Forms.skip(self, text: Str, name: Str) -> Str? {
 
 // Each of the name's words may be inflected.
 fn Forms.skip_inflected(self, text: Str, name: Str) -> Str? {
+  claim if result is some(left) { text.ends_with(left) }
+
   var rest = text, name_left = name
   while not name_left.is_empty() {
+    invariant text.ends_with(rest)
+
     (name_word, after_name_word) = words.next_token(name_left)
     (word, after_word) = words.next_token(rest)
     if not @is_form(comparable(word), comparable(name_word)) { return none }

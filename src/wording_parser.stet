@@ -3,7 +3,7 @@ import unicode
 import ./inflection { Forms }
 import ./pages
 import ./references { Author, Reference }
-import ./wordings { Name, Wording }
+import ./wordings { Name, Wording, spelling }
 import ./words
 import ./years { Year }
 
@@ -19,7 +19,7 @@ const separators: List<Text> = [
 const emphasis = ascii_set("*_")
 
 pub fn parse(label: Str, reference: Reference, forms: Forms) -> Wording {
-  tested claim if succeeds { result.text() == label }
+  claim if succeeds { result.text() == label }
   claim if succeeds { not pages.may_come_after(result.middle) }
 
   (lead, names, after_names) = find_names(label, reference.authors, forms)
@@ -50,6 +50,8 @@ fn skipped(text: Str, rest: Str) -> Text { text[..text.size - rest.size] }
 // Returns the text before the names, the names and the text after them. A capitalized word can't
 // come before them, since it might be someone else's name.
 fn find_names(label: Str, authors: [Author], forms: Forms) -> (Str, List<Name>, Str) {
+  claim result.0.bytes + spelling(result.1) + result.2.bytes == label.bytes
+
   for start in [0] + words.starts(label) {
     (names, rest) = read_names(label[start..], authors, forms)
     if not names.is_empty() { return (label[..start], names, rest) }
@@ -61,8 +63,12 @@ fn find_names(label: Str, authors: [Author], forms: Forms) -> (Str, List<Name>, 
 
 // Reads as many of the authors as the text begins with.
 fn read_names(text: Str, authors: [Author], forms: Forms) -> (List<Name>, Str) {
+  claim spelling(result.0) + result.1.bytes == text.bytes
+
   var names = List<Name>(), rest = text
   for author in authors {
+    invariant spelling(names) + rest.bytes == text.bytes
+
     start = if names.is_empty() { rest } else { skip_separator(rest) else break }
     (name, after) = read_name(start, author, forms) else break
     names.push(Name { ..name, separator: skipped(rest, start) })
@@ -73,8 +79,14 @@ fn read_names(text: Str, authors: [Author], forms: Forms) -> (List<Name>, Str) {
 }
 
 fn read_name(text: Str, author: Author, forms: Forms) -> (Name, Str)? {
+  claim if result is some((name, left)) {
+    name.separator == "" and name.spelling() + left.bytes == text.bytes
+  }
+
   var first_names = List<Text>(), rest = text
   for given in author.given {
+    invariant first_names.flat_map(name => name.bytes) + rest.bytes == text.bytes
+
     after = forms.skip(rest, given.name) else break
     next = words.skip_spaces(after)
     if next.size == after.size { break }
@@ -95,8 +107,12 @@ fn read_name(text: Str, author: Author, forms: Forms) -> (Name, Str)? {
 
 // A particle counts as part of the surname, so that initials go before it: "T. van Dijk".
 fn skip_surname(text: Str, author: Author, forms: Forms) -> Str? {
+  claim if result is some(left) { text.ends_with(left) }
+
   var rest = text
   loop {
+    invariant text.ends_with(rest)
+
     if forms.skip(rest, author.surname) is some(after) { return after }
     (word, after_word) = unicode.split_prefix_where(rest, words.is_word_char)
     if not references.particles.has(word.lower_ascii()) { return none }
@@ -105,8 +121,12 @@ fn skip_surname(text: Str, author: Author, forms: Forms) -> Str? {
 }
 
 fn skip_initials(text: Str) -> Str {
+  claim text.ends_with(result)
+
   var rest = text
   while words.is_capitalized(rest) {
+    invariant text.ends_with(rest)
+
     (word, after) = unicode.split_prefix_where(rest, words.is_word_char)
     if unicode.grapheme_count(word) > 3 or not after.starts_with(".") { break }
     rest = words.skip_spaces(after[1..].trim_prefix("-"))
@@ -116,6 +136,8 @@ fn skip_initials(text: Str) -> Str {
 }
 
 fn skip_separator(text: Str) -> Str? {
+  claim if result is some(left) { text.ends_with(left) }
+
   for separator in separators {
     rest = words.skip_phrase(words.skip_spaces(text), separator) else continue
     is_part_of_word =
@@ -128,6 +150,8 @@ fn skip_separator(text: Str) -> Str? {
 
 // Skips " et al." or " a kol.", which may be in italics.
 fn skip_et_al(text: Str) -> Str? {
+  claim if result is some(left) { text.ends_with(left) }
+
   marked = words.skip_spaces(text.trim_prefix(","))
   start = marked.trim_start_chars(emphasis)
   for phrase in references.et_al_phrases {

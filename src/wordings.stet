@@ -25,12 +25,30 @@ pub data Wording {
   pages: Text,        // ", s. 15)"
 }
 
-pub fn Wording.text(self) -> Text {
-  claim result.bytes.ends_with(@middle.bytes + @year.bytes + @suffix.bytes + @pages.bytes)
+pub spec fn Name.spelling(self) -> [u8] {
+  @separator.bytes + @first_names.flat_map(name => name.bytes) + @initials.bytes + @surname.bytes
+}
 
-  names =
-    @names.map(name => "{name.separator}{name.first_names.join("")}{name.initials}{name.surname}")
-  "{@lead}{names.join("")}{@et_al}{@middle}{@year}{@suffix}{@pages}"
+pub spec fn spelling(names: [Name]) -> [u8] { names.flat_map(name => name.spelling()) }
+
+pub fn Wording.text(self) -> Text {
+  claim result.bytes
+    == @lead.bytes
+      + spelling(@names)
+      + @et_al.bytes
+      + @middle.bytes
+      + @year.bytes
+      + @suffix.bytes
+      + @pages.bytes
+
+  var names = ""
+  for at, name in @names {
+    invariant names.bytes == spelling(@names[..at])
+
+    names.add("{name.separator}{name.first_names.join("")}{name.initials}{name.surname}")
+  }
+
+  "{@lead}{names}{@et_al}{@middle}{@year}{@suffix}{@pages}"
 }
 
 // Returns the wording that shows the names in `shown`, the reference's year and `suffix`.

@@ -3,8 +3,12 @@ import unicode
 
 // Skips spaces of any kind, and the > with which a quotation goes on after a line break.
 pub fn skip_spaces(text: Str) -> Str {
+  claim text.ends_with(result)
+
   var rest = text, is_new_line = false
   loop {
+    invariant text.ends_with(rest)
+
     (spaces, after) = unicode.split_prefix_where(rest, c => c.is_space())
     if spaces.has('\n') { is_new_line = true }
     if is_new_line and after.starts_with(">") {
@@ -26,8 +30,12 @@ pub fn is_capitalized(text: Str) -> Bool { text.first_chars(1).char_list().any(u
 
 // Skips `phrase`, in which a space stands for any spaces, or none.
 pub fn skip_phrase(text: Str, phrase: Str) -> Str? {
+  claim if result is some(left) { text.ends_with(left) }
+
   var rest = text
   for at, word in phrase.words().list() {
+    invariant text.ends_with(rest)
+
     if at > 0 { rest = skip_spaces(rest) }
     rest = try rest.strip_prefix(word)
   }
@@ -60,6 +68,8 @@ pub fn tokens(text: Str) -> List<Str> {
 
 // Splits off a word, or else one character.
 pub fn next_token(text: Str) -> (Str, Str) {
+  claim text.ends_with(result.1)
+
   if starts_with_word(text) { return unicode.split_prefix_where(text, is_word_char) }
   first = text.first_chars(1)
   (first, text[first.size..])
