@@ -32,16 +32,51 @@ const target_start = "#ref-"
 const entry_form = "an entry has to begin its line with - {anchor_start}KEY{anchor_end}"
 const citation_form = "a citation has to be written as [Novák 2019]({target_start}KEY)"
 
+spec fn Citation.spelling(self) -> [u8] {
+  @before.bytes + ['['] + @label.bytes + [']', '('] + @target.bytes + [')']
+}
+
+spec fn Passage.spelling(self) -> [u8] {
+  @citations.flat_map(cited => cited.spelling()) + @end.bytes
+}
+
+spec fn Entry.spelling(self) -> [u8] { @head.bytes + @suffix.bytes + @rest.spelling() }
+
+// Spells the first `count` entries, each with the passage before it.
+spec fn spelling(passages: [Passage], entries: [Entry], count: Int) -> [u8] {
+  if count <= 0 or count > min(passages.size, entries.size) { return [] }
+  spelling(passages, entries, count - 1)
+    + passages[count - 1].spelling()
+    + entries[count - 1].spelling()
+}
+
+spec fn Article.spelling(self) -> [u8] {
+  spelling(@passages, @entries, @entries.size) + @passages[@entries.size].spelling()
+}
+
 pub fn Passage.text(self) -> Text {
-  @citations.map(cited => "{cited.before}[{cited.label}]({cited.target})").join("") + @end
+  claim result.bytes == @spelling()
+
+  var text = ""
+  for at, cited in @citations {
+    invariant text.bytes == @citations[..at].flat_map(each => each.spelling())
+
+    text.add("{cited.before}[{cited.label}]({cited.target})")
+  }
+
+  text + @end
 }
 
 // Returns the text without its citations, which is the part that a repair never changes.
 pub fn Passage.prose(self) -> Text { @citations.map(cited => cited.before).join("") + @end }
 
 pub fn Article.text(self) -> Text {
+  claim result.bytes == @spelling()
+
   var text = @passages[0].text()
   for at, entry in @entries {
+    invariant text.bytes == spelling(@passages, @entries, at) + @passages[at].spelling()
+
     text.add("{entry.head}{entry.suffix}{entry.rest.text()}{@passages[at + 1].text()}")
   }
 
@@ -51,11 +86,29 @@ pub fn Article.text(self) -> Text {
 type Reader { source: Source, lines: LineIndex }
 
 pub fn parse(text: Str, alphabet: Alphabet) -> Article {
+  // Nothing is lost by cutting an article up and putting it together again.
+  claim if succeeds { result.text() == text }
+
+  // A key has only one entry.
+  claim if succeeds { result.entries.all_distinct(entry => entry.key) }
+
   reader = Reader { source: Source(text), lines: LineIndex(text) }
   var passages = List<Passage>(), entries = List<Entry>(), keys = Set<Text>(), done = 0
   for list, items in reader.source.lists() {
+    invariant passages.size == entries.size and 0 <= done <= text.size
+    invariant spelling(passages, entries, entries.size) == text.bytes[..done]
+    invariant entries.all_distinct(each => each.key)
+      and every each in entries { keys.has(each.key) }
+
     if items.all(item => reader.anchor(item) is none) { continue }
     for item in items {
+      invariant passages.size == entries.size and 0 <= done <= text.size
+      invariant spelling(passages, entries, entries.size) == text.bytes[..done]
+      invariant entries.all_distinct(each => each.key)
+        and every each in entries { keys.has(each.key) }
+
+      spec earlier_passages = passages
+      spec earlier_entries = entries
       passages.push(reader.passage(done, item.start))
       entry = reader.entry(item, list, alphabet)
       if not keys.add(entry.key) {
@@ -63,13 +116,24 @@ pub fn parse(text: Str, alphabet: Alphabet) -> Article {
       }
 
       entries.push(entry)
+      proof same_start(earlier_passages, earlier_entries, passages, entries, earlier_entries.size)
       done = item.end
     }
   }
 
+  spec earlier = passages
   passages.push(reader.passage(done, text.size))
+  proof same_start(earlier, entries, passages, entries, entries.size)
   if entries.is_empty() { fail reader.remark(0, "found no bibliography: {entry_form}") }
   Article { passages, entries }
+}
+
+proof fn same_start(a: [Passage], b: [Entry], c: [Passage], d: [Entry], count: Int) {
+  require a.is_prefix_of(c), b.is_prefix_of(d), count <= a.size, count <= b.size
+
+  claim spelling(a, b, count) == spelling(c, d, count)
+
+  if count > 0 { same_start(a, b, c, d, count - 1) }
 }
 
 fn Reader.remark(self, at: Int, message: Str) -> Remark {
@@ -85,6 +149,11 @@ fn Reader.anchor(self, item: Item) -> (Text, Int)? {
 }
 
 fn Reader.entry(self, item: Item, list: Int, alphabet: Alphabet) -> Entry {
+  claim if succeeds {
+    0 <= item.start <= item.end <= @source.text.size
+      and result.spelling() == @source.text.bytes[item.start..item.end]
+  }
+
   (key, start) = @anchor(item) else fail @remark(item.start, entry_form)
   if item.unindented is some(at) {
     fail @remark(at, "indent this line if it's part of entry {key}, or put a blank line before it")
@@ -113,6 +182,10 @@ fn Reader.entry(self, item: Item, list: Int, alphabet: Alphabet) -> Entry {
 
 // Anchors and links of other forms are refused, since they'd go stale without anyone noticing.
 fn Reader.passage(self, start: Int, end: Int) -> Passage {
+  claim if succeeds {
+    0 <= start <= end <= @source.text.size and result.spelling() == @source.text.bytes[start..end]
+  }
+
   visible = @source.visible[..end]
   if visible[start..].bytes.find_bytes("id=\"ref-") is some(at) {
     fail @remark(start + at, entry_form)
@@ -120,6 +193,9 @@ fn Reader.passage(self, start: Int, end: Int) -> Passage {
 
   var citations = List<Citation>(), done = start, searched = start
   while visible[searched..].bytes.find_bytes(target_start) is some(distance) {
+    invariant 0 <= start <= done <= end
+    invariant citations.flat_map(cited => cited.spelling()) == @source.text.bytes[start..done]
+
     at = searched + distance
     searched = at + target_start.size
     if is_inside_address(visible, at) { continue }
@@ -140,6 +216,11 @@ fn is_inside_address(text: Str, at: Int) -> Bool {
 
 // Reads the link whose target begins at `at`. All of it has to be within `start..end`.
 fn Reader.citation(self, start: Int, at: Int, end: Int) -> Citation? {
+  claim if result is some(cited) {
+    0 <= start <= at < at + cited.target.size + 1 <= end <= @source.text.size
+      and cited.spelling() == @source.text.bytes[start..at + cited.target.size + 1]
+  }
+
   up_to_label_end = try @source.visible[start..at].strip_suffix("](")
   open = start + try opening_bracket(up_to_label_end)
   target = @source.text[at..at + try @source.visible[at..end].bytes.find(')')]
@@ -154,6 +235,8 @@ fn Reader.citation(self, start: Int, at: Int, end: Int) -> Citation? {
 
 // Finds the last [ that hasn't been closed.
 fn opening_bracket(text: Str) -> Int? {
+  claim if result is some(at) { 0 <= at < text.size and text[at] == '[' }
+
   var depth = 0
   for at, byte in reverse text.bytes {
     if byte == ']' { depth += 1 }

@@ -2,7 +2,13 @@
 
 // `visible` is `text` with its comments blanked, and its code and escapes overwritten by their
 // first character. They have the same size, so what's found in one can be cut from the other.
-pub data Source { text: Str, visible: Text }
+pub type Source { pub readonly text: Str, pub readonly visible: Text }
+  claim @visible.size == @text.size
+  claim every at, byte in @visible.bytes { is_kept_or_hidden(@text[at], byte) }
+
+spec fn is_kept_or_hidden(byte: u8, shown: u8) -> Bool {
+  shown == byte or shown is ' ' | '`' | '~' | '\\'
+}
 
 // An item runs from its bullet to the end of its last line, without the line break. `unindented` is
 // where a line begins that's only part of it because no blank line comes between.
@@ -13,6 +19,9 @@ const markup = ascii_set("\\`~<")
 pub fn Source.new(text: Str) -> Source {
   var visible = ""
   while visible.size < text.size {
+    invariant visible.size <= text.size
+    invariant every done, byte in visible.bytes { is_kept_or_hidden(text[done], byte) }
+
     at = visible.size
     rest = text[at..]
     if rest.starts_with("<!--") and rest.bytes.find_bytes("-->") is some(close) {
@@ -32,6 +41,8 @@ pub fn is_closed(text: Str) -> Bool { Source("{text}\n\n-->").visible.ends_with(
 
 // Returns the size of the fenced block, the code span or the escape that begins at `at`.
 fn code_size(text: Str, at: Int) -> Int? {
+  claim if result is some(size) { at + size <= text.size and text[at] is '`' | '~' | '\\' }
+
   rest = text[at..]
   if rest.bytes is ['\\', '\\' | '`' | '[' | ']' | '<', ..] { return 2 }
   if rest[0] is not '`' | '~' { return none }
