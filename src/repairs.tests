@@ -1,3 +1,4 @@
+import random
 import ./alphabet { czech }
 import ./helpers { article_of }
 
@@ -100,4 +101,38 @@ test "a damaged article is refused, or repaired once and for all" (damages: [Dam
   }
 
   expect_refused_or_settled(text)
+}
+
+const label_starts =
+  "Novák|Nováka|Jan Novák|J. Novák|Novák et al.|Novák a Malá|".split('|').map(Text)
+
+const label_scraps =
+  " | (|)|, |: |; |.|-|*| a |b|[1925]|2018| 2019|2019a| b. r.|5| s. |S.| Malá| et al.".split('|')
+    .map(Text)
+
+const page = ", s. 2019,"
+
+test "a garbled label is refused, or repaired once and for all with its page" (seed: u64) {
+  entries = [
+    "Novák, Jan (2019). B",
+    "Novák, Jan (2019). A",
+    "Novák, Petr (2019)",
+    "Novák, Jan; Malá, Eva; Bílý, Ivo (2019)",
+    "Novák, Jan; Černá, Eva; Bílý, Ivo (2019)",
+    "Novák, Jan; Malá, Eva (b. r.)",
+    "Novák, Jan (2018)",
+  ]
+
+  var rng = random.new(seed)
+  for _ in 0..50 {
+    var scraps_used =
+      List.filled_by(1 + rng.below(5), _ => label_scraps[rng.below(label_scraps.size)])
+    scraps_used.insert(rng.below(scraps_used.size + 1), page)
+    label = label_starts[rng.below(label_starts.size)] + scraps_used.join("")
+    text = article_of("[{label}](#ref-{rng.below(entries.size)})", entries)
+    expect_refused_or_settled(text)
+
+    repaired = repair(text, czech()) catch _ { continue }
+    expect repaired.text.count(page) == 1
+  }
 }
