@@ -24,7 +24,13 @@ test "an article is put together as it was" {
 }
 
 test "a citation of another form is refused" {
-  link = each("<a href=\"#ref-towns\">", "[1]: #ref-towns", "A 2019](#ref-towns)", "[A](#ref-towns")
+  link = each(
+    "[A 2019]\{#ref-towns}",
+    "<a href=\"#ref-towns\">",
+    "[1]: #ref-towns",
+    "A 2019](#ref-towns)",
+    "[A](#ref-towns",
+  )
   expect cited_in(link) fails Remark { line: 1, message: citation_form }
 }
 

@@ -36,6 +36,7 @@ test "an entry that ends with et al. follows all the works of its named authors 
 
 test "then by year, with undated works first and forthcoming ones last" {
   expect_order(["Žák (b. r.)", "Žák (1999)", "Žák (2019)", "Žák (v tisku)"])
+  expect_order(["Žák (n. d.)", "Žák (1999–2001)", "Žák (2000)", "Žák (in press)"])
 }
 
 test "then by title, whatever the markup and the old suffixes" {
@@ -46,6 +47,10 @@ test "then by title, whatever the markup and the old suffixes" {
     "Žák (2019a). Města.",
     "Žák (2019). <em>Zámky</em>.",
   ])
+}
+
+test "a citation inside an entry doesn't count, since a repair may reword it" {
+  expect_order(["Žák (2019). In [Zeman 2019](#ref-x). A", "Žák (2019). In [Adam 2019](#ref-y). B"])
 }
 
 test "each list is sorted by itself, and ties stay in their order" {

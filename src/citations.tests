@@ -73,8 +73,9 @@ test "a series ends with its paragraph, its parentheses or other words" {
 }
 
 test "a link around a page number isn't a year of the series" {
-  message = "[2018] (1): this is a page number, so put the link around the year"
-  expect repaired("[Novák 2018](#ref-0), s. [2018](#ref-1)") fails Refusal {
+  (gap, label) = each((", s. ", "2018"), (", s", ". 2018"))
+  message = "[{label}] (1): this is a page number, so put the link around the year"
+  expect repaired("[Novák 2018](#ref-0){gap}[{label}](#ref-1)") fails Refusal {
     problems: [Remark { line: 1, message }],
   }
 }

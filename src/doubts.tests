@@ -49,3 +49,20 @@ test "an inflected surname that's someone else's" {
     == ["Vaňka is also another author of 2019, so check that the sentence is clear"]
   expect doubts_in("podle [Vaňka (2019)](#ref-0)") == []
 }
+
+test "a coauthor's other initials" {
+  expect doubts_in("[Žák, K. Malá et al. 2019](#ref-3)")
+    == ["the entry's Malá has other initials, so check that the key is right"]
+}
+
+test "a sentence is known by its ending or by its parentheses" {
+  expect doubts_in("[{each("Žák a kol. (2019)", "Žáka a kol. 2019")}](#ref-3)")
+    == ["added Malá in the nominative, so check the grammar"]
+}
+
+test "an inflected surname that's only someone else's in another year" {
+  text = article_of("[Vaňka (2019)](#ref-0) [Vaňka 2018](#ref-1)", ["Vaněk (2019)", "Vaňka (2018)"])
+  expect repair(text, czech()).warnings == []
+}
+
+expect doubts_in("podle Vaňky ([2019: 5](#ref-2), [2019: 7](#ref-2))") == []

@@ -33,6 +33,27 @@ test "--check only reports" with scenarios {
   })
 }
 
+test "--check fails for any change, and says what a repair would" with scenarios {
+  text = each(
+    article_of("[Adam 2019](#ref-1)", ["Žák (2019)", "Adam (2019)"]),
+    article_of("", ["Žák (2019a)"]),
+    article_of("[Žák 2019](#ref-0)", ["Žák (2019). B", "Žák (2019). A"]),
+  )
+
+  with_article(text, () => {
+    checked = run_command("--check a.md")
+    expect read_file("a.md") == text
+    expect checked == CommandResult { ..run_command("a.md"), exit_code: 1 }
+  })
+}
+
+test "a label can't send control characters to the terminal" with scenarios {
+  with_article(draft.replace(": 5", ": 5\u{1b}[2J]"), () => {
+    printed = run_command("a.md").stdout
+    expect printed.contains("becomes") and not printed.contains("\u{1b}")
+  })
+}
+
 test "one bad citation leaves the whole article as it was" with scenarios {
   text = "[Žák\n2019](#ref-x) {draft}"
   with_article(text, () => {
@@ -47,6 +68,7 @@ test "sorts by a supplied alphabet" with scenarios {
     () => {
       expect run_command("a.md") == CommandResult {}
       write_file("latin", "a\nc\nh\n")
+      expect run_command("--check --alphabet latin a.md").exit_code == 1
       expect run_command("--alphabet latin a.md")
         == CommandResult { stdout: "a.md:3: the bibliography is put in order\n" }
       write_file("bad", "a\nb\na\n")

@@ -32,6 +32,7 @@ expect summary("Novák, J., et al. (2019)") == "J. Novák|+ 2019"
 test "case and hyphens don't make another author" {
   expect parse("SARTRE, Jean-Paul (1938)", czech()).work()
     == parse("Sartre, J. P. (1938a)", czech()).work()
+  expect parse("Malý, CHRUDOŠ (1938)", czech()).work() == parse("Malý, Ch. (1938)", czech()).work()
 }
 
 test "refuses what it would misread" {

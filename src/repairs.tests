@@ -1,6 +1,6 @@
 import random
 import ./alphabet { czech }
-import ./helpers { article_of }
+import ./helpers { article_of, entry_line }
 
 fn lines_of(remarks: [Remark]) -> List<Text> { remarks.map(each => "{each.line} {each.message}") }
 
@@ -52,6 +52,33 @@ test "a work that only another entry cites is cited, and one in code or a commen
   expect repaired.text == text
   expect lines_of(repaired.warnings)
     == ["3 entry 0: never cited", "5 entry 2: never cited", "6 entry 3: never cited"]
+}
+
+test "a woman's surname isn't taken for her namesake's, if she has an entry" {
+  prose = "[Nováková 2019](#ref-0)"
+  expect repair(article_of(prose, ["Novák, J. (2019)"]), czech()).changes == []
+  expect repair(
+    article_of(prose, ["Novák, J. (2019)", "Žák; Nováková, E. (2001)"]),
+    czech(),
+  ) fails Refusal { .. }
+}
+
+test "a form that the article declares keeps its ending" {
+  entries = ["Kůň, Jan (2019)", "Kůň, Petr (2019)"]
+  declaration = "<!-- forms of Kůň: Koněm -->"
+  expect repair(article_of("s [Koněm (2019)](#ref-0) {declaration}", entries), czech()).text
+    == article_of("s [J. Koněm (2019)](#ref-0) {declaration}", entries)
+}
+
+test "each list that's sorted is reported, and warnings are in the order of their lines" {
+  sources = article_of("[Adam 2018](#ref-1)", ["Žák (2019)", "Adam (2019)"])
+  repaired = repair(
+    "{sources}# Literature\n{entry_line("z", "Zeman (2019)")}{entry_line("b", "Bílý (2019)")}",
+    czech(),
+  )
+  expect lines_of(repaired.changes)[1..]
+    == ["3 the bibliography is put in order", "6 the bibliography is put in order"]
+  expect repaired.warnings.map(warning => warning.line) == [1, 3, 6, 7]
 }
 
 test "every citation that can't be repaired is reported" {

@@ -38,3 +38,12 @@ test "coauthors come and go" {
 
 expect reword("Novák et al. (v tisku-a, s. 3)", "n+") == "Novák et al. (2019, s. 3)"
 expect reword("Novák et al.2019", "n") == "Novák 2019"
+
+expect reword("Novák, Malá-Bílá et al. 2019", "nn") == "Novák a Malá-Bílá 2019"
+
+test "a year that's right keeps its spelling" {
+  (written, name) = each(("b.\u{a0}r.", "b. r."), ("1990/91", "1990–91"))
+  reference = references.parse("Novák ({name})", czech())
+  wording = wording_parser.parse("Novák {written}", reference, Forms([], ""))
+  expect wording.reworded(reference, reference.work().byline, "").text() == "Novák {written}"
+}
