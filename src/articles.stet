@@ -58,11 +58,7 @@ pub fn Passage.text(self) -> Text {
   claim result.bytes == @spelling()
 
   var text = ""
-  for at, cited in @citations {
-    invariant text.bytes == @citations[..at].flat_map(each => each.spelling())
-
-    text.add("{cited.before}[{cited.label}]({cited.target})")
-  }
+  for cited in @citations { text.add("{cited.before}[{cited.label}]({cited.target})") }
 
   text + @end
 }
@@ -95,10 +91,7 @@ pub fn parse(text: Str, alphabet: Alphabet) -> Article {
   reader = Reader { source: Source(text), lines: LineIndex(text) }
   var passages = List<Passage>(), entries = List<Entry>(), keys = Set<Text>(), done = 0
   for list, items in reader.source.lists() {
-    invariant passages.size == entries.size and 0 <= done <= text.size
     invariant spelling(passages, entries, entries.size) == text.bytes[..done]
-    invariant entries.all_distinct(each => each.key)
-      and every each in entries { keys.has(each.key) }
 
     if items.all(item => reader.anchor(item) is none) { continue }
     for item in items {
@@ -121,9 +114,7 @@ pub fn parse(text: Str, alphabet: Alphabet) -> Article {
     }
   }
 
-  spec earlier = passages
   passages.push(reader.passage(done, text.size))
-  proof same_start(earlier, entries, passages, entries, entries.size)
   if entries.is_empty() { fail reader.remark(0, "found no bibliography: {entry_form}") }
   Article { passages, entries }
 }
@@ -193,7 +184,6 @@ fn Reader.passage(self, start: Int, end: Int) -> Passage {
 
   var citations = List<Citation>(), done = start, searched = start
   while visible[searched..].bytes.find_bytes(target_start) is some(distance) {
-    invariant 0 <= start <= done <= end
     invariant citations.flat_map(cited => cited.spelling()) == @source.text.bytes[start..done]
 
     at = searched + distance

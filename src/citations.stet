@@ -37,7 +37,6 @@ pub fn relabeled(
 
   var readings = List<Reading>()
   for at, citation in passage.citations {
-    invariant readings.size <= at
     invariant report.problems.size == old report.problems.size + at - readings.size
     invariant if readings.size == at {
       every done, reading in readings {
@@ -56,7 +55,6 @@ pub fn relabeled(
   var citations = List<Citation>()
   all_series = in_series(readings)
   for at, series in all_series {
-    invariant report.problems.size >= old report.problems.size
     invariant citations.size == all_series[..at].flat_map(each => each).size
     invariant every done, citation in citations {
       has_only_new_label(citation, all_series[..at].flat_map(each => each)[done].citation)
@@ -166,15 +164,11 @@ fn relabel_series(
   var citations = List<Citation>()
   for at, reading in series {
     invariant citations.size == at
-    invariant every done, citation in citations {
-      is_rewritten(citation, series[done], bibliography)
-    }
 
     invariant if at > 0 and first.has_names() {
       citations[0].label == reworded(first, names, bibliography).text()
     }
 
-    invariant report.problems.size >= old report.problems.size
     invariant if report.problems.size == old report.problems.size {
       every done in series[..at] { bibliography.identifies(names, done.entry) }
     }

@@ -69,8 +69,6 @@ fn Forms.skip_inflected(self, text: Str, name: Str) -> Str? {
 
   var rest = text, name_left = name
   while not name_left.is_empty() {
-    invariant text.ends_with(rest)
-
     (name_word, after_name_word) = words.next_token(name_left)
     (word, after_word) = words.next_token(rest)
     if not @is_form(comparable(word), comparable(name_word)) { return none }

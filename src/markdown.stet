@@ -19,9 +19,6 @@ const markup = ascii_set("\\`~<")
 pub fn Source.new(text: Str) -> Source {
   var visible = ""
   while visible.size < text.size {
-    invariant visible.size <= text.size
-    invariant every done, byte in visible.bytes { is_kept_or_hidden(text[done], byte) }
-
     at = visible.size
     rest = text[at..]
     if rest.starts_with("<!--") and rest.bytes.find_bytes("-->") is some(close) {

@@ -76,8 +76,6 @@ fn uncited(article: Article) -> List<Entry> {
     cited.has(entry.key) == any passage in passages { cites(passage, entry.key) }
   }
 
-  prove every at, passage in article.passages { passages[at] == passage }
-  prove every at, entry in article.entries { passages[article.passages.size + at] == entry.rest }
   prove every entry in article.entries { cited.has(entry.key) == is_cited(article, entry.key) }
   article.entries.filter(entry => not cited.has(entry.key))
 }

@@ -67,8 +67,6 @@ fn read_names(text: Str, authors: [Author], forms: Forms) -> (List<Name>, Str) {
 
   var names = List<Name>(), rest = text
   for author in authors {
-    invariant spelling(names) + rest.bytes == text.bytes
-
     start = if names.is_empty() { rest } else { skip_separator(rest) else break }
     (name, after) = read_name(start, author, forms) else break
     names.push(Name { ..name, separator: skipped(rest, start) })
@@ -111,8 +109,6 @@ fn skip_surname(text: Str, author: Author, forms: Forms) -> Str? {
 
   var rest = text
   loop {
-    invariant text.ends_with(rest)
-
     if forms.skip(rest, author.surname) is some(after) { return after }
     (word, after_word) = unicode.split_prefix_where(rest, words.is_word_char)
     if not references.particles.has(word.lower_ascii()) { return none }
@@ -125,8 +121,6 @@ fn skip_initials(text: Str) -> Str {
 
   var rest = text
   while words.is_capitalized(rest) {
-    invariant text.ends_with(rest)
-
     (word, after) = unicode.split_prefix_where(rest, words.is_word_char)
     if unicode.grapheme_count(word) > 3 or not after.starts_with(".") { break }
     rest = words.skip_spaces(after[1..].trim_prefix("-"))

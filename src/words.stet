@@ -7,8 +7,6 @@ pub fn skip_spaces(text: Str) -> Str {
 
   var rest = text, is_new_line = false
   loop {
-    invariant text.ends_with(rest)
-
     (spaces, after) = unicode.split_prefix_where(rest, c => c.is_space())
     if spaces.has('\n') { is_new_line = true }
     if is_new_line and after.starts_with(">") {
@@ -34,8 +32,6 @@ pub fn skip_phrase(text: Str, phrase: Str) -> Str? {
 
   var rest = text
   for at, word in phrase.words().list() {
-    invariant text.ends_with(rest)
-
     if at > 0 { rest = skip_spaces(rest) }
     rest = try rest.strip_prefix(word)
   }
