@@ -22,7 +22,7 @@
 - An entry that gives no first name, or ends with "et al.", could be any of its namesakes, so they get suffixes.
 - Suffixes run a to z, then aa. There's no suffix ch. After a word they take a hyphen: "v tisku-a".
 - A label's year or initials are corrected from its entry, with a warning.
-- A number after "s.", "str.", "§" or the like is a page, and so is the rest of its list, so "Novák, s. 2019" is refused for having no year. A number after a colon is a page too, unless it's the entry's year right after the names.
+- A number after "s.", "str.", "§" or the like is a page, and so is the rest of its list, so "Novák, s. 2019" is refused for having no year, and "Novák 2019s. 5" for its missing space. A number after a colon is a page too, unless it's the entry's year right after the names.
 - A link holds one work. It's refused if it also has another year in which its first author's surname has an entry, a name and a year after its own year, or a second suffix, as in "2019a, b". A number right after "s." or a colon doesn't count, and nor does a year in square brackets.
 - In "Novák 2018, 2019", the first citation shows whatever either year needs. If the names are outside the link and would need additions, the article is refused. So it is if the names don't identify the later work, or spell out a first name that isn't its author's. A series ends at a blank line, a closing parenthesis or any word but a conjunction or a mark of pages.
 - A warning also says when an inflected surname is another author's (Vaněk and Vaňka), when new initials repeat a first name before the link, and when nothing names the author of a lone year.

@@ -33,6 +33,12 @@ fn is_number(token: Str) -> Bool {
   token[0].is_digit() or token.lower_ascii().trim_chars(ascii_set("ivxlc")).is_empty()
 }
 
+// Returns true if `text` begins with "s. 5" or the like. After a year, that s looks like a suffix.
+pub fn begin(text: Str) -> Bool {
+  (word, some(rest)) = text.cut('.') else return false
+  abbreviations.has(word) and words.tokens(rest).first() is some(page) and is_number(page)
+}
+
 // Returns true if prose ends with "s." or the like. In prose, the other marks may mean anything.
 pub fn are_announced_by(prose: Str) -> Bool {
   words.tokens(prose) is [.., last, "."] and abbreviations.has(last)

@@ -10,6 +10,7 @@ import ./years { Year }
 pub table Problem | message: Str {
   wrong_names     | "the names don't match the entry's authors"
   no_year         | "the entry's year has to be inside the link"
+  joined_pages    | "put a space between the year and its pages"
 }
 
 const separators: List<Text> = [
@@ -33,6 +34,8 @@ pub fn parse(label: Str, reference: Reference, forms: Forms) -> Wording {
   }
 
   if has_other_names { fail Problem.wrong_names }
+  if pages.begin(rest[year.suffix_start..]) { fail Problem.joined_pages }
+
   Wording {
     lead,
     names,

@@ -41,6 +41,11 @@ test "a number after a mark of pages is never the year, even if the entry has th
   expect parts(label) fails Problem.no_year
 }
 
+test "a mark of pages that's joined to the year isn't taken for its suffix" {
+  expect parts(each("Novák 2019s. 5", "Novák 2019str.xii")) fails Problem.joined_pages
+  expect parts("Novák 2019s, s. 5") == "[||Novák]| |2019|s|, s. 5"
+}
+
 test "a colon leads to a page, or right after the names to the entry's own year" {
   expect parts("Novák: 2019: 1234") == "[||Novák]|: |2019||: 1234"
   expect parts("Novák: Města (2019)") == "[||Novák]|: Města (|2019||)"
