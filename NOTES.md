@@ -5,6 +5,7 @@
 - **Who supplies the alphabet?** A Czech one comes with the program, and `--alphabet` takes a journal's own.
 - **Which is right when a label names one author and its key another?** Either could be the slip, so the article is refused and a person decides.
 - **How are Jan Novák and Josef Novák told apart?** By year suffixes. The spec lists initials, coauthors and suffixes, and a full first name would have to be inflected.
+- **Is the 2018 of "Novák 2019, 2018" a page or a second work?** If a Novák has an entry of that year, it could be either, so the article is refused. Otherwise it's kept as a page.
 
 ## Rules that must always hold
 1. Every citation identifies exactly one bibliography entry, the same one as before.

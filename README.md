@@ -28,21 +28,34 @@ becomes this, with a warning that `vsi` is never cited:
     - <a id="ref-vsi"></a>Novák, Petr (2019). *Vsi*.
 
 - **Entries** list their authors as `Novák, Jan; Malá, Eva`, or with ` – ` between them, and may end the list with `et al.` or `a kol.` An institution has no comma. The year may be a range, `b. r.` or `v tisku`. Indent an entry's further lines.
-- **Citations** have the names and the year inside the link, and the pages inside it or after it. A year alone may follow another citation, as in `[Novák 2018](#ref-a), [2019](#ref-b)`. Text without a link isn't a citation, and nor is code or a comment.
+- **Citations** have the names and the year inside the link, and the pages inside it or after it. Each work needs a link of its own, and a year alone may follow another citation, as in `[Novák 2018](#ref-a), [2019](#ref-b)`. Text without a link isn't a citation, and nor is code or a comment.
 - **Endings** are kept, and never made up. A coauthor who's added to a sentence arrives in the nominative, with a warning. Correct the ending once, and it stays. If an irregular form isn't recognized, declare it anywhere in the article: `<!-- forms of Kůň: Koně, Koněm -->`.
 - **The alphabet** is [src/czech.txt](src/czech.txt), which is built in. `--alphabet` takes another file of that form.
 
 ## What's proved, and what's tested
-Proved, for every list of works:
-- No two works are given the same names, year and suffix, and those chosen for a work fit no other.
-- Nobody's initials could be left out of those names, and fewer authors wouldn't do.
+The proofs are about the calls that return. That the program never panics is only tested.
+
+**Choosing labels.** Proved, for every bibliography, over all its lists together:
+- A key has one entry, and finds that entry.
+- The names that are chosen for a citation, with its entry's year and suffix, fit that entry and no other. Where there's no suffix, the names and the year are enough.
+- In a series such as "Novák 2018, 2019", the first citation's names do that for every year, or else a problem is found. A series never crosses a blank line.
+- Nobody's initials could be left out of the chosen names, and fewer authors wouldn't do for the years that they're chosen for.
 - A work gets a suffix exactly when names can't tell it from another of its year. Suffixes rise in the bibliography's order, and skip none.
 
-Those rely on `fits` in src/labels.stet, which says what names a reader could take for which authors. That definition is only tested.
+Those rely on `fits` in src/labels.stet, which says what names a reader could take for which authors. That definition is only tested, and so is reading each entry's authors, initials and year.
 
-Also proved:
-- Sorting neither loses nor repeats an entry.
-- Rewriting a citation keeps its key, the pages that were read from its label, and the spelling of each surname that stays in it.
+**Writing them.** Proved, for each passage of prose and each entry's text:
+- Only labels change, so a citation keeps its key and its place. A key without an entry is found as a problem.
+- A label has the chosen number of names, and its entry's suffix. It has initials just where they were chosen, unless a first name is spelled out.
+- It keeps the spelling of each surname that stays in it, and ends with the pages that were read from it.
+- A number that's recognized as a page, by `may_come_after` in src/pages.stet, is never read as the year.
+
+It's only tested that the initials, the added surnames and "et al." are spelled right, and that the text reads as the names that were chosen. An inflected surname can look like someone else's, and names outside a link aren't compared with the chosen ones, so those get warnings at most. Which words mark a page, and finding a second work inside a link, are only tested too.
+
+**Also proved:**
+- Cutting an article or a label into its parts, and joining them again, gives the same text.
+- Sorting neither loses nor repeats an entry, and changes nothing in one but its suffix.
+- The works that are found to be uncited are exactly those that no citation in the prose or in an entry has the key of.
 - `--check` writes no file.
 
-Only tested: reading the article, its entries and its labels, recognizing inflected names, the alphabetical order, writing the chosen labels out as text, citations that show only a year, the warnings, and that a second run changes nothing. Whole repairs are compared with a separate model on generated articles. Saving is tested under simulated crashes, power cuts and simultaneous runs.
+**Only tested:** `repair` in src/repairs.stet, which puts those steps together and refuses the article if there's a problem; finding the entries and citations in Markdown; recognizing inflected names; the alphabetical order; the warnings and exit codes; and that a second run changes nothing. Whole repairs of generated articles are compared with two separate models. The second has missing and double initials, "et al.", every kind of year, several lists, series and citations inside entries. Damaged articles and garbled labels have to be refused or repaired for good. Saving is tested under simulated crashes, power cuts and simultaneous runs.
