@@ -97,3 +97,22 @@ test "a series that spells out a first name can't go on with a namesake's work" 
     problems: [Remark { line: 1, message }],
   }
 }
+
+// Repairs a label of the first entry.
+fn relabeled_as(label: Str, entries: [Str]) -> Text {
+  repair(article_of("[{label}](#ref-0)", entries), czech()).text[1..].cut_text("](#ref-0)").0
+}
+
+test "a preposition isn't the first name of an author who has only an initial" {
+  expect relabeled_as("v Novákově studii (2019)", ["Novák, V. (2019)", "Novák, P. (2019)"])
+    == "v V. Novákově studii (2019)"
+}
+
+test "an adjective isn't a surname" {
+  expect relabeled_as("z nového vydání Nového (2019)", ["Nový, Jan (2019)", "Nový, Petr (2019)"])
+    == "z nového vydání J. Nového (2019)"
+}
+
+test "an abbreviation isn't removed as a spare initial" {
+  expect relabeled_as("Srv. Novák 2019", ["Novák, Jan (2019)"]) fails Refusal { .. }
+}
