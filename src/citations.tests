@@ -116,3 +116,22 @@ test "an adjective isn't a surname" {
 test "an abbreviation isn't removed as a spare initial" {
   expect relabeled_as("Srv. Novák 2019", ["Novák, Jan (2019)"]) fails Refusal { .. }
 }
+
+const short_words =
+  "a i k o s u v z do ke ku na po se ve za ze cf. cit. srv. viz. nového nové víru".words().map(Text)
+
+test "a word before the names stays, and changes nothing else" {
+  first_name = each("D.", "K.", "N.", "P.", "S.", "V.", "Z.", "Víra")
+  initial = first_name[..1]
+  entries = ["Nový, {first_name} (2019)", "Nový, Jan (2019)"]
+  for word in short_words {
+    expect relabeled_as("{word} Nového (2019)", entries) == "{word} {initial}. Nového (2019)"
+
+    // With a capital it could be someone's name, so the label is refused unless it's this author's.
+    capitalized = word[..1].upper_ascii() + word[1..]
+    is_his_name = word.starts_with("nov") or (word == "víru" and first_name == "Víra")
+    if not is_his_name {
+      expect relabeled_as("{capitalized} Nového (2019)", entries) fails Refusal { .. }
+    }
+  }
+}
