@@ -51,7 +51,7 @@ pub fn repeated_first_name(
   spaced = prose.replace("&nbsp;", " ")
   word = (try unicode.words(spaced).last()).trim_prefix("(")
   is_repeated = reference.authors[0].given.any(given => {
-    word == given.initial or (words.is_capitalized(word) and forms.skip(word, given.name) == "")
+    word == given.initial or (not given.is_initial() and forms.skip(word, given.name) == "")
   })
 
   if not is_repeated { return none }

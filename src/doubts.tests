@@ -66,3 +66,10 @@ test "an inflected surname that's only someone else's in another year" {
 }
 
 expect doubts_in("podle Vaňky ([2019: 5](#ref-2), [2019: 7](#ref-2))") == []
+
+test "a preposition before the link doesn't repeat an initial" {
+  text = article_of("Po [Novákovi (2019)](#ref-0) i [Novák 2019](#ref-1)", [
+    "Novák, P. (2019)", "Novák, V. (2019)",
+  ])
+  expect repair(text, czech()).warnings == []
+}

@@ -77,8 +77,12 @@ fn Forms.skip_inflected(self, text: Str, name: Str) -> Str? {
     rest = if name_left.is_empty() { after_word } else { words.skip_spaces(after_word) }
   }
 
+  // "nového" is an adjective, and only "Nového" is a name.
+  if has_capital(name) and not has_capital(text[..text.size - rest.size]) { return none }
   rest
 }
+
+fn has_capital(text: Str) -> Bool { text.char_list().any(unicode.is_upper) }
 
 fn comparable(token: Str) -> Text {
   if token == "’" { "'" } else { unicode.name_key(token) }

@@ -27,8 +27,10 @@ pub table Problem | message: Str {
 }
 
 // An entry may give a first name in full, or only its initial.
+pub fn GivenName.is_initial(self) -> Bool { @name.replace("-", ".-") + "." == @initial }
+
 pub fn GivenName.could_be(self, spelled: GivenName) -> Bool {
-  if @name.replace("-", ".-") + "." == @initial { return @initial == spelled.initial }
+  if @is_initial() { return @initial == spelled.initial }
   unicode.name_key(@name) == unicode.name_key(spelled.name)
 }
 

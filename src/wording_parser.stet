@@ -88,6 +88,7 @@ fn read_name(text: Str, author: Author, forms: Forms) -> (Name, Str)? {
   for given in author.given {
     invariant first_names.flat_map(name => name.bytes) + rest.bytes == text.bytes
 
+    if given.is_initial() { break }
     after = forms.skip(rest, given.name) else break
     next = words.skip_spaces(after)
     if next.size == after.size { break }
@@ -95,7 +96,7 @@ fn read_name(text: Str, author: Author, forms: Forms) -> (Name, Str)? {
     rest = next
   }
 
-  surname = skip_initials(rest)
+  surname = skip_initials(rest, author)
   if skip_surname(surname, author, forms) is some(after) {
     initials = skipped(rest, surname)
     return (Name { first_names, initials, surname: skipped(surname, after) }, after)
@@ -119,17 +120,25 @@ fn skip_surname(text: Str, author: Author, forms: Forms) -> Str? {
   }
 }
 
-fn skip_initials(text: Str) -> Str {
+fn skip_initials(text: Str, author: Author) -> Str {
   claim text.ends_with(result)
 
   var rest = text
   while words.is_capitalized(rest) {
     (word, after) = unicode.split_prefix_where(rest, words.is_word_char)
-    if unicode.grapheme_count(word) > 3 or not after.starts_with(".") { break }
+    if not after.starts_with(".") or not could_be_initial(word, author) { break }
     rest = words.skip_spaces(after[1..].trim_prefix("-"))
   }
 
   rest
+}
+
+// Initials may be removed, so "Fr." is only one for a František, and "Srv." for nobody.
+fn could_be_initial(word: Str, author: Author) -> Bool {
+  letters = unicode.name_key(word)
+  size = unicode.grapheme_count(word)
+  first_names = author.given.flat_map(given => given.name.split('-').map(unicode.name_key))
+  size == 1 or letters == "ch" or (size <= 3 and first_names.any(name => name.starts_with(letters)))
 }
 
 fn skip_separator(text: Str) -> Str? {

@@ -66,3 +66,9 @@ test "names that aren't the entry's are refused" {
 
   expect parts(label) fails :wrong_names
 }
+
+test "a first name may be cut short, and a wrong initial is still an initial" {
+  initials = each("Fr. ", "J.-Chr. ", "K. ", "Ch. ")
+  expect parts("{initials}Novák 2019", "Novák, František Jean-Christophe (2019)")
+    == "[|{initials}|Novák]| |2019||"
+}
