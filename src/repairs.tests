@@ -163,3 +163,9 @@ test "a garbled label is refused, or repaired once and for all with its page" (s
     expect repaired.text.count(page) == 1
   }
 }
+
+test "a late entry clashes with its author's other work, whichever apostrophe it's typed with" {
+  prose = "[O’Neill 2019](#ref-0)"
+  text = article_of(prose, ["O’Neill, Jan (2019). A", "O'Neill, Jan (2019). B"])
+  expect repair(text, czech()).text.starts_with("[O’Neill 2019a]")
+}
