@@ -169,3 +169,24 @@ test "a late entry clashes with its author's other work, whichever apostrophe it
   text = article_of(prose, ["O’Neill, Jan (2019). A", "O'Neill, Jan (2019). B"])
   expect repair(text, czech()).text.starts_with("[O’Neill 2019a]")
 }
+
+// Each line has ways to type one surname, which look the same in print, or nearly.
+const typings = """
+  O’Neill|O'Neill|O‘Neill|O´Neill|O&rsquo;Neill|O’NEILL
+  Malá-Bílá|Malá\u{2010}Bílá|Malá\u{2011}Bílá|Malá–Bílá|Mala\u{301}-Bílá
+  Novák|No\u{ad}vák|Nova\u{301}k|No&shy;vák|Nov&aacute;k
+  Ernst & Young|Ernst &amp; Young|Ernst\u{a0}&\u{a0}Young|Ernst&nbsp;& Young
+  """
+
+test "how a surname is typed, in an entry or a label, changes neither its place nor its suffix" {
+  ways = typings.lines()[each(0..4)].split('|').list()
+  for first in ways {
+    for second in ways {
+      entries = ["{first} (2019). B", "{second} (2019). A"]
+      expect repair(article_of("[{second} 2019](#ref-0)", entries), czech()).text
+        == "[{second} 2019b](#ref-0)\n\n"
+          + entry_line("1", "{second} (2019a). A")
+          + entry_line("0", "{first} (2019b). B")
+    }
+  }
+}
