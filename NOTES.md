@@ -20,6 +20,7 @@
 - Labels are "Novák", "Novák a Malá" and, from three authors, "Novák et al.". A label that already has "a kol." keeps it, and keeps its separators while its list of names is unchanged.
 - Only works of the same year clash. Initials are tried first, then coauthors, then suffixes. Uncited entries count, since a reader can find them.
 - A person gets all their initials or none, and Chrudoš's is "Ch.". An ordinary space follows new initials. A first name that's spelled out in the link stays, in place of its initial.
+- Surnames are the same whatever their case, their kind of apostrophe or hyphen, or their soft hyphens.
 - A name in a citation needs its capital letter, so "nového" isn't Nový. A capitalized word before the names, such as "Viz" or "Srv.", has to be outside the link.
 - An entry that gives no first name, or ends with "et al.", could be any of its namesakes, so they get suffixes.
 - Suffixes run a to z, then aa. There's no suffix ch. After a word they take a hyphen: "v tisku-a".

@@ -25,7 +25,7 @@ pub fn other_initials(before: Wording, reference: Reference) -> Text? {
 }
 
 fn letters_of(initials: Str) -> Text {
-  bare = unicode.name_key(initials.replace("&nbsp;", ""))
+  bare = words.name_key(initials)
   unicode.split_where(bare, c => not unicode.is_letter(c)).join("")
 }
 
@@ -33,7 +33,7 @@ fn letters_of(initials: Str) -> Text {
 pub fn uninflected_coauthors(before: Wording, after: Wording, reference: Reference) -> Text? {
   first = try before.names.first()
   is_in_sentence = before.middle.has('(')
-    or unicode.name_key(first.surname) != unicode.name_key(reference.authors[0].surname)
+    or words.name_key(first.surname) != words.name_key(reference.authors[0].surname)
   if not is_in_sentence or after.names.size <= before.names.size { return none }
 
   added = after.names[before.names.size..].map(name => name.surname)
@@ -72,7 +72,7 @@ pub fn unnamed_author(prose: Str, reference: Reference, forms: Forms) -> Text? {
 pub fn lookalike(after: Wording, shown: Byline, year: Str, works: [Work]) -> Text? {
   written = (try after.names.first()).surname
   var as_written = copy shown
-  as_written.people[0].surname = unicode.name_key(written)
+  as_written.people[0].surname = words.name_key(written)
   if as_written == shown { return none }
 
   if not works.any(work => work.year == year and labels.fits(as_written, work.byline)) {

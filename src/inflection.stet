@@ -36,7 +36,7 @@ const alternations: List<(Text, Text)> = [
 
 const declaration_start = "<!-- forms of "
 
-// What one article adds to the rules. Surnames are as `unicode.name_key` gives them.
+// What one article adds to the rules. Surnames are as `words.name_key` gives them.
 pub type Forms { surnames: Set<Text>, declared: Map<Text, List<Text>> }
 
 // `surnames` are the bibliography's. The article may declare `<!-- forms of Kůň: Koně, Koněm -->`.
@@ -45,10 +45,10 @@ pub fn Forms.new(surnames: [Text], article: Str) -> Forms {
   for declaration in article.split_text(declaration_start)[1..] {
     (name, some(list)) = declaration.cut_text("-->").0.cut(':') else continue
     forms = list.split(',').filter(form => not form.is_blank()).map(form => Text(form.trim()))
-    declared.get_or_insert(unicode.name_key(name), []).append(forms)
+    declared.get_or_insert(words.name_key(name), []).append(forms)
   }
 
-  Forms { surnames: Set.of(surnames.map(unicode.name_key)), declared }
+  Forms { surnames: Set.of(surnames.map(words.name_key)), declared }
 }
 
 // Skips a form of `name` at the start of `text`.
@@ -56,7 +56,7 @@ pub fn Forms.skip(self, text: Str, name: Str) -> Str? {
   claim if result is some(left) { text.ends_with(left) }
 
   if @skip_inflected(text, name) is some(rest) { return rest }
-  for form in try @declared.get(unicode.name_key(name)) {
+  for form in try @declared.get(words.name_key(name)) {
     if @skip_inflected(text, form) is some(rest) { return rest }
   }
 
@@ -71,7 +71,7 @@ fn Forms.skip_inflected(self, text: Str, name: Str) -> Str? {
   while not name_left.is_empty() {
     (name_word, after_name_word) = words.next_token(name_left)
     (word, after_word) = words.next_token(rest)
-    if not @is_form(comparable(word), comparable(name_word)) { return none }
+    if not @is_form(words.name_key(word), words.name_key(name_word)) { return none }
 
     name_left = words.skip_spaces(after_name_word)
     rest = if name_left.is_empty() { after_word } else { words.skip_spaces(after_word) }
@@ -83,10 +83,6 @@ fn Forms.skip_inflected(self, text: Str, name: Str) -> Str? {
 }
 
 fn has_capital(text: Str) -> Bool { text.char_list().any(unicode.is_upper) }
-
-fn comparable(token: Str) -> Text {
-  if token == "’" { "'" } else { unicode.name_key(token) }
-}
 
 fn Forms.is_form(self, word: Str, name: Str) -> Bool {
   word == name or stems(name).any(stem => has_ending(word, stem)) or @is_feminine_form(word, name)

@@ -1,4 +1,5 @@
 // Finds what Markdown doesn't treat as text, and the items of its lists.
+import html
 
 // `visible` is `text` with its comments blanked, and its code and escapes overwritten by their
 // first character. They have the same size, so what's found in one can be cut from the other.
@@ -141,5 +142,5 @@ pub fn without_html(text: Str) -> Text {
     rest = after
   }
 
-  (plain + rest).replace("&nbsp;", " ")
+  html.unescape(plain + rest)
 }

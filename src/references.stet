@@ -31,17 +31,17 @@ pub fn GivenName.is_initial(self) -> Bool { @name.replace("-", ".-") + "." == @i
 
 pub fn GivenName.could_be(self, spelled: GivenName) -> Bool {
   if @is_initial() { return @initial == spelled.initial }
-  unicode.name_key(@name) == unicode.name_key(spelled.name)
+  words.name_key(@name) == words.name_key(spelled.name)
 }
 
 pub fn Reference.work(self) -> Work {
   claim result.year == @year.name and result.byline.et_al == @et_al
   claim result.byline.people.map(person => person.surname)
-    == @authors.map(author => unicode.name_key(author.surname))
+    == @authors.map(author => words.name_key(author.surname))
 
   people = @authors.map(author => Person {
-    surname: unicode.name_key(author.surname),
-    initials: unicode.name_key(author.given.map(given => given.initial).join("").replace("-", "")),
+    surname: words.name_key(author.surname),
+    initials: words.name_key(author.given.map(given => given.initial).join("").replace("-", "")),
   })
 
   Work { byline: Byline { people, et_al: @et_al }, year: @year.name }

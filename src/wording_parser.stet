@@ -135,9 +135,9 @@ fn skip_initials(text: Str, author: Author) -> Str {
 
 // Initials may be removed, so "Fr." is only one for a František, and "Srv." for nobody.
 fn could_be_initial(word: Str, author: Author) -> Bool {
-  letters = unicode.name_key(word)
+  letters = words.name_key(word)
   size = unicode.grapheme_count(word)
-  first_names = author.given.flat_map(given => given.name.split('-').map(unicode.name_key))
+  first_names = author.given.flat_map(given => given.name.split('-').map(words.name_key))
   size == 1 or letters == "ch" or (size <= 3 and first_names.any(name => name.starts_with(letters)))
 }
 

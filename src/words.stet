@@ -1,4 +1,5 @@
 // Reads words from the start of a text. Each function returns the text that's left.
+import html
 import unicode
 
 // Skips spaces of any kind, and the > with which a quotation goes on after a line break.
@@ -17,9 +18,32 @@ pub fn skip_spaces(text: Str) -> Str {
   }
 }
 
+const soft_hyphen: Char = '\u{ad}'
+const reference_chars = ascii_set_where(c => c is 'a'..='z' | 'A'..='Z' | '0'..='9' | '#')
+
 // Marks count, since an accent may be a character of its own.
 pub fn is_word_char(c: Char) -> Bool {
-  unicode.is_letter(c) or c.is_digit() or unicode.category(c) is :nonspacing_mark
+  unicode.is_letter(c)
+    or c.is_digit()
+    or c == soft_hyphen
+    or unicode.category(c) is :nonspacing_mark
+}
+
+// Names are compared by this. It ignores case, and whatever a reader can hardly see: the kind of
+// apostrophe or hyphen, and how a character is encoded.
+pub fn name_key(name: Str) -> Text {
+  var plain = ""
+  for c in html.unescape(name).chars {
+    if c is '’' | '‘' | '´' {
+      plain.push('\'')
+    } else if unicode.category(c) is :dash_punctuation {
+      plain.push('-')
+    } else if not unicode.is_default_ignorable(c) {
+      plain.push_char(c)
+    }
+  }
+
+  unicode.name_key(plain)
 }
 
 pub fn starts_with_word(text: Str) -> Bool { text.first_chars(1).char_list().any(is_word_char) }
@@ -66,9 +90,27 @@ pub fn tokens(text: Str) -> List<Str> {
 pub fn next_token(text: Str) -> (Str, Str) {
   claim text.ends_with(result.1)
 
-  if starts_with_word(text) { return unicode.split_prefix_where(text, is_word_char) }
-  first = text.first_chars(1)
-  (first, text[first.size..])
+  var size = 0
+  while size < text.size {
+    next = first_character(text[size..])
+    if not starts_with_word(html.unescape(next)) { break }
+    size += next.size
+  }
+
+  if size == 0 { size = first_character(text).size }
+  (text[..size], text[size..])
+}
+
+// A reference such as "&amp;" is one character.
+fn first_character(text: Str) -> Str {
+  if text.starts_with("&") {
+    end = text.skip(1, reference_chars)
+    if text.get(end) == ';' and html.unescape(text[..end + 1]).char_count() == 1 {
+      return text[..end + 1]
+    }
+  }
+
+  text.first_chars(1)
 }
 
 expect tokens(" (Žák, s.&nbsp;5a)") == ["(", "Žák", ",", "s", ".", "5a", ")"]
