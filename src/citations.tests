@@ -135,3 +135,17 @@ test "a word before the names stays, and changes nothing else" {
     }
   }
 }
+
+const teams: List<Text> = [
+  "Novák, Jan (2019)",
+  "Novák, Jan; Malá, Eva (2019)",
+  "Novák, Jan; Černá, Eva; Bílý, Ivo (2019)",
+]
+
+test "a label that names a coauthor isn't accepted for a work of one author" {
+  expect relabeled_as("Novák s Malou (2019)", teams) fails Refusal { .. }
+}
+
+test "et al. isn't added to a label that has it without its period" {
+  expect relabeled_as("Novák et al 2019", teams.reversed()) fails Refusal { .. }
+}
