@@ -149,3 +149,34 @@ test "a label that names a coauthor isn't accepted for a work of one author" {
 test "et al. isn't added to a label that has it without its period" {
   expect relabeled_as("Novák et al 2019", teams.reversed()) fails Refusal { .. }
 }
+
+const ways_to_go_on = """
+  a Malá|s Malou|se Svobodou|spolu s Malou|společně se Svobodou|s E. Malou|und Müller|*s Malou*
+  et al.|et al|et. al.|et alii|*et al*|etal.|a kol.|a kol|aj.|aj|ad.|a spol.|a kolektiv|a další
+  a jiní|s kolegy|se spolupracovníky|se svými kolegy|a jeho tým|a spoluautoři|P.|Petr|Svobodová
+  """
+
+test "whatever a label says of its authors, it's refused or ends up saying just who they are" {
+  key = each(0..3)
+  entries = [teams[key]] + teams.filter(team => team != teams[key])
+  names = ["Novák", "Novák a Malá", "Novák et al."][key]
+  for way in ways_to_go_on.split_in(ascii_set("|\n")) {
+    label = relabeled_as("Novák {way} (2019)", entries) catch _ { continue }
+    expect label.replace("a kol.", "et al.").replace("aj.", "et al.") == "{names} (2019)"
+  }
+}
+
+test "words that name nobody may come between the names and the year" {
+  label = each(
+    "Novák se domnívá (2019)",
+    "Novák s tím nesouhlasí (2019)",
+    "Novák a jeho studie (2019)",
+    "Novák dalším pokusem (2019)",
+    "Novák (ed.) 2019",
+    "Novák v Praze (2019)",
+    "Novák *Města* (2019)",
+    "Novákova Města (2019)",
+  )
+
+  expect relabeled_as(label, teams) == label
+}
