@@ -18,6 +18,7 @@
 
 ## Other rules that a user would notice
 - Labels are "Novák", "Novák a Malá" and, from three authors, "Novák et al.". A label that already has "a kol." keeps it, and keeps its separators while its list of names is unchanged.
+- A label is refused if it goes on with coauthors in another way, as in "Novák s Malou", "Novák s kolegy" or "Novák et al" without its period. So is "Novák P.", or another capitalized word right after a surname that has no ending.
 - Only works of the same year clash. Initials are tried first, then coauthors, then suffixes. Uncited entries count, since a reader can find them.
 - A person gets all their initials or none, and Chrudoš's is "Ch.". An ordinary space follows new initials. A first name that's spelled out in the link stays, in place of its initial.
 - Surnames are the same whatever their case, their kind of apostrophe or hyphen, or their soft hyphens.

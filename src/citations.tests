@@ -162,7 +162,8 @@ test "whatever a label says of its authors, it's refused or ends up saying just 
   names = ["Novák", "Novák a Malá", "Novák et al."][key]
   for way in ways_to_go_on.split_in(ascii_set("|\n")) {
     label = relabeled_as("Novák {way} (2019)", entries) catch _ { continue }
-    expect label.replace("a kol.", "et al.").replace("aj.", "et al.") == "{names} (2019)"
+    is_et_al = way is "a kol." | "aj." | "etal."  // These keep their spelling.
+    expect label == "{if is_et_al { names.replace("et al.", way) } else { names }} (2019)"
   }
 }
 

@@ -32,8 +32,7 @@ fn letters_of(initials: Str) -> Text {
 // "Nováka" may be a genitive or an accusative, so it doesn't say which case a coauthor needs.
 pub fn uninflected_coauthors(before: Wording, after: Wording, reference: Reference) -> Text? {
   first = try before.names.first()
-  is_in_sentence = before.middle.has('(')
-    or words.name_key(first.surname) != words.name_key(reference.authors[0].surname)
+  is_in_sentence = before.middle.has('(') or first.is_inflected(reference.authors[0])
   if not is_in_sentence or after.names.size <= before.names.size { return none }
 
   added = after.names[before.names.size..].map(name => name.surname)

@@ -1,5 +1,6 @@
 // Takes a citation's label apart. Its key has already said which names to look for.
 import unicode
+import ./coauthors
 import ./inflection { Forms }
 import ./pages
 import ./references { Author, Reference }
@@ -9,6 +10,7 @@ import ./years { Year }
 
 pub table Problem | message: Str {
   wrong_names     | "the names don't match the entry's authors"
+  other_et_al     | "write \"et al.\" or \"a kol.\" for the other authors"
   no_year         | "the entry's year has to be inside the link"
   joined_pages    | "put a space between the year and its pages"
 }
@@ -27,13 +29,15 @@ pub fn parse(label: Str, reference: Reference, forms: Forms) -> Wording {
   rest = skip_et_al(after_names) else after_names
   year = choose_year(rest, reference.year.name) else fail Problem.no_year
   middle = rest[..year.start]
+  more = more_authors(names, middle, reference.authors)
   has_other_names = if names.is_empty() {
     rest.size < after_names.size or middle.char_list().any(unicode.is_upper)
   } else {
-    continues_names(middle, reference.authors, forms)
+    more == :named or has_stray_names(middle, reference.authors, forms)
   }
 
   if has_other_names { fail Problem.wrong_names }
+  if more == :unnamed { fail Problem.other_et_al }
   if pages.begin(rest[year.suffix_start..]) { fail Problem.joined_pages }
 
   Wording {
@@ -168,12 +172,14 @@ fn skip_et_al(text: Str) -> Str? {
   none
 }
 
-// Returns true if the words before the year have names that couldn't be read as part of the list.
-fn continues_names(middle: Str, authors: [Author], forms: Forms) -> Bool {
-  if skip_separator(middle.trim_start_chars(emphasis)) is some(next) {
-    if words.is_capitalized(next.trim_start_chars(emphasis)) { return true }
-  }
+// Says whether the `text` after `names` goes on with authors who couldn't be read as part of them.
+fn more_authors(names: [Name], text: Str, authors: [Author]) -> coauthors.More {
+  last = names.last() else return :nobody
+  coauthors.after_names(text, last.is_inflected(authors[names.size - 1]))
+}
 
+// Returns true if the words before the year have "et al." or one of the authors among them.
+fn has_stray_names(middle: Str, authors: [Author], forms: Forms) -> Bool {
   words.starts(middle).any(start => {
     text = middle[start..]
     skip_et_al(text) is not none

@@ -14,6 +14,10 @@ pub data Name {
   surname: Text,
 }
 
+pub fn Name.is_inflected(self, author: Author) -> Bool {
+  words.name_key(@surname) != words.name_key(author.surname)
+}
+
 // The comments show the parts of "viz Novákova a kol. studie (2019b, s. 15)".
 pub data Wording {
   lead: Text,         // "viz "
