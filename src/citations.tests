@@ -181,3 +181,11 @@ test "words that name nobody may come between the names and the year" {
 
   expect relabeled_as(label, teams) == label
 }
+
+test "names outside the link that lead to another entry are refused" {
+  (names, key) = each(("Novák", 1), ("Novák a Malá", 0))
+  message = "[2019] ({key}): the year alone is unclear here, so put the names inside the link"
+  expect repair(article_of("{names} ([2019](#ref-{key}))", teams), czech()) fails Refusal {
+    problems: [Remark { line: 1, message }],
+  }
+}
