@@ -6,6 +6,7 @@ import ./doubts
 import ./further_works
 import ./inflection { Forms }
 import ./labels { Byline }
+import ./mentions { Verdict }
 import ./pages
 import ./remarks { Remark, Report }
 import ./wording_parser
@@ -153,15 +154,10 @@ fn relabel_series(
   }
 
   first = series[0]
-  reference = bibliography.entries[first.entry].reference
-  if not first.has_names()
-      and doubts.unnamed_author(first.citation.before, reference, forms) is some(message) {
-    report.warnings.push(remark(first.citation, message))
-  }
-
+  prose = first.citation.before + first.wording.middle
   names = series_names(series, bibliography)
   no_names = Byline { people: [] }
-  var citations = List<Citation>()
+  var citations = List<Citation>(), has_warned = false
   for at, reading in series {
     invariant citations.size == at
 
@@ -173,9 +169,20 @@ fn relabel_series(
       every done in series[..at] { bibliography.identifies(names, done.entry) }
     }
 
-    if not reading.has_names() and not can_go_without_names(reading, first, names, bibliography) {
+    verdict: Verdict = if first.has_names() {
+      :same
+    } else {
+      mentions.verdict(prose, reading.entry, bibliography, forms)
+    }
+
+    is_clear = reading.has_names() or can_go_without_names(reading, first, names, bibliography)
+    reference = bibliography.entries[reading.entry].reference
+    if not is_clear or verdict == :other_entry {
       message = "the year alone is unclear here, so put the names inside the link"
       report.problems.push(remark(reading.citation, message))
+    } else if not has_warned and doubts.names_in_prose(verdict, reference) is some(message) {
+      report.warnings.push(remark(reading.citation, message))
+      has_warned = true
     }
 
     shown = if reading.has_names() { names } else { no_names }

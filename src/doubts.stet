@@ -2,6 +2,7 @@
 import unicode
 import ./inflection { Forms }
 import ./labels { Byline, Work }
+import ./mentions { Verdict }
 import ./references { Reference }
 import ./wordings { Wording }
 import ./words
@@ -57,14 +58,18 @@ pub fn repeated_first_name(
   "\"{word}\" is repeated by the initials, so move it inside the link"
 }
 
-// A year by itself relies on `prose`, the text since the last citation, to name its author.
-pub fn unnamed_author(prose: Str, reference: Reference, forms: Forms) -> Text? {
+// A year by itself relies on the prose before it to name its authors.
+pub fn names_in_prose(verdict: Verdict, reference: Reference) -> Text? {
   surname = reference.authors[0].surname
-  if words.starts(prose).any(start => forms.skip(prose[start..], surname) is not none) {
-    return none
+  doubt: Text = match verdict {
+    :same => return none
+    :unnamed => "the text before it doesn't name {surname}"
+    :other_coauthors | :other_entry =>
+      "the text before it doesn't give {surname} the entry's coauthors"
+    :beside(name) => "the text before it names {name} too"
   }
 
-  "the text before it doesn't name {surname}, so check that it's clear whose work this is"
+  "{doubt}, so check that it's clear whose work this is"
 }
 
 // "Vaňka" is a case of Vaněk, but also a surname of its own.

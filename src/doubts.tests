@@ -73,3 +73,18 @@ test "a preposition before the link doesn't repeat an initial" {
   ])
   expect repair(text, czech()).warnings == []
 }
+
+test "a year whose coauthors aren't the entry's, or that follows someone else's name" {
+  advice = "so check that it's clear whose work this is"
+  expect doubts_in("{each("Vaňka a Malá", "Vaňka a kol.")} ([2019](#ref-2))")
+    == ["the text before it doesn't give Vaňka the entry's coauthors, {advice}"]
+  expect doubts_in("{each("Žák a Vaňka", "Vaňku opravil Žák")} ([2019](#ref-2))")
+    == ["the text before it names Žák too, {advice}"]
+}
+
+test "names outside the link have to suit each year of their series" {
+  entries = ["Žák; Malá; Bílý (2018)", "Žák; Černá; Bílý (2019)"]
+  text =
+    article_of("Žák, Malá a Bílý ([2018](#ref-0),\n[2019](#ref-1), [2019: 5](#ref-1))", entries)
+  expect repair(text, czech()).warnings.map(warning => warning.line) == [2]
+}

@@ -69,7 +69,7 @@ fn find_names(label: Str, authors: [Author], forms: Forms) -> (Str, List<Name>, 
 }
 
 // Reads as many of the authors as the text begins with.
-fn read_names(text: Str, authors: [Author], forms: Forms) -> (List<Name>, Str) {
+pub fn read_names(text: Str, authors: [Author], forms: Forms) -> (List<Name>, Str) {
   claim spelling(result.0) + result.1.bytes == text.bytes
 
   var names = List<Name>(), rest = text
@@ -173,7 +173,7 @@ fn skip_et_al(text: Str) -> Str? {
 }
 
 // Says whether the `text` after `names` goes on with authors who couldn't be read as part of them.
-fn more_authors(names: [Name], text: Str, authors: [Author]) -> coauthors.More {
+pub fn more_authors(names: [Name], text: Str, authors: [Author]) -> coauthors.More {
   last = names.last() else return :nobody
   coauthors.after_names(text, last.is_inflected(authors[names.size - 1]))
 }

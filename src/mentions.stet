@@ -1,0 +1,84 @@
+// Reads the authors that the prose names before a link. Nothing there is ever rewritten, so it has
+// to be right already.
+import ./bibliography { Bibliography }
+import ./inflection { Forms }
+import ./labels { Byline }
+import ./markdown { Source }
+import ./references { Reference }
+import ./wording_parser
+import ./wordings { Name }
+import ./words
+
+// What the prose before a lone year says of its entry's authors.
+pub type Verdict =
+  | same
+  | unnamed
+  | other_coauthors
+  | other_entry   // They're exactly the authors of another entry of that year.
+  | beside(Text)  // This name is the first author of another entry of that year.
+
+// `cited` is a position in the bibliography.
+pub fn verdict(markup: Str, cited: Int, bibliography: Bibliography, forms: Forms) -> Verdict {
+  prose = markdown.without_html(Source(markup).visible).replace("*", "").replace("_", "")
+  mention = last_mention(prose, bibliography.entries[cited].reference, forms) else return :unnamed
+  others = others_of_year(cited, bibliography)
+  if not mention.fits {
+    first_surname = bibliography.works[cited].byline.people[0].surname
+    namesakes = others.filter(other => words.name_key(other.authors[0].surname) == first_surname)
+    fits_another = namesakes.any(other => last_mention(prose, other, forms)?.fits == true)
+    return if fits_another { :other_entry } else { :other_coauthors }
+  }
+
+  name = last_name_in(prose[mention.end..]) else name_joined_to(prose[..mention.start])
+  if name is some(word) and others.any(other => forms.skip(word, other.authors[0].surname) == "") {
+    return :beside(word)
+  }
+
+  :same
+}
+
+fn others_of_year(cited: Int, bibliography: Bibliography) -> List<Reference> {
+  var others = List<Reference>()
+  for at, work in bibliography.works {
+    if at != cited and work.year == bibliography.works[cited].year {
+      others.push(bibliography.entries[at].reference)
+    }
+  }
+
+  others
+}
+
+// Names at `start..end` that begin with an entry's first author. `fits` says that a label of the
+// entry could have them.
+data Mention { start: Int, end: Int, fits: Bool }
+
+fn last_mention(prose: Str, reference: Reference, forms: Forms) -> Mention? {
+  var start = 0, end = 0, names = List<Name>()
+  for at in words.starts(prose) {
+    if at < end { continue }
+    (found, rest) = wording_parser.read_names(prose[at..], reference.authors, forms)
+    if found.is_empty() { continue }
+    start = at
+    end = prose.size - rest.size
+    names = found
+  }
+
+  if names.is_empty() { return none }
+  after = prose[end..]
+  more = wording_parser.more_authors(names, after, reference.authors)
+  authors = reference.work().byline
+  shown = Byline { people: authors.people[..names.size], et_al: more == :unnamed }
+  Mention { start, end, fits: more != :named and labels.fits(shown, authors) }
+}
+
+// Finds the Svoboda of "navazuje Svoboda (".
+fn last_name_in(text: Str) -> Str? {
+  word = try words.tokens(text).last_where(token => token != "(")
+  if words.is_capitalized(word) { word } else { none }
+}
+
+// Finds the Malá of "Malá a ".
+fn name_joined_to(text: Str) -> Str? {
+  [.., word, "a" | "and" | "&" | "–"] = words.tokens(text) else return none
+  if words.is_capitalized(word) { word } else { none }
+}
