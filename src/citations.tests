@@ -189,3 +189,25 @@ test "names outside the link that lead to another entry are refused" {
     problems: [Remark { line: 1, message }],
   }
 }
+
+test "a right year isn't replaced by another number of its entry" {
+  (label, entry) = each(
+    ("Novák 2019", "Novák, Jan ([1925] 2019)"),
+    ("Novák et al. 2019", "Novák, Jan; Malá, Eva; Forum 2000 (2019)"),
+  )
+
+  expect relabeled_as(label, [entry]) == label
+}
+
+test "a full date isn't a range of years" {
+  expect relabeled_as("Novák 2019", ["Novák, Jan (2019-05-12)"]) fails Refusal { .. }
+}
+
+test "the year of a first edition isn't overwritten" {
+  expect relabeled_as("Novák [1925] {each(2018, 2019)}", ["Novák, Jan (2019)"])
+    == "Novák [1925] 2019"
+}
+
+test "Ed is a first name" {
+  expect relabeled_as("Novák 2019", ["Novák, Ed (2019)", "Novák, Jan (2019)"]) == "E. Novák 2019"
+}
