@@ -49,3 +49,32 @@ test "refuses what it would misread" {
 
   expect summary(text) fails :bad_author
 }
+
+// Each is how an author is written, and then how they should be read.
+const authors: List<(Text, Text)> = [
+  ("Novák, Jan", "J. Novák"),
+  ("Novák, Ed", "E. Novák"),
+  ("Novák, Ed, Ed.", "E. Novák"),
+  ("Novák, J., ml.", "J. Novák"),
+  ("Novák (ed.)", "Novák"),
+  ("Forum 2000", "Forum 2000"),
+  ("Rok 1968 v obrazech", "Rok 1968 v obrazech"),
+]
+
+const ways_to_date: List<Text> = [
+  " (2019)",
+  " [2019]",
+  ". 2019",
+  " (2019 [1925])",
+  " ([1925] 2019)",
+  " (\\[1925\\] 2019b)",
+  " (2019, 12. května)",
+]
+
+test "any authors and any way to write the year read back" {
+  (first, separator, second) = (each(authors), each("; ", " – "), each(authors))
+  for year in ways_to_date {
+    expect summary("{first.0}{year}. Rok 1848.") == "{first.1} 2019"
+    expect summary("{first.0}{separator}{second.0}{year}.") == "{first.1}|{second.1} 2019"
+  }
+}
