@@ -26,6 +26,7 @@
 - An entry that gives no first name, or ends with "et al.", could be any of its namesakes, so they get suffixes.
 - Suffixes run a to z, then aa. There's no suffix ch. After a word they take a hyphen: "v tisku-a".
 - A label's year or initials are corrected from its entry, with a warning.
+- In "[1925] 2019" and "2019 [1925]", the year in brackets is a first edition's, and the other one counts. An entry with a date such as 2019-05-12 is refused.
 - A number after "s.", "str.", "§" or the like is a page, and so is the rest of its list, so "Novák, s. 2019" is refused for having no year, and "Novák 2019s. 5" for its missing space. A number after a colon is a page too, unless it's the entry's year right after the names.
 - A link holds one work. It's refused if it also has another year in which its first author's surname has an entry, a name and a year after its own year, or a second suffix, as in "2019a, b". A number right after "s." or a colon doesn't count, and nor does a year in square brackets.
 - In "Novák 2018, 2019", the first citation shows whatever either year needs. If the names are outside the link and would need additions, the article is refused. So it is if the names don't identify the later work, or spell out a first name that isn't its author's. A series ends at a blank line, a closing parenthesis or any word but a conjunction or a mark of pages.

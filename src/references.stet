@@ -23,6 +23,7 @@ pub data Reference { authors: List<Author>, et_al: Bool, year: Year }
 
 pub table Problem | message: Str {
   no_year         | "expected its authors and then a year, as in \"Novák, Jan (2019)\""
+  full_date       | "write the year by itself, as in \"(2019, 12. května)\""
   bad_author      | "expected only authors before the year, as in \"Novák, Jan; Malá, Eva (2019)\""
 }
 
@@ -49,8 +50,12 @@ pub fn Reference.work(self) -> Work {
 
 pub fn parse(text: Str, alphabet: Alphabet) -> Reference {
   found = years.find_all(text)
-  year = found.first_where(year => can_end_authors(text[..year.start])) else fail Problem.no_year
-  head = plain(text[..year.start]).trim_end_chars(ascii_set(" ([,.:"))
+  year = found.first_where(year => ends_authors(year, text)) else fail Problem.no_year
+  if year.is_range() and text.bytes[year.end..] is ['-' | '/', '0'..='9', ..] {
+    fail Problem.full_date
+  }
+
+  head = plain(text[..year.lead_start]).trim_end_chars(ascii_set(" ([\\,.:"))
   before_et_al = et_al_phrases.filter_map(phrase => head.strip_suffix(" {phrase.trim_suffix(".")}"))
   names = (before_et_al.first() else head).trim_suffix(",").replace(" – ", ";")
   Reference {
@@ -61,8 +66,22 @@ pub fn parse(text: Str, alphabet: Alphabet) -> Reference {
 }
 
 // The number in "Forum 2000" isn't a year, since it follows neither punctuation nor a first name.
-fn can_end_authors(head: Str) -> Bool {
-  head.has(',') or plain(head).bytes.last() is some('(' | '[' | '.' | ':')
+// The one in "Novák, Jan; ČSÚ 2019: Města" is, since the title comes next.
+fn ends_authors(year: Year, text: Str) -> Bool {
+  if year.is_first_edition { return false }
+  head = plain(text[..year.lead_start]).replace(" – ", ";")
+  last_author = head.cut_last(';').1 else head
+  last_author.has(',')
+    or head.bytes.last() is some('(' | '[' | '\\' | '.' | ':')
+    or (head.has(',') and begins_title(text[year.end..]))
+}
+
+fn begins_title(text: Str) -> Bool {
+  match words.tokens(text) {
+    [] | ["." | ":" | ","] => true
+    ["." | ":" | ",", next, ..] => years.find_all(next).is_empty()
+    else => false
+  }
 }
 
 // Drops emphasis, and leaves one ordinary space between words.
@@ -77,7 +96,9 @@ fn parse_author(text: Str, alphabet: Alphabet) -> Author {
   without_brackets = text.split_in(ascii_set("[]\\")).join("")
   var name = without_brackets.trim().trim_prefix("a ").trim_prefix("and ").trim_prefix("& ")
   for role in roles {
-    name = name.trim_suffix(" ({role}.)").trim_suffix(".").trim_suffix(", {role}")
+    name = name.trim_suffix(" ({role}.)").trim_suffix(".")
+    is_first_name = role == "Ed" and name.count(",") == 1
+    if not is_first_name { name = name.trim_suffix(", {role}") }
   }
 
   (surname, given_names) = name.cut(',')

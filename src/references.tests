@@ -1,7 +1,7 @@
 import ./alphabet { czech }
 
 fn summary(text: Str) -> Text {
-  reference = parse(text, czech())
+  reference = parse(markdown.Source(text).visible, czech())
   names = reference.authors.map(author => {
     (author.given.map(given => given.initial) + [author.surname]).join(" ")
   })
@@ -26,6 +26,10 @@ expect summary("Masaryk, T.G.; Sartre, Jean-Paul (1938)") == "T. G. Masaryk|J.-P
 expect summary("Dijk, Christian van; Sartre, J.-P. (b.r.)") == "Ch. Dijk|J.-P. Sartre b. r."
 expect summary("Ban, Ki-moon (2019)") == "K. Ban 2019"
 expect summary("Forum 2000. 2019. Zpráva.") == "Forum 2000 2019"
+
+expect summary("Novák, Jan; ČSÚ 2019{each("", ".", ": Města. Praha, 2020.")}")
+  == "J. Novák|ČSÚ 2019"
+
 expect summary("Novák, Jan a kol. 2019.") == "J. Novák|+ 2019"
 expect summary("Novák, J., et al. (2019)") == "J. Novák|+ 2019"
 

@@ -193,13 +193,15 @@ fn has_stray_names(middle: Str, authors: [Author], forms: Forms) -> Bool {
 fn choose_year(text: Str, entry_year: Str) -> Year? {
   found = years.find_all(text).filter(year => not pages.may_come_after(text[..year.start]))
   found.first_where(year => year.name == entry_year and is_in_place(year, text))
-    else found.first_where(
-      year => year.name == entry_year or (is_in_place(year, text) and not year.is_range())
-    )
+    else found.first_where(year => year.name == entry_year or may_be_out_of_date(year, text))
+}
+
+fn may_be_out_of_date(year: Year, text: Str) -> Bool {
+  is_in_place(year, text) and not year.is_range() and not year.is_first_edition
 }
 
 // A year belongs right after the names or an opening parenthesis.
 fn is_in_place(year: Year, text: Str) -> Bool {
-  before = text[..year.start].replace("&nbsp;", " ")
+  before = text[..year.lead_start].trim_end_chars(ascii_set("[\\")).replace("&nbsp;", " ")
   before.ends_with("(") or (words.starts(before).is_empty() and not before.has(':'))
 }

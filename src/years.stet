@@ -10,8 +10,17 @@ const digits = ascii_set_where(c => c is '0'..='9')
 const suffix_letters = ascii_set_where(c => c is 'a'..='z')
 
 // A year is at `start..suffix_start`, and its suffix runs from there to `end`. `name` is the same
-// whichever spaces or dash it's written with.
-pub data Year { name: Text, start: Int, suffix_start: Int, end: Int }
+// whichever spaces or dash it's written with. In "[1925] 2019", the first year is a first
+// edition's, and the second one's `lead_start` is where the first begins. Otherwise that's the same
+// as `start`.
+pub data Year {
+  name: Text,
+  lead_start: Int,
+  start: Int,
+  suffix_start: Int,
+  end: Int,
+  is_first_edition: Bool = false,
+}
 
 pub fn Year.is_range(self) -> Bool { @name.contains("–") }
 
@@ -24,8 +33,16 @@ pub fn find_all(text: Str) -> List<Year> {
     (name, after_year) = read_year(text[start..]) else continue
     rest = skip_suffix(after_year, joiner(name))
     if words.starts_with_word(rest) { continue }
+
+    var lead_start = start
+    if edit found.last() is some(previous) and closes_brackets(text[previous.end..start]) {
+      previous.is_first_edition = true
+      lead_start = previous.start
+    }
+
     found.push(Year {
       name,
+      lead_start,
       start,
       suffix_start: text.size - after_year.size,
       end: text.size - rest.size,
@@ -33,6 +50,12 @@ pub fn find_all(text: Str) -> List<Year> {
   }
 
   found
+}
+
+// The bracket may be escaped, and then `markdown.Source` shows it as a backslash.
+fn closes_brackets(gap: Str) -> Bool {
+  rest = gap.trim_start_chars(ascii_set("]\\"))
+  rest.size < gap.size and words.skip_spaces(rest).is_empty()
 }
 
 // Reads 2019, 1990–1995, 1990/91 or "b. r.". Returns its name and the text that's left.
