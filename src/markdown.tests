@@ -43,3 +43,6 @@ test "a comment doesn't end a list, and is never cut in two" {
 }
 
 expect Source("- a\nb\nc").lists() == [[Item { start: 0, end: 7, unindented: 4 }]]
+
+expect Source("[^1]: O`Neill [a](#ref-a)\n[^2]: O`Hara").visible.contains("#ref-a")
+expect Source("1. ~~~\n   ~~~\n\n[a](#ref-a)").visible.contains("#ref-a")
