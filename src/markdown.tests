@@ -46,3 +46,41 @@ expect Source("- a\nb\nc").lists() == [[Item { start: 0, end: 7, unindented: 4 }
 
 expect Source("[^1]: O`Neill [a](#ref-a)\n[^2]: O`Hara").visible.contains("#ref-a")
 expect Source("1. ~~~\n   ~~~\n\n[a](#ref-a)").visible.contains("#ref-a")
+
+// `opening` begins a block, and `indent` begins each of its further lines. A block that holds only
+// one line has none.
+table Block     | opening: Str | indent: Str? {
+  paragraph     | "\n"         | ""
+  heading       | "# "         | none
+  bullet        | "- "         | "  "
+  nested        | "  * "       | "    "
+  numbered      | "1. "        | "   "
+  long_list     | "12) "       | "    "
+  quotation     | "> \n> "     | "> "
+  quoted_bullet | "> - "       | ">   "
+  footnote      | "[^1]: "     | "    "
+  table_row     | "| "         | none
+}
+
+fn shows_link(text: Str) -> Bool { Source(text).visible.contains("#ref-") }
+
+test "a backtick never hides a link by reaching into another block" {
+  (first, second) = (each(Block.all), each(Block.all))
+  expect shows_link("{first.opening}O`Neill [a](#ref-a)\n{second.opening}O`Hara")
+  if first.indent is none {
+    expect shows_link("{first.opening}O`Neill\n[a](#ref-a) O`Hara")
+  }
+}
+
+test "code hides the links in its own block, and none after it" {
+  (block, fence) = (each(Block.all), each("`", "```", "~~~"))
+  indent = block.indent else return
+  code = "{block.opening}{fence}\n{indent}[a](#ref-a)\n{indent}{fence}"
+  expect not shows_link(code)
+  expect shows_link("{code}\n\n[a](#ref-a)")
+}
+
+test "a fence ends with its quotation, and a quotation inside one doesn't end it" {
+  expect shows_link("> ```\n> code\n\n[a](#ref-a)")
+  expect not shows_link("```\n> ```\n\n[a](#ref-a)\n```")
+}
