@@ -16,6 +16,8 @@ spec fn is_kept_or_hidden(byte: u8, shown: u8) -> Bool {
 pub data Item { start: Int, end: Int, unindented: Int? = none }
 
 const markup = ascii_set("\\`~<")
+const margin = ascii_set(" \t>")
+const digits = ascii_set_where(c => c is '0'..='9')
 
 pub fn Source.new(text: Str) -> Source {
   var visible = ""
@@ -46,10 +48,12 @@ fn code_size(text: Str, at: Int) -> Int? {
   if rest[0] is not '`' | '~' { return none }
 
   fence = run_at_start(rest)
-  if fence.size >= 3 and begins_line(text, at) and not rest[fence.size..].cut('\n').0.has('`') {
-    fenced_size(rest, fence)
+  line_start = (text[..at].cut_last('\n').1 else text[..at]).trim_prefix("\u{feff}")
+  content = after_markers(line_start)
+  if fence.size >= 3 and content.is_empty() and not rest[fence.size..].cut('\n').0.has('`') {
+    fenced_size(rest, fence, is_quoted: line_start.has('>'))
   } else if rest[0] == '`' {
-    span_size(rest, fence)
+    span_size(if is_one_line_block(content) { rest.cut('\n').0 } else { rest }, fence)
   } else {
     none
   }
@@ -59,17 +63,36 @@ fn run_at_start(text: Str) -> Str {
   text[..text.bytes.find_where(b => b != text[0]) else text.size]
 }
 
-fn begins_line(text: Str, at: Int) -> Bool {
-  before = text[..at].trim_end_chars(ascii_set(" \t>-*+"))
-  before.is_empty() or before.ends_with("\n")
+// Skips what puts a line in a quotation, a list or a footnote.
+fn after_markers(line: Str) -> Str {
+  var rest = line.trim_start_chars(margin)
+  while after_marker(rest) is some(after) { rest = after.trim_start_chars(margin) }
+  rest
 }
 
-fn fenced_size(text: Str, fence: Str) -> Int {
+// Skips the "- ", "1. " or "[^1]: " with which an item or a footnote begins.
+fn after_marker(text: Str) -> Str? {
+  if text.starts_with("[^") { return (try text.cut(']').1).strip_prefix(":") }
+  size = text.skip(0, digits)
+  is_marker = if size == 0 {
+    text.bytes is ['-' | '*' | '+', ' ' | '\t', ..]
+  } else {
+    text.bytes[size..] is ['.' | ')', ' ' | '\t', ..]
+  }
+
+  if is_marker { text[size + 2..] } else { none }
+}
+
+// That's a heading, or a row of a table.
+fn is_one_line_block(content: Str) -> Bool { content.bytes is ['#' | '|', ..] }
+
+fn fenced_size(text: Str, fence: Str, is_quoted: Bool) -> Int {
   var end = text.bytes.find_or_end('\n')
   while end < text.size {
     line = text[end + 1..].cut('\n').0
+    if is_quoted and not line.trim_start().starts_with(">") { break }
     end += 1 + line.size
-    content = line.trim_chars(ascii_set(" \t\r>"))
+    content = (if is_quoted { line.trim_start_chars(margin) } else { line }).trim()
     if content.starts_with(fence) and content == run_at_start(content) { break }
   }
 
@@ -94,7 +117,8 @@ fn span_size(text: Str, ticks: Str) -> Int {
 }
 
 fn ends_paragraph(line: Str) -> Bool {
-  line.is_blank() or has_bullet(line) or line.starts_with("#")
+  content = line.trim_start_chars(margin)
+  content.is_blank() or after_marker(content) is not none or is_one_line_block(content)
 }
 
 // Returns the items of each bulleted list at the left margin.
