@@ -69,3 +69,7 @@ test "suffixes run through all the lists" {
   expect bibliography.entries.map(entry => "{entry.key} {entry.suffix}")
     == ["z a", "adam ", "a b", "b c"]
 }
+
+test "a link's address isn't part of the title" {
+  expect_order(["Žák (2019). [Města](https://example.org).", "Žák (2019). Města a lidé."])
+}
