@@ -73,3 +73,25 @@ test "suffixes run through all the lists" {
 test "a link's address isn't part of the title" {
   expect_order(["Žák (2019). [Města](https://example.org).", "Žák (2019). Města a lidé."])
 }
+
+// Each has a ^ where the title goes.
+const markups: List<Text> = [
+  "^",
+  "*^*",
+  "<cite>^</cite>",
+  "&bdquo;^&ldquo;",
+  "[^](https://example.org/z_(1)_z \"Z\")",
+  "[^][z]",
+  "<a href=\"https://example.org\">^</a>",
+  "<!-- z > y -->^",
+]
+
+test "markup never changes the order of titles" {
+  (first, second) = (each(markups), each(markups))
+  for (earlier, later) in [("Města", "Města a lidé"), ("A < B", "A < C > A"), ("Hrady", "Města")] {
+    expect_order([
+      "Žák (2019). {first.replace("^", earlier)}. Praha.",
+      "Žák (2019). {second.replace("^", later)}. Brno.",
+    ])
+  }
+}
