@@ -33,7 +33,7 @@
 - A lone year belongs to the last names before it that begin with its first author. If those are exactly another entry's, as "Novák" is for a work of Novák and Malá, the article is refused. There's a warning if they differ in another way, if there are none, or if another first author of that year is joined to them or stands right before the link.
 - A warning also says when an inflected surname is another author's (Vaněk and Vaňka), and when new initials repeat a first name before the link.
 - Entries sort by each author's surname and first names, then by year, then by title. Undated works come first and forthcoming ones last. Ties keep their order.
-- Case and punctuation don't count in sorting. A letter that the alphabet lacks sorts with its base letter, or else after the alphabet. Numbers come last, by value.
+- Case, punctuation, markup and the addresses of links don't count in sorting. A letter that the alphabet lacks sorts with its base letter, or else after the alphabet. Numbers come last, by value.
 - Each list of entries, such as sources and literature, is sorted by itself. Suffixes run through all of them.
 - Blank lines and unindented comments between entries stay where they are, and indented ones move with their entry.
 - A citation inside an entry is repaired too, and counts as citing its work.

@@ -159,12 +159,43 @@ fn has_bullet(line: Str) -> Bool {
     and not line.trim_chars(ascii_set("-* \t\r")).is_empty()
 }
 
+// Drops comments and tags, and decodes references such as "&amp;". The < of "a < b" stays.
 pub fn without_html(text: Str) -> Text {
   var plain = "", rest = text
-  while rest.cut('<') is (before, some(tag)) and tag.cut('>').1 is some(after) {
+  while rest.cut('<') is (before, some(inside)) {
     plain.add(before)
-    rest = after
+    if after_tag(inside) is some(after) {
+      rest = after
+    } else {
+      plain.add("<")
+      rest = inside
+    }
   }
 
   html.unescape(plain + rest)
+}
+
+// `text` is what follows a <.
+fn after_tag(text: Str) -> Str? {
+  match text.bytes {
+    ['!', '-', '-', ..] => text.cut_text("-->").1
+    ['a'..='z' | 'A'..='Z' | '/', ..] => text.cut('>').1
+    else => none
+  }
+}
+
+// Drops the second part of each "[text](address)" and "[text][name]".
+pub fn without_link_targets(text: Str) -> Text {
+  var plain = "", depth = 0
+  for c in text.chars {
+    if c is '(' | '[' and (depth > 0 or plain.ends_with("]")) {
+      depth += 1
+    } else if depth == 0 {
+      plain.push_char(c)
+    } else if c is ')' | ']' {
+      depth -= 1
+    }
+  }
+
+  plain
 }
