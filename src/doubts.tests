@@ -88,3 +88,9 @@ test "names outside the link have to suit each year of their series" {
     article_of("Žák, Malá a Bílý ([2018](#ref-0),\n[2019](#ref-1), [2019: 5](#ref-1))", entries)
   expect repair(text, czech()).warnings.map(warning => warning.line) == [2]
 }
+
+test "an inflected coauthor who's someone else" {
+  entries = ["Žák; Vaněk (2019)", "Žák; Vaňka (2019)"]
+  warnings = repair(article_of("[Žáka a Vaňka (2019)](#ref-0)", entries), czech()).warnings
+  expect warnings[0].message.contains("Vaňka is also another author of 2019")
+}
