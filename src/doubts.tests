@@ -94,3 +94,24 @@ test "an inflected coauthor who's someone else" {
   warnings = repair(article_of("[Žáka a Vaňka (2019)](#ref-0)", entries), czech()).warnings
   expect warnings[0].message.contains("Vaňka is also another author of 2019")
 }
+
+test "each ending that two surnames share is warned of, wherever it's in the label" {
+  (surname, other, form, is_shared) = each(
+    ("Vaněk", "Vaňka", "Vaňka", true),
+    ("Vaněk", "Vaňka", "Vaňkovi", true),
+    ("Vaňka", "Vaněk", "Vaňkovi", true),
+    ("Vaněk", "Vaňka", "Vaněk", false),
+    ("Vaňka", "Vaněk", "Vaňka", false),
+    ("Nováková", "Novák", "Novákovou", false),
+    ("Novák", "Nováková", "Novákovou", true),
+    ("Novák", "Nováček", "Nováka", false),
+  )
+
+  for (authors, label) in [("^", "^"), ("^; Žák", "^ a Žáka"), ("Žák; ^", "Žáka a ^")] {
+    entries = [surname, other].map(name => authors.replace("^", name) + " (2019)")
+    text = article_of("[{label.replace("^", form)} (2019)](#ref-0)", entries)
+    warnings = repair(text, czech()).warnings.filter(warning => warning.line == 1)
+    expect warnings.size == if is_shared { 1 } else { 0 }
+    expect warnings.all(warning => warning.message.contains("{form} is also another author"))
+  }
+}
