@@ -266,7 +266,7 @@ fn relabel(
     doubts.other_initials(before, reference),
     doubts.uninflected_coauthors(before, after, reference),
     doubts.repeated_first_name(citation.before, after, reference, forms),
-    doubts.lookalike(after, shown, reference.year.name, bibliography.works),
+    doubts.lookalike(after, shown, reference, bibliography.works, forms),
   ] {
     if doubt is some(message) { report.warnings.push(remark(citation, message)) }
   }

@@ -72,16 +72,31 @@ pub fn names_in_prose(verdict: Verdict, reference: Reference) -> Text? {
   "{doubt}, so check that it's clear whose work this is"
 }
 
-// "Vaňka" is a case of Vaněk, but also a surname of its own.
-pub fn lookalike(after: Wording, shown: Byline, year: Str, works: [Work]) -> Text? {
-  written = (try after.names.first()).surname
-  var as_written = copy shown
-  as_written.people[0].surname = words.name_key(written)
-  if as_written == shown { return none }
+// "Vaňka" is a case of Vaněk but also a surname of its own, and "Vaňkovi" is a case of both.
+pub fn lookalike(
+  after: Wording,
+  shown: Byline,
+  reference: Reference,
+  works: [Work],
+  forms: Forms,
+) -> Text? {
+  for at, name in after.names {
+    if not name.is_inflected(reference.authors[at]) { continue }
+    own = shown.people[at].surname
+    for work in works {
+      if work.year != reference.year.name { continue }
+      other = work.byline.people.get(at) else continue
 
-  if not works.any(work => work.year == year and labels.fits(as_written, work.byline)) {
-    return none
+      // "Novákovou" could be a possessive of Novák, but a reader takes it for Nováková.
+      if other.surname == own or inflection.is_feminine_of(own, other.surname) { continue }
+
+      var as_read = copy shown
+      as_read.people[at].surname = other.surname
+      if labels.fits(as_read, work.byline) and forms.skip(name.surname, other.surname) == "" {
+        return "{name.surname} is also another author of {work.year}, so check that the sentence is clear"
+      }
+    }
   }
 
-  "{written} is also another author of {year}, so check that the sentence is clear"
+  none
 }

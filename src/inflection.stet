@@ -90,10 +90,17 @@ fn Forms.is_form(self, word: Str, name: Str) -> Bool {
 
 // Czech prose calls Judith Butler "Butlerová". But beside a Nováková, that isn't a form of Novák.
 fn Forms.is_feminine_form(self, word: Str, name: Str) -> Bool {
-  [name, name.trim_end_chars(ascii_set("aeo"))].any(stem => {
+  feminine_stems(name).any(stem => {
     feminine_endings.any(ending => word == stem + ending) and not @surnames.has("{stem}ová")
   })
 }
+
+// Both names are as `words.name_key` gives them.
+pub fn is_feminine_of(surname: Str, other: Str) -> Bool {
+  surname.strip_suffix("ová") is some(stem) and feminine_stems(other).has(stem)
+}
+
+fn feminine_stems(name: Str) -> List<Str> { [name, name.trim_end_chars(ascii_set("aeo"))] }
 
 fn has_ending(word: Str, name: Str) -> Bool {
   for paradigm in Paradigm.all {
