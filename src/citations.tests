@@ -211,3 +211,7 @@ test "the year of a first edition isn't overwritten" {
 test "Ed is a first name" {
   expect relabeled_as("Novák 2019", ["Novák, Ed (2019)", "Novák, Jan (2019)"]) == "E. Novák 2019"
 }
+
+test "an institution that's added to a label keeps its capitals" {
+  expect relabeled_as("Novák 2019", ["NOVÁK, Jan; ČSÚ (2019)"]) == "Novák a ČSÚ 2019"
+}
