@@ -215,3 +215,17 @@ test "Ed is a first name" {
 test "an institution that's added to a label keeps its capitals" {
   expect relabeled_as("Novák 2019", ["NOVÁK, Jan; ČSÚ (2019)"]) == "Novák a ČSÚ 2019"
 }
+
+test "an added name is spelled the same whether or not the bibliography is in capitals" {
+  (in_capitals, ordinary) = each(
+    ("MALÁ-BÍLÁ, Eva", "Malá-Bílá, Eva"),
+    ("O’NEILL, Eva", "O’Neill, Eva"),
+    ("McDONALD, Eva", "McDonald, Eva"),
+    ("van DIJK, Teun", "van Dijk, Teun"),
+    ("ČSÚ", "ČSÚ"),
+    ("Akademie věd ČR", "Akademie věd ČR"),
+  )
+
+  expect relabeled_as("Novák 2019", ["NOVÁK, Jan; {in_capitals} (2019)"])
+    == relabeled_as("Novák 2019", ["Novák, Jan; {ordinary} (2019)"])
+}
