@@ -23,6 +23,7 @@
 - A person gets all their initials or none, and Chrudoš's is "Ch.". An ordinary space follows new initials. A first name that's spelled out in the link stays, in place of its initial.
 - Surnames are the same whatever their case, their kind of apostrophe or hyphen, or their soft hyphens.
 - A name in a citation needs its capital letter, so "nového" isn't Nový. A capitalized word before the names, such as "Viz" or "Srv.", has to be outside the link.
+- Where the bibliography's surnames are in capitals and a label's aren't, an added coauthor's are lowered, unless the entry gives no first name, as for ČSÚ.
 - An entry that gives no first name, or ends with "et al.", could be any of its namesakes, so they get suffixes.
 - Suffixes run a to z, then aa. There's no suffix ch. After a word they take a hyphen: "v tisku-a".
 - A label's year or initials are corrected from its entry, with a warning.

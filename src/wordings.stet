@@ -128,17 +128,19 @@ fn initials_for(name: Name, author: Author, is_needed: Bool) -> Text {
   if is_right { name.initials } else { initials }
 }
 
-// A bibliography may have its surnames in capitals where the citations don't.
+// A bibliography may have its surnames in capitals where the citations don't. An institution's
+// capitals may be an abbreviation, so they stay.
 fn Wording.added_surname(self, author: Author, reference: Reference) -> Text {
-  if not is_in_capitals(reference.authors[0].surname)
+  if author.given.is_empty()
+      or not is_in_capitals(reference.authors[0].surname)
       or @names.any(name => is_in_capitals(name.surname)) {
     return author.surname
   }
 
-  var surname = "", is_in_word = false
+  var surname = "", follows_capital = false
   for c in author.surname.chars {
-    surname.push_char(if is_in_word { unicode.lower_char(c) } else { c })
-    is_in_word = words.is_word_char(c)
+    surname.push_char(if follows_capital { unicode.lower_char(c) } else { c })
+    follows_capital = words.is_word_char(c) and not unicode.is_lower(c)
   }
 
   surname
