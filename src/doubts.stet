@@ -86,6 +86,7 @@ pub fn lookalike(
     for work in works {
       if work.year != reference.year.name { continue }
       other = work.byline.people.get(at) else continue
+      if other.surname.first_chars(1) != own.first_chars(1) { continue }  // This only saves time.
 
       // "Novákovou" could be a possessive of Novák, but a reader takes it for Nováková.
       if other.surname == own or inflection.is_feminine_of(own, other.surname) { continue }

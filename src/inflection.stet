@@ -85,6 +85,8 @@ fn Forms.skip_inflected(self, text: Str, name: Str) -> Str? {
 fn has_capital(text: Str) -> Bool { text.char_list().any(unicode.is_upper) }
 
 fn Forms.is_form(self, word: Str, name: Str) -> Bool {
+  // No ending changes the first letter. This saves time, since most words are compared in vain.
+  if word.first_chars(1) != name.first_chars(1) { return false }
   word == name or stems(name).any(stem => has_ending(word, stem)) or @is_feminine_form(word, name)
 }
 
