@@ -190,3 +190,13 @@ test "how a surname is typed, in an entry or a label, changes neither its place 
     }
   }
 }
+
+test "a label with a title settles after a coauthor is added" {
+  expect_refused_or_settled(article_of("[Novákova Města (2019)](#ref-0)", ["Novák; Malá (2019)"]))
+}
+
+test "the number in a character reference isn't the year" {
+  prose = "[Novák&#8239;2019](#ref-0) [Novák&#8239;2018](#ref-0)"
+  repaired = repair(article_of(prose, ["Novák (2019)"]), czech())
+  expect repaired.text == article_of(prose.replace("2018", "2019"), ["Novák (2019)"])
+}
