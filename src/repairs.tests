@@ -133,9 +133,9 @@ test "a damaged article is refused, or repaired once and for all" (damages: [Dam
 const label_starts =
   "Novák|Nováka|Jan Novák|J. Novák|Novák et al.|Novák a Malá|".split('|').map(Text)
 
-const label_scraps =
-  " | (|)|, |: |; |.|-|*| a |b|[1925]|2018| 2019|2019a| b. r.|5| s. |S.| Malá| et al.".split('|')
-    .map(Text)
+const label_scraps = " | (|)|, |: |; |.|-|*| a |b|[1925]|2018| 2019|2019a| b. r.|5| s. |S.| Malá| et al.| Města| s Malou|&#8239;|&#8217;".split(
+  '|'
+).map(Text)
 
 const page = ", s. 2019,"
 
