@@ -14,7 +14,7 @@ const et_al_words = "et etal aj ad".words().map(Text)
 const team_words = "kol spol jiní jiných jinými".words().map(Text)
 const team_stems = "koleg kolektiv spolupracovn spoluauto další tým".words().map(Text)
 
-// `is_inflected` says that the last name has an ending. Then a title may follow, as in "Novákova
+// `is_inflected` says that the names have endings. Then a title may follow, as in "Novákova
 // Města".
 pub fn after_names(text: Str, is_inflected: Bool) -> More {
   tokens = words.tokens(text)

@@ -1,4 +1,5 @@
 // Takes a citation's label apart. Its key has already said which names to look for.
+import html
 import unicode
 import ./coauthors
 import ./inflection { Forms }
@@ -174,8 +175,9 @@ fn skip_et_al(text: Str) -> Str? {
 
 // Says whether the `text` after `names` goes on with authors who couldn't be read as part of them.
 pub fn more_authors(names: [Name], text: Str, authors: [Author]) -> coauthors.More {
-  last = names.last() else return :nobody
-  coauthors.after_names(text, last.is_inflected(authors[names.size - 1]))
+  // This goes by the first name, since a coauthor may have been added without an ending.
+  first = names.first() else return :nobody
+  coauthors.after_names(text, first.is_inflected(authors[0]))
 }
 
 // Returns true if the words before the year have "et al." or one of the authors among them.
@@ -202,6 +204,6 @@ fn may_be_out_of_date(year: Year, text: Str) -> Bool {
 
 // A year belongs right after the names or an opening parenthesis.
 fn is_in_place(year: Year, text: Str) -> Bool {
-  before = text[..year.lead_start].trim_end_chars(ascii_set("[\\")).replace("&nbsp;", " ")
+  before = html.unescape(text[..year.lead_start].trim_end_chars(ascii_set("[\\")))
   before.ends_with("(") or (words.starts(before).is_empty() and not before.has(':'))
 }

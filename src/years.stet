@@ -30,6 +30,7 @@ pub fn find_all(text: Str) -> List<Year> {
   var found = List<Year>()
   for start in words.starts(text) {
     if found.last() is some(previous) and start < previous.end { continue }
+    if text[..start].ends_with("&#") { continue }  // This is a character's number.
     (name, after_year) = read_year(text[start..]) else continue
     rest = skip_suffix(after_year, joiner(name))
     if words.starts_with_word(rest) { continue }
