@@ -44,6 +44,7 @@ test "refuses what it would misread" {
   text = each(
     "(2019) Města.",
     "Novák, Jan; O`Neill, Eva (2019)",
+    "Novák(, Jan; Malá, Eva (2019)",
     "Novák, Jan;; Malá, Eva (2019)",
     "Novák, Jan a Eva Malá (2019)",
     "Novák, J., Malá, E. (2019)",
