@@ -103,6 +103,7 @@ fn parse_author(text: Str, alphabet: Alphabet) -> Author {
 
   (surname, given_names) = name.cut(',')
   has_markup = surname.bytes.any(b => b is ':' | '`' | '<' | '>' | '#')
+    or surname.count("(") != surname.count(")")
   if not surname.char_list().any(unicode.is_letter) or has_markup { fail Problem.bad_author }
   Author { surname: surname.trim(), given: parse_given_names(given_names else "", alphabet) }
 }
