@@ -6,6 +6,11 @@
 - **Which is right when a label names one author and its key another?** Either could be the slip, so the article is refused and a person decides.
 - **How are Jan Novák and Josef Novák told apart?** By year suffixes. The spec lists initials, coauthors and suffixes, and a full first name would have to be inflected.
 - **Is the 2018 of "Novák 2019, 2018" a page or a second work?** If a Novák has an entry of that year, it could be either, so the article is refused. Otherwise it's kept as a page.
+- **Should a link that holds only part of its citation be refused?** We take the link at its word. So the Malá of "Malá a [Novák 2019]", the b of "[Novák 2019]b" or "[Novák 2019a], b", and the Petr of "Petr Novák ([2019])" aren't checked, and can mislead a reader with no warning. Refusing them would also refuse some ordinary sentences.
+- **Is a wrong year in a label corrected or refused?** It's corrected, with a warning. But the number may have been a page with no year before it, as in "Novák, 1234", and then only the report still has it.
+- **May two works share a suffix?** They may if initials or coauthors tell them apart. A Novák with no first name, Jan Novák and Petr Novák get 2019a, 2019b and 2019b. The alternative is a, b and c.
+- **Should an entry such as "Novák P. (2019)", with no comma, be refused?** It's read as an institution, like "Deník N", so it doesn't clash with other Nováks. A citation "Novák 2019" of it is refused.
+- **Which Markdown is it?** A comment runs to the next `-->`, even over paragraphs, so a stray `<!--` hides the citations up to there. Indented text and `<code>` count as prose, so their citations are repaired.
 
 ## Rules that must always hold
 1. Every citation identifies exactly one bibliography entry, the same one as before.

@@ -28,7 +28,7 @@ becomes this, with a warning that `vsi` is never cited:
     - <a id="ref-vsi"></a>Novák, Petr (2019). *Vsi*.
 
 - **Entries** list their authors as `Novák, Jan; Malá, Eva`, or with ` – ` between them, and may end the list with `et al.` or `a kol.` An institution has no comma. The year may be a range, `b. r.` or `v tisku`. Indent an entry's further lines.
-- **Citations** have the names and the year inside the link, and the pages inside it or after it. Each work needs a link of its own, and a year alone may follow another citation, as in `[Novák 2018](#ref-a), [2019](#ref-b)`. Text without a link isn't a citation, and nor is code or a comment.
+- **Citations** have the names and the year inside the link, and the pages inside it or after it. Each work needs a link of its own, and a year alone may follow another citation, as in `[Novák 2018](#ref-a), [2019](#ref-b)`. The names may instead all come before the link, as in `Novák a Malá ([2019](#ref-b))`, but there they're only checked, and never repaired. Text without a link isn't a citation, and nor is a comment, or code in backticks or a fence.
 - **Endings** are kept, and never made up. A coauthor who's added to a sentence arrives in the nominative, with a warning. Correct the ending once, and it stays. If an irregular form isn't recognized, declare it anywhere in the article: `<!-- forms of Kůň: Koně, Koněm -->`.
 - **The alphabet** is [src/czech.txt](src/czech.txt), which is built in. `--alphabet` takes another file of that form.
 
@@ -40,17 +40,17 @@ The proofs are about the calls that return. That the program never panics is onl
 - The names that are chosen for a citation, with its entry's year and suffix, fit that entry and no other. Where there's no suffix, the names and the year are enough.
 - In a series such as "Novák 2018, 2019", the first citation's names do that for every year, or else a problem is found. A series never crosses a blank line.
 - Nobody's initials could be left out of the chosen names, and fewer authors wouldn't do for the years that they're chosen for.
-- A work gets a suffix exactly when names can't tell it from another of its year. Suffixes rise in the bibliography's order, and skip none.
+- A work gets a suffix exactly when names can't tell it from another of its year. Among works that could be taken for each other, suffixes rise in the bibliography's order, and skip none.
 
-Those rely on `fits` in src/labels.stet, which says what names a reader could take for which authors. That definition is only tested, and so is reading each entry's authors, initials and year.
+Those rely on `fits` in src/labels.stet, which says what names a reader could take for which authors. That definition is only tested, and so are reading each entry's authors, initials and year, and which spellings count as the same surname.
 
 **Writing them.** Proved, for each passage of prose and each entry's text:
 - Only labels change, so a citation keeps its key and its place. A key without an entry is found as a problem.
-- A label has the chosen number of names, and its entry's suffix. It has initials just where they were chosen, unless a first name is spelled out.
+- A label has the chosen number of names, and its entry's suffix. It has initials just where they were chosen, unless a first name was read from it.
 - It keeps the spelling of each surname that stays in it, and ends with the pages that were read from it.
 - A number that's recognized as a page, by `may_come_after` in src/pages.stet, is never read as the year.
 
-It's only tested that the initials, the added surnames and "et al." are spelled right, and that the text reads as the names that were chosen. An inflected surname can look like someone else's, and names outside a link aren't compared with the chosen ones, so those get warnings at most. Which words mark a page, and finding a second work inside a link, are only tested too.
+So it isn't proved that a finished label reads as the names that were chosen. These are only tested: which of its words are names, initials or marks of pages; the spelling of what's added; and finding a second work or more coauthors in it. An inflected surname that could be someone else's gets only a warning. Checking the surnames before a lone year is only tested, and first names and initials there aren't checked.
 
 **Also proved:**
 - Cutting an article or a label into its parts, and joining them again, gives the same text.
