@@ -36,7 +36,7 @@
 - A number after "s.", "str.", "§" or the like is a page, and so is the rest of its list, so "Novák, s. 2019" is refused for having no year, and "Novák 2019s. 5" for its missing space. A number after a colon is a page too, unless it's the entry's year right after the names.
 - A link holds one work. It's refused if it also has another year in which its first author's surname has an entry, a name and a year after its own year, or a second suffix, as in "2019a, b". A number right after "s." or a colon doesn't count, and nor does a year in square brackets.
 - In "Novák 2018, 2019", the first citation shows whatever either year needs. If the names are outside the link and would need additions, the article is refused. So it is if the names don't identify the later work, or spell out a first name that isn't its author's. A series ends at a blank line, a closing parenthesis or any word but a conjunction or a mark of pages.
-- A lone year belongs to the last names before it that begin with its first author. If those are exactly another entry's, as "Novák" is for a work of Novák and Malá, the article is refused. There's a warning if they differ in another way, if there are none, or if another first author of that year is joined to them or stands right before the link.
+- A lone year belongs to the last names before it that begin with its first author. If those are exactly the authors of another entry of that year, the article is refused. There's a warning if they differ in another way, if there are none, or if another first author of that year is joined to them or stands right before the link.
 - A warning also says when an inflected surname is another author's (Vaněk and Vaňka), and when new initials repeat a first name before the link.
 - Entries sort by each author's surname and first names, then by year, then by title. Undated works come first and forthcoming ones last. Ties keep their order.
 - Case, punctuation, markup and the addresses of links don't count in sorting. A letter that the alphabet lacks sorts with its base letter, or else after the alphabet. Numbers come last, by value.
