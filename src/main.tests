@@ -2,7 +2,7 @@
 import server/scenarios {
   CommandResult, check_all_or_nothing, check_concurrent, read_file, run_command, write_file,
 }
-import ./helpers { article_of }
+import ./helpers { article_of, entry_line }
 
 const draft = article_of("[Novák 2019: 5](#ref-0)", ["Novák, Jan (2019)", "Novák, Petr (2019)"])
 const repaired = draft.replace("[Novák", "[J. Novák")
@@ -97,4 +97,45 @@ test "two runs at once act as if one ran after the other" with scenarios {
 
 test "whatever fails, the article is the old one or the repaired one" with scenarios {
   with_article(draft, () => check_all_or_nothing("a.md"))
+}
+
+const suffixed =
+  entry_line("vsi", "Novák, Jan (2019a). Vsi.") + entry_line("hrady", "Novák, Jan (2019b). Hrady.")
+
+fn expect_refused(text: Str, word: Str) {
+  with_article(text, () => {
+    result = run_command("a.md")
+    expect result.exit_code == 2 and result.stdout == "" and result.stderr.contains(word)
+    expect read_file("a.md") == text
+  })
+}
+
+test "a suffix outside its link is refused" with scenarios {
+  prose = each(
+    "Hrady stály na kopcích ([Novák 2019](#ref-hrady)b), vsi u řek ([Novák 2019a](#ref-vsi)).",
+    "Viz [Novák 2019a](#ref-vsi), b.\n\nO hradech [Novák 2019b](#ref-hrady).",
+  )
+
+  expect_refused("{prose}\n\n{suffixed}", "suffix")
+}
+
+test "a second suffix is refused with its period too" with scenarios {
+  expect_refused("Viz [Novák 2019a, b.](#ref-vsi)\n\n{suffixed}", "second")
+}
+
+test "pages and words may follow a link, and a name may end with a capital" with scenarios {
+  text = """
+    Viz [Novák 2019](#ref-hrady), s. 5, a [Karel IV. 1350](#ref-zivot), f. 12.
+
+    Píše o tom [Deník N 2019](#ref-denik), a to podrobně.
+
+    - <a id="ref-denik"></a>Deník N (2019). Zprávy.
+    - <a id="ref-zivot"></a>Karel IV. (1350). Život.
+    - <a id="ref-hrady"></a>Novák, Jan (2019). Hrady.
+    """
+
+  with_article(text, () => {
+    expect run_command("a.md") == CommandResult {}
+    expect read_file("a.md") == text
+  })
 }
