@@ -63,3 +63,120 @@ test "pages that look like another work stay as they are" {
 }
 
 expect repaired("Novákův rok 1968 (2019)") == "Novákův rok 1968 (2019b)"
+
+// Returns the problems with an article that cites one of two works of Novák's in `year`. If there
+// are none, a second run has to agree.
+fn problems_in(prose: Str, year: Str = "2019", title: Str = "B") -> List<Text> {
+  text = article_of(prose, ["Novák, Jan ({year}). {title}", "Novák, Jan ({year}). A"])
+  once = repair(text, czech()) catch refusal {
+    return refusal.problems.map(problem => problem.message)
+  }
+
+  expect repair(once.text, czech()).changes == []
+  []
+}
+
+fn is_refused_for_suffix(problems: [Text]) -> Bool {
+  problems is [problem] and problem.contains("suffix")
+}
+
+// Each has ^ for the year and its suffix, with which a reader sees the link end.
+const links: List<Text> = [
+  "[Novák ^](#ref-0)",
+  "Novák ([^](#ref-0)",
+  "[Novák ^](#ref-1), [^](#ref-0 \"title\")",
+  "[*Novák ^*](#ref-0)",
+  "**[Novák ^](#ref-0)**",
+]
+
+// What follows a link, and is read as a suffix.
+const suffixes: List<Text> = [
+  "b", "b)", "ab.", "B", "č", "*b*", "&#98;", ", b", ",b", ", a)", ", h;", ", b: 5", ", b, c",
+  ", b.", ", b.)", ", b., s. 5", ", *b*)", ",&nbsp;b", ",\nb",
+]
+
+const pages_and_words: List<Text> = [
+  "",
+  ")",
+  ".",
+  " b",
+  " a jinde",
+  ", s. 5",
+  ", f. 12",
+  ", b. r.",
+  ", c. d.",
+  ", a to",
+  ", a\nto",
+  ", a (jinak)",
+  ", a `kód`",
+  ", ab)",
+  ", i)",
+  ", B)",
+  ", 5b)",
+  "; b)",
+  "–a",
+  "-5",
+  "[^a]",
+  "<br>a",
+  ", b. Dále",
+  ", a [Novák 2019](#ref-1)",
+  ", a\n[Novák 2019](#ref-1)",
+  ", a\n<!-- b -->\nto",
+]
+
+test "text after a year is refused exactly when it reads as a suffix" {
+  (year, typed) =
+    each(("2019", ""), ("2019", "a"), ("1990–91", ""), ("v tisku", "-a"), ("b. r.", ""))
+  link = each(links).replace("^", year + typed)
+  for text in suffixes { expect is_refused_for_suffix(problems_in(link + text, year)) }
+  for text in pages_and_words { expect problems_in(link + text, year) == [] }
+}
+
+test "a hyphen joins a suffix if the label's year is a word, or is going to be" {
+  (typed, year) = (each("2019", "v tisku", "b. r.-a"), each("2019", "v tisku", "nedatováno"))
+  problems = problems_in("[Novák {typed}](#ref-0){each("-", "\u{2011}")}b", year)
+  is_number = typed == "2019" and year == "2019"
+  expect if is_number { problems == [] } else { is_refused_for_suffix(problems) }
+}
+
+test "a letter is no suffix after a link that doesn't end with its year" {
+  label = each("Novák (2019)", "Novák 2019, s. 5", "Novák 2019, obr. 3a")
+  expect problems_in("[{label}](#ref-0){each("b", ", b)")}") == []
+}
+
+test "a lone letter is a suffix wherever its paragraph ends, and a word where that goes on" {
+  (block, is_end) = each(
+    ("%\n\nto", true),
+    ("% \r\n\t\r\nto", true),
+    ("% <!-- to -->\n\nto", true),
+    ("> %\n>\n> to", true),
+    ("%\n> to", true),
+    ("1. %\n2. to", true),
+    ("[^1]: %\n[^2]: to", true),
+    ("# %\nto", true),
+    ("%\n# to", true),
+    ("%\n===\nto", true),
+    ("%\n```\nto\n```", true),
+    ("| % | to |", true),
+    ("%\r\nto", false),
+    ("%\n`to`", false),
+    ("> %\n> to", false),
+    ("1. %\n   to", false),
+    ("[^1]: %\n    to", false),
+  )
+
+  citation = "[Novák 2019](#ref-0), a{each("", ".")}"
+  problems = problems_in(block.replace("%", citation))
+  expect if is_end { is_refused_for_suffix(problems) } else { problems == [] }
+}
+
+test "the end of an entry ends its paragraph" {
+  expect is_refused_for_suffix(problems_in("", title: "In [Novák 2019](#ref-1), b{each("", ".")}"))
+}
+
+test "a second suffix is refused wherever its link ends" {
+  text = "Novák (2019a, b{each("", ".")}{each(")", ", s. 5)", ": 5)", "; jinde)")}"
+  for end in [text.size, text.cut(',').0.size, text.cut('b').0.size + 1] {
+    expect problems_in("[{text[..end]}](#ref-0){text[end..]}").size == 1
+  }
+}
