@@ -6,8 +6,15 @@ import ./references { Reference }
 import ./remarks { Remark }
 
 // This is `{before}[{label}]({target})` in the article. `before` is the text since the last
-// citation.
-pub data Citation { before: Text, label: Text, target: Text, key: Text, line: Int }
+// citation. `visible_after` is what follows the link, as `Source.text_after` gives it.
+pub data Citation {
+  before: Text,
+  label: Text,
+  target: Text,
+  key: Text,
+  line: Int,
+  visible_after: Text,
+}
 
 pub data Passage { citations: List<Citation>, end: Text }
 
@@ -220,6 +227,7 @@ fn Reader.citation(self, start: Int, at: Int, end: Int) -> Citation? {
     target,
     key: target.trim_prefix(target_start).cut(' ').0,
     line: @lines.line_at(open),
+    visible_after: @source.text_after(at + target.size + 1, end),
   }
 }
 

@@ -90,6 +90,11 @@ fn understand(citation: Citation, bibliography: Bibliography, forms: Forms) -> R
     fail remark(citation, "this may name a second work, so move that part out of the link")
   }
 
+  if further_works.has_suffix_outside(wording, bibliography.works[entry], citation.visible_after) {
+    message = "the letter after this link reads as a suffix, so put it in a link or reword the text"
+    fail remark(citation, message)
+  }
+
   Reading { citation, entry, wording }
 }
 

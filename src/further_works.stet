@@ -1,6 +1,9 @@
-// Finds a second work inside one link, as in "Novák 2018, 2019". It has no key of its own, so
-// nothing would keep its label right.
+// Finds a second work inside one link, as in "Novák 2018, 2019", or a suffix after the link. It has
+// no key of its own, so nothing would keep it right.
+import html
+import unicode
 import ./labels { Work }
+import ./markdown
 import ./pages
 import ./wordings { Wording }
 import ./words
@@ -38,14 +41,40 @@ fn is_name(token: Str) -> Bool {
   words.is_capitalized(token) and not pages.is_part_of_list(token)
 }
 
-// This finds the b of "2019a, b". Later letters may be words or Roman numerals.
+// This finds the b of "2019a, b".
 fn begins_with_suffix(text: Str) -> Bool {
-  tokens = words.tokens(text).filter(token => token is not "*" | "_")
-  for at, token in tokens {
-    is_letter = token.bytes is ['a'..='h']
-    if is_letter and tokens.get(at + 1) is none | some("," | ";" | ":" | ")") { return true }
-    if not is_letter and token is not "," | ";" | "-" | "–" | "/" { return false }
+  var rest = markdown.without_emphasis(text)[..]
+  while not is_lone_suffix(rest) {
+    (token, after) = words.next_token(words.skip_spaces(rest))
+    if not could_be_suffix(token) and token is not "," | ";" | "-" | "–" | "/" { return false }
+    rest = after
   }
 
-  false
+  true
 }
+
+// This finds the b of "[Novák 2019]b" and of "[Novák 2019a], b". `after` follows the link.
+pub fn has_suffix_outside(wording: Wording, cited: Work, after: Str) -> Bool {
+  if not markdown.without_emphasis(wording.pages).is_empty() { return false }
+
+  // The entry's year counts too, since it's the one that a second run will find in the label.
+  takes_hyphen =
+    years.is_word(cited.year) or years.find_all(wording.year).any(year => years.is_word(year.name))
+  text = markdown.without_emphasis(html.unescape(after))
+  match text.first_chars(2).char_list() {
+    [first, ..] if unicode.is_letter(first) => true
+    ['-' | '\u{2010}' | '\u{2011}', next] => takes_hyphen and unicode.is_letter(next)
+    else => words.skip_spaces(text).strip_prefix(",") is some(rest) and is_lone_suffix(rest)
+  }
+}
+
+// Returns true if `text` begins with a letter that no word or page follows, as one does in "a to"
+// and "f. 12".
+fn is_lone_suffix(text: Str) -> Bool {
+  (token, after) = words.next_token(words.skip_spaces(text))
+  next = words.skip_spaces(words.skip_spaces(after).trim_prefix("."))
+  could_be_suffix(token) and next.get(0) is none | some(',' | ';' | ':' | ')')
+}
+
+// Later letters may be words or Roman numerals.
+fn could_be_suffix(token: Str) -> Bool { token.bytes is ['a'..='h'] }

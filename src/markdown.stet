@@ -48,7 +48,7 @@ fn code_size(text: Str, at: Int) -> Int? {
   if rest[0] is not '`' | '~' { return none }
 
   fence = run_at_start(rest)
-  line_start = (text[..at].cut_last('\n').1 else text[..at]).trim_prefix("\u{feff}")
+  line_start = last_line(text[..at])
   content = after_markers(line_start)
   if fence.size >= 3 and content.is_empty() and not rest[fence.size..].cut('\n').0.has('`') {
     fenced_size(rest, fence, is_quoted: line_start.has('>'))
@@ -58,6 +58,8 @@ fn code_size(text: Str, at: Int) -> Int? {
     none
   }
 }
+
+fn last_line(text: Str) -> Str { (text.cut_last('\n').1 else text).trim_prefix("\u{feff}") }
 
 fn run_at_start(text: Str) -> Str {
   text[..text.bytes.find_where(b => b != text[0]) else text.size]
@@ -121,6 +123,32 @@ fn ends_paragraph(line: Str) -> Bool {
   content.is_blank() or after_marker(content) is not none or is_one_line_block(content)
 }
 
+// Returns the visible text from `start` to the end of its paragraph or its table's cell, within
+// `start..end`. If a [ comes first, the text ends with it, since another link may begin there.
+pub fn Source.text_after(self, start: Int, end: Int) -> Str {
+  for at in start..end {
+    match @visible[at] {
+      '[' => return @visible[start..at + 1]
+      '|' => return @visible[start..at]
+      '\n' if ends_block(last_line(@text[..at]), @text[at + 1..].cut('\n').0) =>
+        return @visible[start..at]
+      else => {}
+    }
+  }
+
+  @visible[start..end]
+}
+
+// Returns true if the text of `line` doesn't go on in the `next` one.
+fn ends_block(line: Str, next: Str) -> Bool {
+  is_one_line_block(after_markers(line))
+    or ends_paragraph(next)
+    or quotation_depth(next) > quotation_depth(line)
+    or ["```", "~~~", "---", "==="].any(mark => after_markers(next).starts_with(mark))
+}
+
+fn quotation_depth(line: Str) -> Int { line[..line.size - after_markers(line).size].count(">") }
+
 // Returns the items of each bulleted list at the left margin.
 pub fn Source.lists(self) -> List<List<Item>> {
   var lists = List<List<Item>>(), items = List<Item>()
@@ -183,6 +211,8 @@ fn after_tag(text: Str) -> Str? {
     else => none
   }
 }
+
+pub fn without_emphasis(text: Str) -> Text { text.replace("*", "").replace("_", "") }
 
 // Drops the second part of each "[text](address)" and "[text][name]".
 pub fn without_link_targets(text: Str) -> Text {

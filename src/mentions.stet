@@ -19,7 +19,7 @@ pub type Verdict =
 
 // `cited` is a position in the bibliography.
 pub fn verdict(markup: Str, cited: Int, bibliography: Bibliography, forms: Forms) -> Verdict {
-  prose = markdown.without_html(Source(markup).visible).replace("*", "").replace("_", "")
+  prose = markdown.without_emphasis(markdown.without_html(Source(markup).visible))
   mention = last_mention(prose, bibliography.entries[cited].reference, forms) else return :unnamed
   others = others_of_year(cited, bibliography)
   if not mention.fits {

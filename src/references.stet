@@ -86,9 +86,7 @@ fn begins_title(text: Str) -> Bool {
 
 // Drops emphasis, and leaves one ordinary space between words.
 fn plain(text: Str) -> Text {
-  unicode.nfc(
-    unicode.words(markdown.without_html(text).replace("*", "").replace("_", "")).join(" ")
-  )
+  unicode.nfc(unicode.words(markdown.without_emphasis(markdown.without_html(text))).join(" "))
 }
 
 // A surname may be copied into a link, so it can't be left with any markup that would break one.

@@ -26,6 +26,9 @@ pub fn Year.is_range(self) -> Bool { @name.contains("–") }
 
 pub fn Year.is_forthcoming(self) -> Bool { forthcoming.has(@name) }
 
+// Returns true if the year with this name takes a hyphen before its suffix.
+pub fn is_word(name: Str) -> Bool { undated.has(name) }
+
 pub fn find_all(text: Str) -> List<Year> {
   var found = List<Year>()
   for start in words.starts(text) {
