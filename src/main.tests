@@ -139,3 +139,26 @@ test "pages and words may follow a link, and a name may end with a capital" with
     expect read_file("a.md") == text
   })
 }
+
+test "a link that's joined to another work's author is warned of" with scenarios {
+  text = """
+    O hradech (Malá a [Novák 2019](#ref-hrady)).
+
+    Malá & Novák ([2019](#ref-hrady)) píší o hradech.
+
+    Viz [Malá a Novák 2019](#ref-vsi) a [Novák 2019](#ref-hrady).
+
+    Píše o tom Svoboda a [Novák (2019)](#ref-hrady).
+
+    - <a id="ref-vsi"></a>Malá, Eva; Novák, Jan (2019). Vsi.
+    - <a id="ref-hrady"></a>Novák, Jan (2019). Hrady.
+    """
+
+  doubt = "the text before it names Malá too, so check that it's clear whose work this is"
+  stdout = "a.md:1: warning: [Novák 2019] (hrady): {doubt}\n"
+    + "a.md:3: warning: [2019] (hrady): {doubt}\n"
+  with_article(text, () => {
+    expect run_command("a.md") == CommandResult { stdout }
+    expect read_file("a.md") == text
+  })
+}
