@@ -2,7 +2,7 @@
 // isn't.
 import ./alphabet { czech }
 import ./helpers { article_of }
-import ./repairs { Refusal, repair }
+import ./repairs { Refusal, Repair, repair }
 
 table Team   | entry: Str {
   alone      | "Novák, Jan (2019)"
@@ -37,4 +37,51 @@ test "a lone year passes in silence exactly when the prose names its authors" {
   for prose in ways_to_name(named).split('|') {
     expect passes_in_silence(prose, teams) == (named == cited)
   }
+}
+
+// Returns the warnings about the prose, which a second run has to repeat.
+fn doubts_in(prose: Str, entries: [Str]) -> List<Text> {
+  once = repair(article_of(prose, entries), czech())
+  twice = repair(once.text, czech())
+  expect twice.text == once.text and doubts_of(twice) == doubts_of(once)
+  doubts_of(once)
+}
+
+fn doubts_of(repaired: Repair) -> List<Text> {
+  repaired.warnings.filter_map(warning => warning.message.cut_text("): ").1.map(Text))
+}
+
+// These differ in where the link begins. A reader sees much the same in each.
+const ways_to_cite: List<Text> = [
+  "Novák ([2019](#ref-0))",
+  "[Novák (2019)](#ref-0)",
+  "[Nováka 2019, s. 5](#ref-0), [2019, s. 7](#ref-0)",
+  "*[Novák 2019](#ref-0)*",
+  "[*Novák* 2019](#ref-0)",
+]
+
+fn names_too(name: Str) -> Text {
+  "the text before it names {name} too, so check that it's clear whose work this is"
+}
+
+test "a joined name is warned of exactly when it begins another entry of that year" {
+  entries = ["Novák, Jan Petr (2019)", "Malá, Eva; Bílý, Ivo (2019)", "Černá, Eva (2018)"]
+  (joiner, citation) = (each("a", "and", "&", "&amp;", "–"), each(ways_to_cite))
+  for name in ["Malá", "Malé", "Bílý", "Černá", "Svoboda", "malá"] {
+    expected: List<Text> = if name is "Malá" | "Malé" { [names_too(name)] } else { [] }
+    for before in ["{name} {joiner} ", "(*{name}*\n> {joiner}&nbsp;", "{name} {joiner} Jan P. "] {
+      expect doubts_in(before + citation, entries) == expected
+    }
+  }
+}
+
+test "a name that isn't joined to the authors isn't warned of" {
+  before = each("Malá, ", "Malá; ", "Malá i ", "Malá a také ", "`Malá` a ", "<!-- Malá --> a ")
+  expect doubts_in(before + each(ways_to_cite), ["Novák, Jan (2019)", "Malá, Eva (2019)"]) == []
+}
+
+test "words inside the link may join its names to another, or keep them apart" {
+  entries = ["Novák, Jan (2019)", "Malá, Eva (2019)"]
+  expect doubts_in("Malá [a Novák 2019](#ref-0)", entries) == [names_too("Malá")]
+  expect doubts_in("Malá a [také Novák 2019](#ref-0)", entries) == []
 }
