@@ -159,7 +159,8 @@ fn relabel_series(
   }
 
   first = series[0]
-  prose = first.citation.before + first.wording.middle
+  opening = if first.has_names() { first.wording.lead } else { first.wording.middle }
+  prose = first.citation.before + opening
   names = series_names(series, bibliography)
   no_names = Byline { people: [] }
   var citations = List<Citation>(), has_warned = false
@@ -175,7 +176,7 @@ fn relabel_series(
     }
 
     verdict: Verdict = if first.has_names() {
-      :same
+      mentions.verdict_before_names(prose, reading.entry, bibliography, forms)
     } else {
       mentions.verdict(prose, reading.entry, bibliography, forms)
     }

@@ -50,15 +50,13 @@ pub fn repeated_first_name(
   if (try after.names.first()).initials == "" { return none }
   spaced = prose.replace("&nbsp;", " ")
   word = (try unicode.words(spaced).last()).trim_prefix("(")
-  is_repeated = reference.authors[0].given.any(given => {
-    word == given.initial or (not given.is_initial() and forms.skip(word, given.name) == "")
-  })
-
+  is_repeated = reference.authors[0].given.any(given => mentions.is_form_of(word, given, forms))
   if not is_repeated { return none }
   "\"{word}\" is repeated by the initials, so move it inside the link"
 }
 
-// A year by itself relies on the prose before it to name its authors.
+// A year by itself relies on the prose before it to name its authors, and the prose may seem to add
+// a coauthor to any citation.
 pub fn names_in_prose(verdict: Verdict, reference: Reference) -> Text? {
   surname = reference.authors[0].surname
   doubt: Text = match verdict {

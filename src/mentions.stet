@@ -1,15 +1,16 @@
 // Reads the authors that the prose names before a link. Nothing there is ever rewritten, so it has
 // to be right already.
+import unicode
 import ./bibliography { Bibliography }
 import ./inflection { Forms }
 import ./labels { Byline }
 import ./markdown { Source }
-import ./references { Reference }
+import ./references { GivenName, Reference }
 import ./wording_parser
 import ./wordings { Name }
 import ./words
 
-// What the prose before a lone year says of its entry's authors.
+// What the prose before a citation says of its entry's authors.
 pub type Verdict =
   | same
   | unnamed
@@ -17,12 +18,12 @@ pub type Verdict =
   | other_entry   // They're exactly the authors of another entry of that year.
   | beside(Text)  // This name is the first author of another entry of that year.
 
-// `cited` is a position in the bibliography.
+// Judges the prose before a lone year. `cited` is a position in the bibliography.
 pub fn verdict(markup: Str, cited: Int, bibliography: Bibliography, forms: Forms) -> Verdict {
-  prose = markdown.without_emphasis(markdown.without_html(Source(markup).visible))
+  prose = plain(markup)
   mention = last_mention(prose, bibliography.entries[cited].reference, forms) else return :unnamed
-  others = others_of_year(cited, bibliography)
   if not mention.fits {
+    others = others_of_year(cited, bibliography)
     first_surname = bibliography.works[cited].byline.people[0].surname
     namesakes = others.filter(other => words.name_key(other.authors[0].surname) == first_surname)
     fits_another = namesakes.any(other => last_mention(prose, other, forms)?.fits == true)
@@ -30,11 +31,47 @@ pub fn verdict(markup: Str, cited: Int, bibliography: Bibliography, forms: Forms
   }
 
   name = last_name_in(prose[mention.end..]) else name_joined_to(prose[..mention.start])
-  if name is some(word) and others.any(other => forms.skip(word, other.authors[0].surname) == "") {
-    return :beside(word)
+  verdict_on_neighbor(name, cited, bibliography, forms)
+}
+
+// Judges the prose before names that are inside a link. It may end with the author's first names.
+pub fn verdict_before_names(
+  markup: Str,
+  cited: Int,
+  bibliography: Bibliography,
+  forms: Forms,
+) -> Verdict {
+  prose = plain(markup)
+  author = bibliography.entries[cited].reference.authors[0]
+  var rest = prose[..]
+  while split_last_word(rest) is some((before, word))
+      and author.given.any(given => is_form_of(word, given, forms)) {
+    rest = before
   }
 
-  :same
+  verdict_on_neighbor(name_joined_to(words.last_words(rest, 2)), cited, bibliography, forms)
+}
+
+fn plain(markup: Str) -> Text {
+  markdown.without_emphasis(markdown.without_html(Source(markup).visible))
+}
+
+fn verdict_on_neighbor(
+  name: Str?,
+  cited: Int,
+  bibliography: Bibliography,
+  forms: Forms,
+) -> Verdict {
+  word = name else return :same
+  others = others_of_year(cited, bibliography)
+  is_author = others.any(other => forms.skip(word, other.authors[0].surname) == "")
+  if is_author { :beside(word) } else { :same }
+}
+
+// Returns true if `word` is the first name, with any ending, or its initial.
+pub fn is_form_of(word: Str, given: GivenName, forms: Forms) -> Bool {
+  unicode.nfc(word) == given.initial
+    or (not given.is_initial() and forms.skip(word, given.name) == "")
 }
 
 fn others_of_year(cited: Int, bibliography: Bibliography) -> List<Reference> {
@@ -81,4 +118,19 @@ fn last_name_in(text: Str) -> Str? {
 fn name_joined_to(text: Str) -> Str? {
   [.., word, "a" | "and" | "&" | "–"] = words.tokens(text) else return none
   if words.is_capitalized(word) { word } else { none }
+}
+
+// Splits off the word with which `prose` ends, unless its paragraph has ended too. "Jean-Paul" and
+// "J.-P." are one word each, and "J.P." is two.
+fn split_last_word(prose: Str) -> (Str, Str)? {
+  (text, gap) = unicode.split_suffix_where(prose, c => c.is_space() or c == '>')
+  if gap.count("\n") > 1 or not words.skip_spaces(gap).is_empty() { return none }
+
+  (_, run) = unicode.split_suffix_where(text, c => {
+    words.is_word_char(c) or c is '.' | '-' | '\u{2010}' | '\u{2011}' | '\'' | '’'
+  })
+
+  starts = words.starts(run)
+  word = run[(starts.last_where(at => run[..at].ends_with(".")) else try starts.first())..]
+  (text[..text.size - word.size], word)
 }

@@ -74,6 +74,17 @@ pub fn starts(text: Str) -> List<Int> {
   offsets
 }
 
+// Returns the end of `text` that has its last `count` words, without reading the rest.
+pub fn last_words(text: Str, count: Int) -> Str {
+  var before = text
+  for _ in 0..count {
+    before = unicode.split_suffix_where(before, c => not is_word_char(c)).0
+    before = unicode.split_suffix_where(before, is_word_char).0
+  }
+
+  text[before.size..]
+}
+
 // Returns the words of `text`, and each of its other characters apart from spaces.
 pub fn tokens(text: Str) -> List<Str> {
   var found = List<Str>(), rest = skip_spaces(text)
@@ -119,3 +130,4 @@ expect skip_spaces(" > a") == "> a"
 expect skip_phrase("et\u{a0}al. 2019", "et al.") == " 2019"
 expect skip_phrase("et alii", "et al.") is none
 expect starts("(Žák, s. 5)") == [1, 8, 11]
+expect last_words("Žák, Malá a (", 2) == "Malá a (" and last_words(" a", 2) == " a"
