@@ -162,3 +162,26 @@ test "a link that's joined to another work's author is warned of" with scenarios
     expect read_file("a.md") == text
   })
 }
+
+test "a namesake's first name before a citation is warned of" with scenarios {
+  text = """
+    Petr [Novák (2019)](#ref-hrady) píše o hradech.
+
+    Podle Petra Nováka ([2018](#ref-pole)) ubylo polí.
+
+    Jan Novák ([2018](#ref-pole)) píše i o vsích ([P. Novák 2019](#ref-vsi)).
+
+    - <a id="ref-pole"></a>Novák, Jan (2018). Pole.
+    - <a id="ref-hrady"></a>Novák, Jan (2019). Hrady.
+    - <a id="ref-vsi"></a>Novák, Petr (2019). Vsi.
+    """
+
+  doubt = "belongs to another Novák, so check that the key is right"
+  stdout = "a.md:1: [Novák (2019)] (hrady): becomes [J. Novák (2019)]\n"
+    + "a.md:1: warning: [Novák (2019)] (hrady): \"Petr\" {doubt}\n"
+    + "a.md:3: warning: [2018] (pole): \"Petra\" {doubt}\n"
+  with_article(text, () => {
+    expect run_command("a.md") == CommandResult { stdout }
+    expect read_file("a.md") == text.replace("[Novák (", "[J. Novák (")
+  })
+}
