@@ -85,3 +85,87 @@ test "words inside the link may join its names to another, or keep them apart" {
   expect doubts_in("Malá [a Novák 2019](#ref-0)", entries) == [names_too("Malá")]
   expect doubts_in("Malá a [také Novák 2019](#ref-0)", entries) == []
 }
+
+fn belongs_to_another(word: Str) -> Text {
+  "\"{word}\" belongs to another Novák, so check that the key is right"
+}
+
+// `in_entry` are the first names of a Novák. `known_as` are the words that show them, and `may_be`
+// are the others of this table that they could stand for.
+table Namesake | in_entry: Str | known_as: Str                        | may_be: Str {
+  jan          | "Jan"         | "Jan Janem J."                       | ""
+  josef        | "Josef"       | "Josef JOSEFA J."                    | ""
+  petr         | "Petr"        | "Petr Petra Petrovi P."              | ""
+  petra        | "Petra"       | "Petra Petrovi Petře P."             | ""
+  jan_petr     | "Jan Petr"    | "Jan Janem J. Petr Petra Petrovi P." | ""
+  jean_paul    | "Jean-Paul"   | "Jean-Paula J.-P. J. P."             | ""
+  chrudos      | "Chrudoš"     | "Chrudoše Ch."                       | ""
+  stepan       | "Štěpán"      | "Štěpána Š. S\u{30c}."               | ""
+  only_j       | "J."          | "J."                                 | "Jan Janem Josef JOSEFA"
+  only_c       | "C."          | "C."                                 | ""
+}
+
+test "a first name is warned of exactly when it's a namesake's, and can't be the cited author's" {
+  (cited, other) = (each(Namesake.all), each(Namesake.all))
+  entries = ["Novák, {cited.in_entry} (2019)", "Novák, {other.in_entry} (2001)"]
+  for word in Set.of(Namesake.all.flat_map(each => each.known_as.words().list())) {
+    could_be_cited = "{cited.known_as} {cited.may_be}".words().has(word)
+    is_wrong = other.known_as.words().has(word) and not could_be_cited
+    expected: List<Text> = if is_wrong { [belongs_to_another(word)] } else { [] }
+    for citation in ways_to_cite[..2] { expect doubts_in("{word} {citation}", entries) == expected }
+  }
+}
+
+const jan_and_petr: List<Text> = ["Novák, Jan (2019)", "Žák, Ivo; NOVÁK, Petr (2001)"]
+
+test "a namesake's first name is found however it's set before the surname" {
+  (before, word) = each(
+    ("Petr ", "Petr"),
+    ("(Petra&nbsp;", "Petra"),
+    ("„Petrem\u{a0}", "Petrem"),
+    ("> Petr\r\n> ", "Petr"),
+    ("**Petr** <!-- sic --> ", "Petr"),
+    ("<i>P.</i>", "P."),
+    ("dr.P. ", "P."),
+  )
+
+  expect doubts_in(before + each(ways_to_cite), jan_and_petr) == [belongs_to_another(word)]
+}
+
+test "a first name that isn't right before the surname isn't warned of" {
+  before = each(
+    "Petr. ",
+    "Petr, ",
+    "Petr a ",
+    "Petr (",
+    "# Petr\n\n",
+    "> Petr\n>\n> ",
+    "`Petr` ",
+    "P ",
+    "p. ",
+    "Ivo ",
+  )
+  expect doubts_in(before + each(ways_to_cite), jan_and_petr) == []
+}
+
+test "an author without a first name could have any" {
+  expect doubts_in("Petr {each(ways_to_cite)}", ["Novák (2019)", "Novák, Petr (2001)"]) == []
+}
+
+test "only the surname that a year belongs to counts" {
+  expect doubts_in("Petr Novák chybuje, kdežto Novák ([2019](#ref-0))", jan_and_petr) == []
+  expect doubts_in("Jan Novák chybuje, kdežto Petr Novák píše ([2019](#ref-0))", jan_and_petr)
+    == [belongs_to_another("Petr")]
+}
+
+test "a first name has to suit each year of its series" {
+  prose = each("Petr Novák ([2018](#ref-1), ", "Petr [Novák 2018](#ref-1), ") + "[2019](#ref-0)"
+  expect doubts_in(prose, ["Novák, Jan (2019)", "Novák, Petr (2018)"])
+    == [belongs_to_another("Petr")]
+}
+
+test "the warning outlasts the initials that are added, and comes beside others" {
+  entries = ["Novák, Jan (2019)", "Novák, Petr (2019)", "Novák, Jan (2018)"]
+  expect doubts_in("Petr [Novák (2019)](#ref-0)", entries) == [belongs_to_another("Petr")]
+  expect doubts_in("Petr Novák a kol. ([2018](#ref-2))", entries).size == 2
+}
