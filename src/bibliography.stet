@@ -4,6 +4,7 @@ import ./alphabet { Alphabet, SortKey }
 import ./articles { Entry }
 import ./labels { Byline, Work }
 import ./markdown
+import ./references { GivenName }
 import ./words
 import ./years
 
@@ -11,6 +12,7 @@ pub type Bibliography {
   pub readonly entries: List<Entry>,
   pub readonly works: List<Work>,
   positions: Map<Text, Int>,
+  first_names: Map<Text, List<GivenName>>,  // This is by the surname's `words.name_key`.
 }
   // `works[i]` is what a reader can tell of `entries[i]`.
   claim @works.size == @entries.size
@@ -38,7 +40,24 @@ pub fn Bibliography.new(unsorted: [Entry], alphabet: Alphabet) -> Bibliography {
     positions[entries[at].key] = at
   }
 
-  Bibliography { entries, works, positions }
+  Bibliography { entries, works, positions, first_names: first_names_by_surname(unsorted) }
+}
+
+fn first_names_by_surname(entries: [Entry]) -> Map<Text, List<GivenName>> {
+  var first_names = Map<Text, List<GivenName>>()
+  for entry in entries {
+    for author in entry.reference.authors {
+      edit known = first_names.get_or_insert(words.name_key(author.surname), [])
+      for given in author.given { known.push_unique(given) }
+    }
+  }
+
+  first_names
+}
+
+// Returns the first names of all the authors and coauthors who have this surname.
+pub fn Bibliography.first_names_of(self, surname: Str) -> [GivenName] {
+  @first_names.get(words.name_key(surname)) else []
 }
 
 pub fn Bibliography.find(self, key: Str) -> Int? {

@@ -6,7 +6,7 @@ import ./doubts
 import ./further_works
 import ./inflection { Forms }
 import ./labels { Byline }
-import ./mentions { Verdict }
+import ./mentions { Findings }
 import ./pages
 import ./remarks { Remark, Report }
 import ./wording_parser
@@ -159,11 +159,9 @@ fn relabel_series(
   }
 
   first = series[0]
-  opening = if first.has_names() { first.wording.lead } else { first.wording.middle }
-  prose = first.citation.before + opening
   names = series_names(series, bibliography)
   no_names = Byline { people: [] }
-  var citations = List<Citation>(), has_warned = false
+  var citations = List<Citation>(), has_warned = false, has_named_namesake = false
   for at, reading in series {
     invariant citations.size == at
 
@@ -175,12 +173,7 @@ fn relabel_series(
       every done in series[..at] { bibliography.identifies(names, done.entry) }
     }
 
-    verdict: Verdict = if first.has_names() {
-      mentions.verdict_before_names(prose, reading.entry, bibliography, forms)
-    } else {
-      mentions.verdict(prose, reading.entry, bibliography, forms)
-    }
-
+    Findings { verdict, wrong_first_name } = judge_prose(first, reading.entry, bibliography, forms)
     is_clear = reading.has_names() or can_go_without_names(reading, first, names, bibliography)
     reference = bibliography.entries[reading.entry].reference
     if not is_clear or verdict == :other_entry {
@@ -191,11 +184,26 @@ fn relabel_series(
       has_warned = true
     }
 
+    if not has_named_namesake and wrong_first_name is some(word) {
+      report.warnings.push(remark(reading.citation, doubts.namesake(word, reference)))
+      has_named_namesake = true
+    }
+
     shown = if reading.has_names() { names } else { no_names }
     citations.push(relabel(reading, shown, bibliography, forms, edit report))
   }
 
   citations
+}
+
+// The prose before a series' `first` citation has to suit each work that the series cites.
+fn judge_prose(first: Reading, cited: Int, bibliography: Bibliography, forms: Forms) -> Findings {
+  before = first.citation.before
+  if first.has_names() {
+    mentions.before_names(before, first.wording.lead, cited, bibliography, forms)
+  } else {
+    mentions.before_year(before + first.wording.middle, cited, bibliography, forms)
+  }
 }
 
 // The names have to be enough for each year in which the series cites the same authors.

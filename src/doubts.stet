@@ -70,6 +70,11 @@ pub fn names_in_prose(verdict: Verdict, reference: Reference) -> Text? {
   "{doubt}, so check that it's clear whose work this is"
 }
 
+pub fn namesake(first_name: Str, reference: Reference) -> Text {
+  surname = reference.authors[0].surname
+  "\"{first_name}\" belongs to another {surname}, so check that the key is right"
+}
+
 // "Vaňka" is a case of Vaněk but also a surname of its own, and "Vaňkovi" is a case of both.
 pub fn lookalike(
   after: Wording,

@@ -5,7 +5,7 @@ import ./bibliography { Bibliography }
 import ./inflection { Forms }
 import ./labels { Byline }
 import ./markdown { Source }
-import ./references { GivenName, Reference }
+import ./references { Author, GivenName, Reference }
 import ./wording_parser
 import ./wordings { Name }
 import ./words
@@ -18,10 +18,49 @@ pub type Verdict =
   | other_entry   // They're exactly the authors of another entry of that year.
   | beside(Text)  // This name is the first author of another entry of that year.
 
+// `wrong_first_name` is the word before the surname, if only a namesake could be called that.
+pub data Findings { verdict: Verdict, wrong_first_name: Text? = none }
+
 // Judges the prose before a lone year. `cited` is a position in the bibliography.
-pub fn verdict(markup: Str, cited: Int, bibliography: Bibliography, forms: Forms) -> Verdict {
+pub fn before_year(markup: Str, cited: Int, bibliography: Bibliography, forms: Forms) -> Findings {
   prose = plain(markup)
-  mention = last_mention(prose, bibliography.entries[cited].reference, forms) else return :unnamed
+  mention = last_mention(prose, bibliography.entries[cited].reference, forms)
+    else return Findings { verdict: :unnamed }
+  Findings {
+    verdict: verdict_on_mention(prose, mention, cited, bibliography, forms),
+    wrong_first_name: wrong_first_name(prose[..mention.surname_start], cited, bibliography, forms),
+  }
+}
+
+// Judges the prose before a link with names. `lead` is the label's own text before them.
+pub fn before_names(
+  markup: Str,
+  lead: Str,
+  cited: Int,
+  bibliography: Bibliography,
+  forms: Forms,
+) -> Findings {
+  prose = plain(markup)
+  author = bibliography.entries[cited].reference.authors[0]
+  before_author = without_first_names(prose, author, forms) + plain(lead)
+  name = name_joined_to(words.last_words(before_author, 2))
+  Findings {
+    verdict: verdict_on_neighbor(name, cited, bibliography, forms),
+    wrong_first_name: wrong_first_name(prose, cited, bibliography, forms),
+  }
+}
+
+fn plain(markup: Str) -> Text {
+  markdown.without_emphasis(markdown.without_html(Source(markup).visible))
+}
+
+fn verdict_on_mention(
+  prose: Str,
+  mention: Mention,
+  cited: Int,
+  bibliography: Bibliography,
+  forms: Forms,
+) -> Verdict {
   if not mention.fits {
     others = others_of_year(cited, bibliography)
     first_surname = bibliography.works[cited].byline.people[0].surname
@@ -32,28 +71,6 @@ pub fn verdict(markup: Str, cited: Int, bibliography: Bibliography, forms: Forms
 
   name = last_name_in(prose[mention.end..]) else name_joined_to(prose[..mention.start])
   verdict_on_neighbor(name, cited, bibliography, forms)
-}
-
-// Judges the prose before names that are inside a link. It may end with the author's first names.
-pub fn verdict_before_names(
-  markup: Str,
-  cited: Int,
-  bibliography: Bibliography,
-  forms: Forms,
-) -> Verdict {
-  prose = plain(markup)
-  author = bibliography.entries[cited].reference.authors[0]
-  var rest = prose[..]
-  while split_last_word(rest) is some((before, word))
-      and author.given.any(given => is_form_of(word, given, forms)) {
-    rest = before
-  }
-
-  verdict_on_neighbor(name_joined_to(words.last_words(rest, 2)), cited, bibliography, forms)
-}
-
-fn plain(markup: Str) -> Text {
-  markdown.without_emphasis(markdown.without_html(Source(markup).visible))
 }
 
 fn verdict_on_neighbor(
@@ -68,10 +85,36 @@ fn verdict_on_neighbor(
   if is_author { :beside(word) } else { :same }
 }
 
+// Finds the Petr of "Petr Novák" if the entry is Jan's. `prose` ends where the surname begins.
+fn wrong_first_name(prose: Str, cited: Int, bibliography: Bibliography, forms: Forms) -> Text? {
+  (_, word) = try split_last_word(prose)
+  author = bibliography.entries[cited].reference.authors[0]
+  if author.given.is_empty() { return none }
+
+  // These include the author's own names.
+  meanings = bibliography.first_names_of(author.surname).filter(given => {
+    is_form_of(word, given, forms) or given.initial.split('-').has(word)
+  })
+
+  could_be_own = meanings.any(meaning => author.given.any(own => own.could_be(meaning)))
+  if meanings.is_empty() or could_be_own { none } else { word }
+}
+
+fn without_first_names(prose: Str, author: Author, forms: Forms) -> Str {
+  var rest = prose
+  while split_last_word(rest) is some((before, word))
+      and author.given.any(given => is_form_of(word, given, forms)) {
+    rest = before
+  }
+
+  rest
+}
+
 // Returns true if `word` is the first name, with any ending, or its initial.
 pub fn is_form_of(word: Str, given: GivenName, forms: Forms) -> Bool {
-  unicode.nfc(word) == given.initial
-    or (not given.is_initial() and forms.skip(word, given.name) == "")
+  if not words.is_capitalized(word) { return false }
+  if word.ends_with(".") { return words.name_key(word) == words.name_key(given.initial) }
+  not given.is_initial() and forms.skip(word, given.name) == ""
 }
 
 fn others_of_year(cited: Int, bibliography: Bibliography) -> List<Reference> {
@@ -87,7 +130,7 @@ fn others_of_year(cited: Int, bibliography: Bibliography) -> List<Reference> {
 
 // Names at `start..end` that begin with an entry's first author. `fits` says that a label of the
 // entry could have them.
-data Mention { start: Int, end: Int, fits: Bool }
+data Mention { start: Int, surname_start: Int, end: Int, fits: Bool }
 
 fn last_mention(prose: Str, reference: Reference, forms: Forms) -> Mention? {
   var start = 0, end = 0, names = List<Name>()
@@ -105,7 +148,8 @@ fn last_mention(prose: Str, reference: Reference, forms: Forms) -> Mention? {
   more = wording_parser.more_authors(names, after, reference.authors)
   authors = reference.work().byline
   shown = Byline { people: authors.people[..names.size], et_al: more == :unnamed }
-  Mention { start, end, fits: more != :named and labels.fits(shown, authors) }
+  surname_start = start + names[0].first_names.sum(name => name.size) + names[0].initials.size
+  Mention { start, surname_start, end, fits: more != :named and labels.fits(shown, authors) }
 }
 
 // Finds the Svoboda of "navazuje Svoboda (".

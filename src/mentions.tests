@@ -99,7 +99,7 @@ table Namesake | in_entry: Str | known_as: Str                        | may_be: 
   petra        | "Petra"       | "Petra Petrovi Petře P."             | ""
   jan_petr     | "Jan Petr"    | "Jan Janem J. Petr Petra Petrovi P." | ""
   jean_paul    | "Jean-Paul"   | "Jean-Paula J.-P. J. P."             | ""
-  chrudos      | "Chrudoš"     | "Chrudoše Ch."                       | ""
+  chrudos      | "Chrudoš"     | "Chrudoše Ch. CH."                   | ""
   stepan       | "Štěpán"      | "Štěpána Š. S\u{30c}."               | ""
   only_j       | "J."          | "J."                                 | "Jan Janem Josef JOSEFA"
   only_c       | "C."          | "C."                                 | ""
