@@ -185,3 +185,14 @@ test "a namesake's first name before a citation is warned of" with scenarios {
     expect read_file("a.md") == text.replace("[Novák (", "[J. Novák (")
   })
 }
+
+test "an author without a comma is refused" with scenarios {
+  text = """
+    Viz [Novák 2019](#ref-hrady).
+
+    - <a id="ref-hrady"></a>Novák, Jan (2019). Hrady.
+    - <a id="ref-pole"></a>Novák P. (2019). Pole.
+    """
+
+  expect_refused(text, "comma")
+}
