@@ -24,6 +24,7 @@ pub data Reference { authors: List<Author>, et_al: Bool, year: Year }
 pub table Problem | message: Str {
   no_year         | "expected its authors and then a year, as in \"Novák, Jan (2019)\""
   full_date       | "write the year by itself, as in \"(2019, 12. května)\""
+  no_comma        | "put a comma between a surname and its initials, as in \"Novák, P.; Malá, E.\""
   bad_author      | "expected only authors before the year, as in \"Novák, Jan; Malá, Eva (2019)\""
 }
 

@@ -83,3 +83,46 @@ test "any authors and any way to write the year read back" {
     expect summary("{first.0}{separator}{second.0}{year}.") == "{first.1}|{second.1} 2019"
   }
 }
+
+// Each has ^ for one of an entry's authors.
+const places: List<Text> = [
+  "^ (2019)",
+  "^ 2019.",
+  "^, 2019",
+  "^: 2019",
+  "**^** (2019)",
+  "\\[^\\] (2019)",
+  "^ (ed.) (2019)",
+  "^, ed. 2019",
+  "^ et al. (2019)",
+  "^ a kol. 2019",
+  "^; Malá, Eva (2019)",
+  "^ – Malá, Eva (2019)",
+  "Malá, Eva; ^ (2019)",
+  "Malá, Eva; a ^ (2019)",
+]
+
+test "initials after a surname are read as a person's with a comma, and refused without one" {
+  surname = each("Novák", "NOVÁK", "van Dijk", "Malá-Bílá")
+  initials = each("P.", "Š.", "S\u{30c}.", "Ch.", "J. P.", "J.P.", "J.-P.")
+  for place in places {
+    for space in [" "[..], "&nbsp;"] {
+      expect summary(place.replace("^", surname + space + initials)) fails :no_comma
+    }
+
+    expect summary(place.replace("^", "{surname}, {initials}")).contains(". {surname}")
+  }
+}
+
+test "a list in which commas only part the authors is refused for that" {
+  list = each("Novák P., Malá E.", "Novák P., Malá E., Bílý I.", "Novák P. a Malá E.")
+  expect summary("{list} (2019)") fails :no_comma
+}
+
+test "a name that doesn't end with a surname and its initial is an institution's" {
+  name =
+    each("Deník N", "Karel IV.", "Škoda a.s.", "Forum 2000", "ČSÚ.", "Gen-Z.", "N. N.", "U.S.A.")
+  for place in places.filter(place => place != "^ 2019.") {
+    expect summary(place.replace("^", name)).contains(name.trim_suffix("."))
+  }
+}
