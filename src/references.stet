@@ -56,9 +56,11 @@ pub fn parse(text: Str, alphabet: Alphabet) -> Reference {
     fail Problem.full_date
   }
 
-  head = plain(text[..year.lead_start]).trim_end_chars(ascii_set(" ([\\,.:"))
+  lead = plain(text[..year.lead_start])
+  head = lead.trim_end_chars(ascii_set(" ([\\,.:"))
+  period = if lead[head.size..].starts_with(".") { "." } else { "" }  // It may be an initial's.
   before_et_al = et_al_phrases.filter_map(phrase => head.strip_suffix(" {phrase.trim_suffix(".")}"))
-  names = (before_et_al.first() else head).trim_suffix(",").replace(" – ", ";")
+  names = (before_et_al.first().map(Text) else head + period).trim_suffix(",").replace(" – ", ";")
   Reference {
     authors: names.split(';').map(name => parse_author(name, alphabet)),
     et_al: not before_et_al.is_empty(),
@@ -93,7 +95,8 @@ fn plain(text: Str) -> Text {
 // A surname may be copied into a link, so it can't be left with any markup that would break one.
 fn parse_author(text: Str, alphabet: Alphabet) -> Author {
   without_brackets = text.split_in(ascii_set("[]\\")).join("")
-  var name = without_brackets.trim().trim_prefix("a ").trim_prefix("and ").trim_prefix("& ")
+  written = without_brackets.trim().trim_prefix("a ").trim_prefix("and ").trim_prefix("& ")
+  var name = written.trim_suffix(".")
   for role in roles {
     name = name.trim_suffix(" ({role}.)").trim_suffix(".")
     is_first_name = role == "Ed" and name.count(",") == 1
@@ -104,7 +107,22 @@ fn parse_author(text: Str, alphabet: Alphabet) -> Author {
   has_markup = surname.bytes.any(b => b is ':' | '`' | '<' | '>' | '#')
     or surname.count("(") != surname.count(")")
   if not surname.char_list().any(unicode.is_letter) or has_markup { fail Problem.bad_author }
+
+  has_period = surname.trim().ends_with(".") or written[surname.size..].starts_with(".")
+  if has_period and ends_with_initial(surname, alphabet) { fail Problem.no_comma }
   Author { surname: surname.trim(), given: parse_given_names(given_names else "", alphabet) }
+}
+
+// This finds "Novák P" and "Sartre J.-P". "N. N" has no surname that could clash.
+fn ends_with_initial(name: Str, alphabet: Alphabet) -> Bool {
+  parts = name.replace(".-", "-").replace(".", " ").words().map(Text)
+  parts is [.., last]
+    and is_initial(last, alphabet)
+    and not parts.all(part => is_initial(part, alphabet))
+}
+
+fn is_initial(word: Str, alphabet: Alphabet) -> Bool {
+  word.split('-').all(part => words.is_capitalized(part) and alphabet.first_letter(part) == part)
 }
 
 // This is strict, so that a title or a second author is never taken for someone's first names.
