@@ -196,3 +196,25 @@ test "an author without a comma is refused" with scenarios {
 
   expect_refused(text, "comma")
 }
+
+test "a stray <!-- doesn't hide the next paragraph" with scenarios {
+  text = """
+    Šipka <!-- míří vlevo.
+
+    O hradech ([Novák 2019](#ref-hrady)).
+
+    <!-- vyřazeno:
+
+    ([Novák 2019](#ref-neni)) -->
+
+    O vsích ([Novák 2019b](#ref-vsi)).
+
+    - <a id="ref-hrady"></a>Novák, Jan (2019a). Hrady.
+    - <a id="ref-vsi"></a>Novák, Jan (2019b). Vsi.
+    """
+
+  with_article(text, () => {
+    stdout = "a.md:3: [Novák 2019] (hrady): becomes [Novák 2019a]\n"
+    expect run_command("--check a.md") == CommandResult { exit_code: 1, stdout }
+  })
+}
