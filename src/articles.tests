@@ -40,7 +40,7 @@ test "an entry of another form is refused" {
 }
 
 test "an entry that would hide the ones sorted after it is refused" {
-  open = each("  <!--", "  ```")
+  open = each("  <!--", "  ```", "  a <!--", "  a <!-- b\n\n  c", "  <!-- a --> <!--")
   expect parse(towns + open, czech()) fails Remark {
     line: 1,
     message: "entry towns: a comment or a block of code isn't closed",

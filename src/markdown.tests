@@ -84,3 +84,16 @@ test "a fence ends with its quotation, and a quotation inside one doesn't end it
   expect shows_link("> ```\n> code\n\n[a](#ref-a)")
   expect not shows_link("```\n> ```\n\n[a](#ref-a)\n```")
 }
+
+test "a comment reaches past a blank line exactly when it begins its line" {
+  (block, before) = (each(Block.all), each("", "  ", "a ", "`a`", "<!-- a --> "))
+  (indent, newline) = (block.indent else return, each("\n", "\r\n"))
+  opening = "{block.opening}{before}<!-- b{newline}{indent}"
+  expect not shows_link("{opening}[a](#ref-a) -->")
+  for ending in ["-->", "<!-- c -->"] {
+    expect shows_link("{opening}{newline}{indent}[a](#ref-a) {ending}") == not before.is_blank()
+  }
+}
+
+expect not shows_link("\u{feff}<!--\n\n[a](#ref-a) -->")
+expect Source("a <!-- b\n\nc <!-- d --> e").visible == "a <!-- b\n\nc            e"

@@ -169,3 +169,10 @@ test "the warning outlasts the initials that are added, and comes beside others"
   expect doubts_in("Petr [Novák (2019)](#ref-0)", entries) == [belongs_to_another("Petr")]
   expect doubts_in("Petr Novák a kol. ([2018](#ref-2))", entries).size == 2
 }
+
+test "the prose before a citation has the same comments as the whole article" {
+  start = each("a ", "[Novák 2019](#ref-0) ", "<!-- a --> ")
+  prose = "{start}<!-- b\n\nPetr Novák {each("<!-- c -->", "-->")} ([2019](#ref-0))"
+  expect doubts_in(prose, jan_and_petr) == [belongs_to_another("Petr")]
+  expect doubts_in("<!-- b\n\nPetr --> {each(ways_to_cite)}", jan_and_petr) == []
+}

@@ -200,3 +200,37 @@ test "the number in a character reference isn't the year" {
   repaired = repair(article_of(prose, ["Novák (2019)"]), czech())
   expect repaired.text == article_of(prose.replace("2018", "2019"), ["Novák (2019)"])
 }
+
+test "an entry is sorted by what a reader sees after a stray <!--" {
+  entries = ["Novák (2019). A <!-- B\n\n  --> D", "Novák (2019). A C"]
+  expect repair(article_of("", entries), czech()).text.contains("(2019a). A <!-- B")
+}
+
+test "sorting never makes a comment of a stray <!--" {
+  (gap, first) = (each("\n", "\n\n"), each("Adam", "Žák"))
+  entries = entry_line("a", "{first} (2019)") + "\n" + entry_line("b", "Malá (2019) <!-- c -->")
+  text = "[Malá 2019](#ref-b) <!-- d{gap}{entries}"
+  if gap == "\n" and first == "Žák" {
+    expect repair(text, czech()) fails Refusal { problems: [Remark { line: 4, .. }] }
+  } else {
+    expect repair(repair(text, czech()).text, czech()).changes == []
+  }
+}
+
+const comment_scraps: List<Text> = [" <!-- a", "\n  <!-- a", " -->", " <!-- a -->", "\n", "\n  a"]
+
+fn comments(edit rng: random.Rng) -> Text {
+  List.filled_by(rng.below(3), _ => comment_scraps[rng.below(comment_scraps.size)]).join("")
+}
+
+test "an article with comments anywhere is refused, or repaired once and for all" (seed: u64) {
+  var rng = random.new(seed)
+  for _ in 0..50 {
+    var text = "Viz{comments(edit rng)} [Novák 2019](#ref-a){comments(edit rng)}\n"
+    for key in ["c", "b", "a"] {
+      text.add(entry_line(key, "Novák (2019). {key}{comments(edit rng)}"))
+    }
+
+    expect_refused_or_settled(text)
+  }
+}
