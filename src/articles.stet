@@ -6,13 +6,15 @@ import ./references { Reference }
 import ./remarks { Remark }
 
 // This is `{before}[{label}]({target})` in the article. `before` is the text since the last
-// citation. `visible_after` is what follows the link, as `Source.text_after` gives it.
+// citation, and `visible_before` is the same with its comments and code hidden. `visible_after` is
+// what follows the link, as `Source.text_after` gives it.
 pub data Citation {
   before: Text,
   label: Text,
   target: Text,
   key: Text,
   line: Int,
+  visible_before: Text,
   visible_after: Text,
 }
 
@@ -84,6 +86,14 @@ pub fn Article.text(self) -> Text {
   }
 
   text
+}
+
+// Finds an entry that's inside a comment. Sorting can do that, by moving an entry's --> ahead of
+// the blank line that kept an earlier <!-- from opening one.
+pub fn Article.hidden_entry(self) -> read Entry? {
+  visible = Source(@text()).visible
+  if visible.count(anchor_start) == @entries.size { return none }
+  @entries.first_where(entry => not visible.contains("{anchor_start}{entry.key}{anchor_end}"))
 }
 
 type Reader { source: Source, lines: LineIndex }
@@ -227,6 +237,7 @@ fn Reader.citation(self, start: Int, at: Int, end: Int) -> Citation? {
     target,
     key: target.trim_prefix(target_start).cut(' ').0,
     line: @lines.line_at(open),
+    visible_before: @source.visible[start..open],
     visible_after: @source.text_after(at + target.size + 1, end),
   }
 }

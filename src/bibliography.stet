@@ -89,7 +89,8 @@ fn sorted(entries: [Entry], alphabet: Alphabet) -> List<Entry> {
 
 fn place(entry: Entry, alphabet: Alphabet) -> Place {
   reference = entry.reference
-  after_year = markdown.without_link_targets(markdown.without_html(entry.rest.prose()))
+  shown = markdown.without_html(markdown.without_comments(entry.rest.prose()))
+  after_year = markdown.without_link_targets(shown)
   (_, description) = unicode.split_prefix_where(after_year, c => not words.is_word_char(c))
   Place {
     list: entry.list,

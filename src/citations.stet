@@ -6,6 +6,7 @@ import ./doubts
 import ./further_works
 import ./inflection { Forms }
 import ./labels { Byline }
+import ./markdown { Source }
 import ./mentions { Findings }
 import ./pages
 import ./remarks { Remark, Report }
@@ -198,11 +199,11 @@ fn relabel_series(
 
 // The prose before a series' `first` citation has to suit each work that the series cites.
 fn judge_prose(first: Reading, cited: Int, bibliography: Bibliography, forms: Forms) -> Findings {
-  before = first.citation.before
+  before = first.citation.visible_before
   if first.has_names() {
-    mentions.before_names(before, first.wording.lead, cited, bibliography, forms)
+    mentions.before_names(before, Source(first.wording.lead).visible, cited, bibliography, forms)
   } else {
-    mentions.before_year(before + first.wording.middle, cited, bibliography, forms)
+    mentions.before_year(before + Source(first.wording.middle).visible, cited, bibliography, forms)
   }
 }
 

@@ -24,8 +24,8 @@ pub fn Source.new(text: Str) -> Source {
   while visible.size < text.size {
     at = visible.size
     rest = text[at..]
-    if rest.starts_with("<!--") and rest.bytes.find_bytes("-->") is some(close) {
-      visible.add(" ".repeat(close + 3))
+    if comment_size(text, at) is some(size) {
+      visible.add(" ".repeat(size))
     } else if code_size(text, at) is some(size) {
       visible.add(rest[..1].repeat(size))
     } else {
@@ -37,7 +37,28 @@ pub fn Source.new(text: Str) -> Source {
 }
 
 // Returns false if `text` leaves a comment or a fence open, which could hide what's put after it.
-pub fn is_closed(text: Str) -> Bool { Source("{text}\n\n-->").visible.ends_with("-->") }
+// A <!-- with no --> after it counts as open, even where it's only text.
+pub fn is_closed(text: Str) -> Bool {
+  visible = Source("{text}\n\n-->").visible
+  last_close = text.size - (text.cut_last_text("-->").1 else text).size
+  visible.ends_with("-->") and not visible[last_close..].contains("<!--")
+}
+
+// Returns the size of the comment that begins at `at`. One that follows other text on its line has
+// to end before the next blank line.
+fn comment_size(text: Str, at: Int) -> Int? {
+  claim if result is some(size) { at + size <= text.size }
+
+  rest = text[at..]
+  if not rest.starts_with("<!--") { return none }
+  for end, byte in rest.bytes {
+    if rest.bytes[end..] is ['-', '-', '>', ..] { return end + 3 }
+    if byte == '\n' and is_blank_line(rest[end + 1..].cut('\n').0) { break }
+  }
+
+  if not after_markers(last_line(text[..at])).is_empty() { return none }
+  (try rest.bytes.find_bytes("-->")) + 3
+}
 
 // Returns the size of the fenced block, the code span or the escape that begins at `at`.
 fn code_size(text: Str, at: Int) -> Int? {
@@ -120,8 +141,11 @@ fn span_size(text: Str, ticks: Str) -> Int {
 
 fn ends_paragraph(line: Str) -> Bool {
   content = line.trim_start_chars(margin)
-  content.is_blank() or after_marker(content) is not none or is_one_line_block(content)
+  is_blank_line(line) or after_marker(content) is not none or is_one_line_block(content)
 }
+
+// In a quotation, a blank line still has its >.
+fn is_blank_line(line: Str) -> Bool { line.trim_start_chars(margin).is_blank() }
 
 // Returns the visible text from `start` to the end of its paragraph or its table's cell, within
 // `start..end`. If a [ comes first, the text ends with it, since another link may begin there.
@@ -187,7 +211,19 @@ fn has_bullet(line: Str) -> Bool {
     and not line.trim_chars(ascii_set("-* \t\r")).is_empty()
 }
 
-// Drops comments and tags, and decodes references such as "&amp;". The < of "a < b" stays.
+pub fn without_comments(text: Str) -> Text {
+  var plain = "", done = 0
+  while text[done..].cut_text("<!--") is (before, some(_)) {
+    at = done + before.size
+    size = comment_size(text, at)
+    plain.add(if size is none { text[done..at + 1] } else { before })
+    done = at + (size else 1)
+  }
+
+  plain + text[done..]
+}
+
+// Drops tags, and decodes references such as "&amp;". The < of "a < b" stays.
 pub fn without_html(text: Str) -> Text {
   var plain = "", rest = text
   while rest.cut('<') is (before, some(inside)) {
@@ -206,7 +242,6 @@ pub fn without_html(text: Str) -> Text {
 // `text` is what follows a <.
 fn after_tag(text: Str) -> Str? {
   match text.bytes {
-    ['!', '-', '-', ..] => text.cut_text("-->").1
     ['a'..='z' | 'A'..='Z' | '/', ..] => text.cut('>').1
     else => none
   }

@@ -1,10 +1,10 @@
 // Reads the authors that the prose names before a link. Nothing there is ever rewritten, so it has
-// to be right already.
+// to be right already. It comes with its comments and code hidden, as by `markdown.Source`.
 import unicode
 import ./bibliography { Bibliography }
 import ./inflection { Forms }
 import ./labels { Byline }
-import ./markdown { Source }
+import ./markdown
 import ./references { Author, GivenName, Reference }
 import ./wording_parser
 import ./wordings { Name }
@@ -50,9 +50,7 @@ pub fn before_names(
   }
 }
 
-fn plain(markup: Str) -> Text {
-  markdown.without_emphasis(markdown.without_html(Source(markup).visible))
-}
+fn plain(markup: Str) -> Text { markdown.without_emphasis(markdown.without_html(markup)) }
 
 fn verdict_on_mention(
   prose: Str,

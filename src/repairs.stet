@@ -31,8 +31,15 @@ pub fn repair(text: Str, alphabet: Alphabet) -> Repair {
   })
 
   if not report.problems.is_empty() { fail Refusal { problems: by_line(report.problems) } }
+
+  repaired = Article { passages, entries }
+  if repaired.hidden_entry() is some(entry) {
+    message = "sorting would move it into a comment, so remove the stray <!-- before its list"
+    fail Refusal { problems: [remark(entry, message)] }
+  }
+
   Repair {
-    text: Article { passages, entries }.text(),
+    text: repaired.text(),
     changes: by_line(report.changes),
     warnings: by_line(report.warnings),
   }
