@@ -51,13 +51,10 @@ fn comment_size(text: Str, at: Int) -> Int? {
 
   rest = text[at..]
   if not rest.starts_with("<!--") { return none }
-  for end, byte in rest.bytes {
-    if rest.bytes[end..] is ['-', '-', '>', ..] { return end + 3 }
-    if byte == '\n' and is_blank_line(rest[end + 1..].cut('\n').0) { break }
-  }
-
-  if not after_markers(last_line(text[..at])).is_empty() { return none }
-  (try rest.bytes.find_bytes("-->")) + 3
+  close = try rest.bytes.find_bytes("-->")
+  is_stray = rest[..close + 3].split('\n').any(is_blank_line)
+    and not after_markers(last_line(text[..at])).is_empty()
+  if is_stray { none } else { close + 3 }
 }
 
 // Returns the size of the fenced block, the code span or the escape that begins at `at`.

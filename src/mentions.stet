@@ -60,7 +60,7 @@ fn verdict_on_mention(
   forms: Forms,
 ) -> Verdict {
   if not mention.fits {
-    others = others_of_year(cited, bibliography)
+    others = others_of_year(cited, bibliography).map(at => bibliography.entries[at].reference)
     first_surname = bibliography.works[cited].byline.people[0].surname
     namesakes = others.filter(other => words.name_key(other.authors[0].surname) == first_surname)
     fits_another = namesakes.any(other => last_mention(prose, other, forms)?.fits == true)
@@ -78,9 +78,13 @@ fn verdict_on_neighbor(
   forms: Forms,
 ) -> Verdict {
   word = name else return :same
-  others = others_of_year(cited, bibliography)
-  is_author = others.any(other => forms.skip(word, other.authors[0].surname) == "")
-  if is_author { :beside(word) } else { :same }
+  var tried = Set<Str>()
+  for other in others_of_year(cited, bibliography) {
+    surname = bibliography.entries[other].reference.authors[0].surname
+    if tried.add(surname) and forms.skip(word, surname) == "" { return :beside(word) }
+  }
+
+  :same
 }
 
 // Finds the Petr of "Petr Novák" if the entry is Jan's. `prose` ends where the surname begins.
@@ -115,12 +119,11 @@ pub fn is_form_of(word: Str, given: GivenName, forms: Forms) -> Bool {
   not given.is_initial() and forms.skip(word, given.name) == ""
 }
 
-fn others_of_year(cited: Int, bibliography: Bibliography) -> List<Reference> {
-  var others = List<Reference>()
+// Returns their positions in the bibliography.
+fn others_of_year(cited: Int, bibliography: Bibliography) -> List<Int> {
+  var others = List<Int>()
   for at, work in bibliography.works {
-    if at != cited and work.year == bibliography.works[cited].year {
-      others.push(bibliography.entries[at].reference)
-    }
+    if at != cited and work.year == bibliography.works[cited].year { others.push(at) }
   }
 
   others
