@@ -234,3 +234,59 @@ test "an article with comments anywhere is refused, or repaired once and for all
     expect_refused_or_settled(text)
   }
 }
+
+const prose_scraps: List<Text> = [
+  "Malá a ",
+  "Petr ",
+  "J. ",
+  "Novák ",
+  "(",
+  ")",
+  ", ",
+  ".",
+  "-",
+  "b",
+  "*",
+  " ",
+  "\n",
+  "\n\n",
+  "\n> ",
+  "<!--",
+  "-->",
+  "[Novák 2018](#ref-0)",
+  "[2019](#ref-1)",
+  "[Novák (2019)](#ref-1)",
+  "[Novák 2019](#ref-3)",
+]
+
+// Leaves out the labels, and the warnings that a repair may settle.
+fn doubts_about_prose(repaired: Repair) -> List<Text> {
+  repaired.warnings
+    .filter(
+      warning => warning.message.contains("text before it")
+        or warning.message.contains("belongs to")
+    )
+    .map(warning => Text(warning.message.split_text("] (")[1]))
+}
+
+test "garbled text beside links is refused, or repaired for good and warned of on each run" (
+  seed: u64,
+) {
+  entries = [
+    "Novák, Jan (2018)",
+    "Novák, Jan (2019)",
+    "Novák, Petr (2019)",
+    "Novák, Jan (v tisku)",
+    "Malá, Eva (2019)",
+  ]
+
+  var rng = random.new(seed)
+  for _ in 0..50 {
+    prose = List.filled_by(2 + rng.below(6), _ => prose_scraps[rng.below(prose_scraps.size)])
+    text = article_of(prose.join(""), entries)
+    expect_refused_or_settled(text)
+
+    once = repair(text, czech()) catch _ { continue }
+    expect doubts_about_prose(repair(once.text, czech())) == doubts_about_prose(once)
+  }
+}
