@@ -1,16 +1,7 @@
 # Notes
 
 ## Open questions about the spec
-- **What format is an article in?** The spec doesn't say. We take Markdown, where a link's target is a key that readers don't see.
-- **Who supplies the alphabet?** A Czech one comes with the program, and `--alphabet` takes a journal's own.
-- **Which is right when a label names one author and its key another?** Either could be the slip, so the article is refused and a person decides.
-- **How are Jan Novák and Josef Novák told apart?** By year suffixes. The spec lists initials, coauthors and suffixes, and a full first name would have to be inflected.
-- **Is the 2018 of "Novák 2019, 2018" a page or a second work?** If a Novák has an entry of that year, it could be either, so the article is refused. Otherwise it's kept as a page.
-- **Should a link that holds only part of its citation be refused?** We take the link at its word. So the Malá of "Malá a [Novák 2019]", the b of "[Novák 2019]b" or "[Novák 2019a], b", and the Petr of "Petr Novák ([2019])" aren't checked, and can mislead a reader with no warning. Refusing them would also refuse some ordinary sentences.
-- **Is a wrong year in a label corrected or refused?** It's corrected, with a warning. But the number may have been a page with no year before it, as in "Novák, 1234", and then only the report still has it.
-- **May two works share a suffix?** They may if initials or coauthors tell them apart. A Novák with no first name, Jan Novák and Petr Novák get 2019a, 2019b and 2019b. The alternative is a, b and c.
-- **Should an entry such as "Novák P. (2019)", with no comma, be refused?** It's read as an institution, like "Deník N", so it doesn't clash with other Nováks. A citation "Novák 2019" of it is refused.
-- **Which Markdown is it?** A comment runs to the next `-->`, even over paragraphs, so a stray `<!--` hides the citations up to there. Indented text and `<code>` count as prose, so their citations are repaired.
+None.
 
 ## Rules that must always hold
 1. Every citation identifies exactly one bibliography entry, the same one as before.
@@ -19,24 +10,36 @@
 4. The bibliography is in the alphabet's order, and no entry is lost. Uncited works are reported.
 5. A surname keeps the ending that the author gave it.
 6. Page numbers stay with their citations, and the rest of the article isn't touched.
-7. An article is repaired completely or left as it was, and a second run changes nothing.
+7. An article is repaired completely or left as it was, and a second run neither changes nor refuses a repaired one.
+8. A warning about the text before a citation never changes what's written, and comes on every run until that text is corrected.
 
 ## Other rules that a user would notice
+- An article is Markdown, where a link's target is a key that readers don't see. Indented text and `<code>` count as prose, so their citations are repaired.
+- A `<!--` that follows other text on its line opens a comment only if `-->` comes before the next blank line. One that begins its line runs on to the next `-->`. Indentation and the marks of a quotation, an item or a footnote aren't text, and a line with only `>` is blank.
+- An entry is refused if it has a `<!--` with no `-->` after it. So is an article in which sorting would let a stray `<!--` above a list hide an entry.
+- A Czech alphabet comes with the program, and `--alphabet` takes a journal's own.
+- If a label names one author and its key another, the article is refused, since either could be the slip.
 - Labels are "Novák", "Novák a Malá" and, from three authors, "Novák et al.". A label that already has "a kol." keeps it, and keeps its separators while its list of names is unchanged.
 - A label is refused if it goes on with coauthors in another way, as in "Novák s Malou", "Novák s kolegy" or "Novák et al" without its period. So is "Novák P.", or another capitalized word right after a surname that has no ending.
 - Only works of the same year clash. Initials are tried first, then coauthors, then suffixes. Uncited entries count, since a reader can find them.
 - A person gets all their initials or none, and Chrudoš's is "Ch.". An ordinary space follows new initials. A first name that's spelled out in the link stays, in place of its initial.
+- Jan Novák and Josef Novák are told apart by suffixes, and never by adding a first name.
+- An author without a comma is an institution, like "Deník N" or "Karel IV.". One that ends with an initial and its period is refused, as "Novák P." is, and so "Karel V." has to go without its period. A name of initials alone, such as "N. N.", passes.
 - Surnames are the same whatever their case, their kind of apostrophe or hyphen, or their soft hyphens.
 - A name in a citation needs its capital letter, so "nového" isn't Nový. A capitalized word before the names, such as "Viz" or "Srv.", has to be outside the link.
 - Where the bibliography's surnames are in capitals and a label's aren't, an added coauthor's are lowered, unless the entry gives no first name, as for ČSÚ.
 - An entry that gives no first name, or ends with "et al.", could be any of its namesakes, so they get suffixes.
+- Works may share a suffix if initials or coauthors tell them apart. A Novák with no first name, Jan Novák and Petr Novák get 2019a, 2019b and 2019b.
 - Suffixes run a to z, then aa. There's no suffix ch. After a word they take a hyphen: "v tisku-a".
-- A label's year or initials are corrected from its entry, with a warning.
+- A label's year or initials are corrected from its entry, with a warning. The number in "Novák, 1234" is taken for such a year, so if it was a page, only the report still has it.
 - In "[1925] 2019" and "2019 [1925]", the year in brackets is a first edition's, and the other one counts. An entry with a date such as 2019-05-12 is refused.
 - A number after "s.", "str.", "§" or the like is a page, and so is the rest of its list, so "Novák, s. 2019" is refused for having no year, and "Novák 2019s. 5" for its missing space. A number after a colon is a page too, unless it's the entry's year right after the names.
-- A link holds one work. It's refused if it also has another year in which its first author's surname has an entry, a name and a year after its own year, or a second suffix, as in "2019a, b". A number right after "s." or a colon doesn't count, and nor does a year in square brackets.
+- A link holds one work. It's refused if it also has another year in which its first author's surname has an entry, a name and a year after its own year, or a second suffix, as in "2019a, b" or "2019a, b.". A number right after "s." or a colon doesn't count, and nor does a year in square brackets. So the 2018 of "Novák 2019, 2018" is kept as a page, unless a Novák has an entry of that year.
+- A link that ends with its year or suffix is refused if a letter follows directly, or a hyphen and a letter where the label's or the entry's year is one such as "v tisku". So it is if a comma and a lone letter from a to h follow, and then, with or without a period, `,` `;` `:` `)` or the end of the paragraph or the table's cell. Emphasis with `*` or `_` makes no difference.
 - In "Novák 2018, 2019", the first citation shows whatever either year needs. If the names are outside the link and would need additions, the article is refused. So it is if the names don't identify the later work, or spell out a first name that isn't its author's. A series ends at a blank line, a closing parenthesis or any word but a conjunction or a mark of pages.
 - A lone year belongs to the last names before it that begin with its first author. If those are exactly the authors of another entry of that year, the article is refused. There's a warning if they differ in another way, if there are none, or if another first author of that year is joined to them or stands right before the link.
+- A link with names is warned of too if the first author of another entry of that year is joined to them. Names are joined by "a", "and", "&" or "–", and the cited author's first names may come between.
+- There's a warning if the word right before a link with names, or before the first surname that a lone year belongs to, is the initial or first name of a namesake anywhere in the bibliography, and can't be the cited author's. An author without a first name could have any. This warning and the one about joined names come once for a series.
 - A warning also says when an inflected surname is another author's (Vaněk and Vaňka), and when new initials repeat a first name before the link.
 - Entries sort by each author's surname and first names, then by year, then by title. Undated works come first and forthcoming ones last. Ties keep their order.
 - Case, punctuation, markup and the addresses of links don't count in sorting. A letter that the alphabet lacks sorts with its base letter, or else after the alphabet. Numbers come last, by value.
