@@ -1,7 +1,9 @@
 # Notes
 
 ## Open questions about the spec
-None.
+- Should a citation that fits one entry, but can't be made a link as it's typed, stop the repair? It stays plain, with its warning. One is "Svoboda a Jan Novák (2019)" where the entry has only "Novák, J.".
+- Is the title in "v knize Hrady (2019b)" a name? It's no author's, so the ticket would let it pass in silence while its suffix goes stale. It's read as a suffixed year without names.
+- Should a list without keys under "Literatura" stop a run without `--link`? If another list has keys, it's left alone, as it was before.
 
 ## Rules that must always hold
 1. Every citation identifies exactly one bibliography entry, the same one as before.
@@ -10,8 +12,10 @@ None.
 4. The bibliography is in the alphabet's order, and no entry is lost. Uncited works are reported.
 5. A surname keeps the ending that the author gave it.
 6. Page numbers stay with their citations, and the rest of the article isn't touched.
-7. An article is repaired completely or left as it was, and a second run neither changes nor refuses a repaired one.
+7. An article is repaired completely or left as it was, without new keys, and a second run with the same options neither changes nor refuses a repaired one.
 8. A warning about the text before a citation never changes what's written, and comes on every run until that text is corrected.
+9. A plain citation is linked only to the one entry that it fitted as typed. One that's left plain never comes to mean another work.
+10. Linking adds only anchors and link marks. It changes no existing key, and no text that a reader sees.
 
 ## Other rules that a user would notice
 - An article is Markdown, where a link's target is a key that readers don't see. Indented text and `<code>` count as prose, so their citations are repaired.
@@ -46,5 +50,14 @@ None.
 - Each list of entries, such as sources and literature, is sorted by itself. Suffixes run through all of them.
 - Blank lines and unindented comments between entries stay where they are, and indented ones move with their entry.
 - A citation inside an entry is repaired too, and counts as citing its work.
-- An unknown or repeated key, an item of the bibliography without a key, or a link to `#ref-` of another form stops the whole repair.
+- An unknown or repeated key, an item without a key in a list that has some (unless `--link` gives it one), or a link to `#ref-` of another form stops the whole repair.
+- A bibliography's heading may be underlined or emphasized. An item that can't be read as an entry stops `--link`, and so does one with a misplaced anchor.
+- A key counts as used even in a comment or in code. In a new key, ł, đ and ø lose their strokes.
+- A plain citation's year follows its names after a space, a comma or an opening parenthesis, in the same paragraph or cell. A year in square brackets is skipped, as a first edition's.
+- Its names are also joined by "-", "--" and "/", and by ";" if that gives the authors of an entry of that year. They reach back past a first name that nobody has, so "Svoboda a Karel Novák 2019" isn't Novák's alone.
+- Its initials have to be all of the author's, so "J. Novák" doesn't fit Jan Petr Novák. A first name may be any of his. One that a label couldn't hold stays before the link.
+- "Vaňka" fits both Vaněk and Vaňka, but beside a Nováková, "Novákovou" doesn't fit Novák.
+- A plain year goes on with a series after a comma, a semicolon or a conjunction, with only pages between. After "s. 5, " it's a page, unless it has a suffix or pages of its own. After a linked lone year with no author right before it, it has that entry's surnames.
+- Links of any kind, addresses and HTML tags aren't searched for plain citations.
+- A citation that fits one entry stays plain if its label would be refused, or if a link there would change what a reader sees: right after `!`, across the edge of an emphasis or a tag, in a block of HTML or in front matter.
 - Files are UTF-8. The report's line numbers are those from before the repair.
