@@ -1,5 +1,6 @@
 // Cuts an article into its bibliography entries, its citations and the text around them.
 import scan { LineIndex }
+import unicode
 import ./alphabet { Alphabet }
 import ./markdown { Item, Source }
 import ./references { Reference }
@@ -35,11 +36,18 @@ pub data Entry {
 pub data Article { passages: List<Passage>, entries: List<Entry> }
   where passages.size == entries.size + 1
 
-const anchor_start = "<a id=\"ref-"
+pub const key_attribute = "id=\"ref-"
+const anchor_start = "<a {key_attribute}"
 const anchor_end = "\"></a>"
 const target_start = "#ref-"
 const entry_form = "an entry has to begin its line with - {anchor_start}KEY{anchor_end}"
 const citation_form = "a citation has to be written as [Novák 2019]({target_start}KEY)"
+
+const bibliography_titles: List<Text> = [
+  "literatura", "seznam literatury", "použitá literatura", "bibliografie", "references",
+]
+
+pub fn anchor_of(key: Str) -> Text { "{anchor_start}{key}{anchor_end}" }
 
 spec fn Citation.spelling(self) -> [u8] {
   @before.bytes + ['['] + @label.bytes + [']', '('] + @target.bytes + [')']
@@ -93,8 +101,43 @@ pub fn Article.text(self) -> Text {
 pub fn Article.hidden_entry(self) -> read Entry? {
   visible = Source(@text()).visible
   if visible.count(anchor_start) == @entries.size { return none }
-  @entries.first_where(entry => not visible.contains("{anchor_start}{entry.key}{anchor_end}"))
+  @entries.first_where(entry => not visible.contains(anchor_of(entry.key)))
 }
+
+// Returns the items of each list that has a key, or is under a bibliography's heading.
+pub fn bibliography_items(source: Source) -> List<Item> {
+  headings = source.headings()
+  lists = source.lists().filter(items => {
+    above = headings[..headings.partition_point(heading => heading.start < items[0].start)]
+    items.any(item => anchor(source, item) is not none)
+      or (above.last() is some(heading) and is_bibliography_title(heading.title))
+  })
+
+  lists.join([])
+}
+
+fn is_bibliography_title(title: Str) -> Bool {
+  shown = markdown.without_emphasis(markdown.without_html(title))
+  bibliography_titles.has(unicode.nfc(unicode.lower(unicode.words(shown).join(" "))))
+}
+
+// Returns the key of every anchor and link, even in a comment, from which it may be brought back.
+pub fn keys_in(text: Str) -> Set<Text> {
+  var keys = Set<Text>()
+  for start in [key_attribute, target_start] {
+    var done = 0
+    while text.bytes[done..].find_bytes(start) is some(distance) {
+      at = done + distance
+      done = at + start.size
+      if start == target_start and is_inside_address(text, at) { continue }
+      keys.add(text[done..done + (text.bytes[done..].find_where(ends_key) else text.size - done)])
+    }
+  }
+
+  keys
+}
+
+fn ends_key(byte: u8) -> Bool { byte.is_space() or byte is '"' | '(' | ')' }
 
 type Reader { source: Source, lines: LineIndex }
 
@@ -110,7 +153,7 @@ pub fn parse(text: Str, alphabet: Alphabet) -> Article {
   for list, items in reader.source.lists() {
     invariant spelling(passages, entries, entries.size) == text.bytes[..done]
 
-    if items.all(item => reader.anchor(item) is none) { continue }
+    if items.all(item => anchor(reader.source, item) is none) { continue }
     for item in items {
       invariant passages.size == entries.size and 0 <= done <= text.size
       invariant spelling(passages, entries, entries.size) == text.bytes[..done]
@@ -149,10 +192,10 @@ fn Reader.remark(self, at: Int, message: Str) -> Remark {
 }
 
 // Returns the key in the anchor that an item begins with, and the offset at which the anchor ends.
-fn Reader.anchor(self, item: Item) -> (Text, Int)? {
-  after_bullet = @source.visible[item.start + 1..item.end].trim_start()
+fn anchor(source: Source, item: Item) -> (Text, Int)? {
+  after_bullet = source.visible[item.start + 1..item.end].trim_start()
   (key, rest) = (try after_bullet.strip_prefix(anchor_start)).cut_text(anchor_end)
-  if key.is_empty() or key.bytes.any(b => b.is_space() or b is '"' | '(' | ')') { return none }
+  if key.is_empty() or key.bytes.any(ends_key) { return none }
   (key, item.end - (try rest).size)
 }
 
@@ -162,7 +205,7 @@ fn Reader.entry(self, item: Item, list: Int, alphabet: Alphabet) -> Entry {
       and result.spelling() == @source.text.bytes[item.start..item.end]
   }
 
-  (key, start) = @anchor(item) else fail @remark(item.start, entry_form)
+  (key, start) = anchor(@source, item) else fail @remark(item.start, entry_form)
   if item.unindented is some(at) {
     fail @remark(at, "indent this line if it's part of entry {key}, or put a blank line before it")
   }
@@ -195,7 +238,7 @@ fn Reader.passage(self, start: Int, end: Int) -> Passage {
   }
 
   visible = @source.visible[..end]
-  if visible[start..].bytes.find_bytes("id=\"ref-") is some(at) {
+  if visible[start..].bytes.find_bytes(key_attribute) is some(at) {
     fail @remark(start + at, entry_form)
   }
 

@@ -1,4 +1,4 @@
-// citefix [--check] [--alphabet FILE] ARTICLE
+// citefix [--check] [--link] [--alphabet FILE] ARTICLE
 import cli
 import io
 import printf
@@ -12,6 +12,7 @@ data Options {
   article: cli.File,
   alphabet: cli.File?,  // sort by this alphabet, and not the built-in Czech one
   check: Bool,          // change nothing, and exit with 1 if the article needs repairs
+  link: Bool,           // first give keys to the entries, and link the plain citations
 }
 
 Options is cli.Cli { article as "ARTICLE", alphabet as "--alphabet FILE" }
@@ -45,9 +46,9 @@ fn run(options: Options) -> u8 {
   path = options.article.path()
   repair = {
     if options.check {
-      repairs.repair(io.read_text(path), letters)
+      repairs.repair(io.read_text(path), letters, options.link)
     } else {
-      repair_file(path, letters)
+      repair_file(path, letters, options.link)
     }
   } catch Refusal(refusal) {
     fail BadFile { name, problems: refusal.problems }
@@ -63,12 +64,12 @@ fn read_alphabet(file: cli.File) -> Alphabet {
   alphabet.parse(source) catch problem { fail BadFile { name: file.text(), problems: [problem] } }
 }
 
-fn repair_file(path: Path, letters: Alphabet) -> Repair {
+fn repair_file(path: Path, letters: Alphabet, link: Bool) -> Repair {
   var saved: Repair? = none
   io.update(path, contents => {
     bytes = contents else fail io.error(path, :missing)
     text = bytes.utf8() else fail io.error(path, :not_utf8)
-    repair = repairs.repair(text, letters)
+    repair = repairs.repair(text, letters, link)
     saved = repair
     copy repair.text.bytes
   })

@@ -102,9 +102,9 @@ test "whatever fails, the article is the old one or the repaired one" with scena
 const suffixed =
   entry_line("vsi", "Novák, Jan (2019a). Vsi.") + entry_line("hrady", "Novák, Jan (2019b). Hrady.")
 
-fn expect_refused(text: Str, word: Str) {
+fn expect_refused(text: Str, word: Str, options: Str = "") {
   with_article(text, () => {
-    result = run_command("a.md")
+    result = run_command("{options}a.md")
     expect result.exit_code == 2 and result.stdout == "" and result.stderr.contains(word)
     expect read_file("a.md") == text
   })
@@ -216,5 +216,36 @@ test "a stray <!-- doesn't hide the next paragraph" with scenarios {
   with_article(text, () => {
     stdout = "a.md:3: [Novák 2019] (hrady): becomes [Novák 2019a]\n"
     expect run_command("--check a.md") == CommandResult { exit_code: 1, stdout }
+  })
+}
+
+test "a new key never gives an entry to a link that had none" with scenarios {
+  text = """
+    O hradech ([Novák 2019](#ref-novak2019)).
+
+    ## Bibliografie
+
+    - Novák, Petr (2019). Vsi.
+    """
+
+  expect_refused(text, "novak2019", "--link ")
+}
+
+test "new keys are reported first, and count as changes" with scenarios {
+  text = "# Literatura\n- Žák (2019)\n- Adam (2019)\n"
+  stdout = """
+    a.md:2: entry zak2019: gets its key
+    a.md:3: entry adam2019: gets its key
+    a.md:2: the bibliography is put in order
+    a.md:2: warning: entry zak2019: never cited
+    a.md:3: warning: entry adam2019: never cited
+
+    """
+
+  with_article(text, () => {
+    expect run_command("--check --link a.md") == CommandResult { exit_code: 1, stdout }
+    expect run_command("--link a.md") == CommandResult { stdout }
+    expect read_file("a.md")
+      == "# Literatura\n{entry_line("adam2019", "Adam (2019)")}{entry_line("zak2019", "Žák (2019)")}"
   })
 }

@@ -208,6 +208,43 @@ fn has_bullet(line: Str) -> Bool {
     and not line.trim_chars(ascii_set("-* \t\r")).is_empty()
 }
 
+pub data Heading { start: Int, title: Text }
+
+// Returns the headings that begin with # or are underlined, apart from those in quotations.
+pub fn Source.headings(self) -> List<Heading> {
+  var headings = List<Heading>(), paragraph = ""
+  var next = @text.size - @text.trim_prefix("\u{feff}").size
+  for line in @visible[next..].split('\n') {
+    if heading_title(line, paragraph) is some(title) {
+      headings.push(Heading { start: next, title })
+      paragraph = ""
+    } else if line.is_blank() {
+      paragraph = ""
+    } else {
+      paragraph.add("{line}\n")
+    }
+
+    next += line.size + 1
+  }
+
+  headings
+}
+
+// `paragraph` has the lines right above this one.
+fn heading_title(line: Str, paragraph: Str) -> Text? {
+  content = line.trim()
+  if content.is_empty() or line.starts_with("    ") or line.starts_with("\t") { return none }
+
+  level = content.skip(0, "#")
+  if 1 <= level <= 6 and content.get(level) is none | some(' ' | '\t') {
+    return Text(content.trim_chars("#"))
+  }
+
+  is_underline = content[0] is '=' | '-' and content.bytes.all(b => b == content[0])
+  is_text = not paragraph.is_empty() and after_markers(paragraph) == paragraph.trim_start()
+  if is_underline and is_text { Text(paragraph) } else { none }
+}
+
 pub fn without_comments(text: Str) -> Text {
   var plain = "", done = 0
   while text[done..].cut_text("<!--") is (before, some(_)) {

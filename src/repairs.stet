@@ -4,6 +4,7 @@ import ./articles { Article, Entry, Passage }
 import ./bibliography { Bibliography }
 import ./citations
 import ./inflection { Forms }
+import ./keys
 import ./remarks { Remark, Report }
 
 // The lines are those of the article as it was given.
@@ -11,7 +12,20 @@ pub data Repair { text: Text, changes: List<Remark>, warnings: List<Remark> }
 
 pub data Refusal { problems: List<Remark> }
 
-pub fn repair(text: Str, alphabet: Alphabet) -> Repair {
+// With `link`, the missing keys are added first.
+pub fn repair(text: Str, alphabet: Alphabet, link: Bool = false) -> Repair {
+  if not link { return repair_as_typed(text, alphabet) }
+
+  var added = List<Remark>()
+  keyed = keys.add(text, alphabet, edit added) catch problem {
+    fail Refusal { problems: [problem] }
+  }
+
+  repaired = repair_as_typed(keyed, alphabet)
+  Repair { ..repaired, changes: added + repaired.changes }
+}
+
+fn repair_as_typed(text: Str, alphabet: Alphabet) -> Repair {
   article = articles.parse(text, alphabet) catch problem { fail Refusal { problems: [problem] } }
   bibliography = Bibliography(article.entries, alphabet)
   surnames =
