@@ -39,7 +39,7 @@ pub data Article { passages: List<Passage>, entries: List<Entry> }
 pub const key_attribute = "id=\"ref-"
 const anchor_start = "<a {key_attribute}"
 const anchor_end = "\"></a>"
-const target_start = "#ref-"
+pub const target_start = "#ref-"
 const entry_form = "an entry has to begin its line with - {anchor_start}KEY{anchor_end}"
 const citation_form = "a citation has to be written as [Novák 2019]({target_start}KEY)"
 

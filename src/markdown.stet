@@ -170,6 +170,40 @@ fn ends_block(line: Str, next: Str) -> Bool {
 
 fn quotation_depth(line: Str) -> Int { line[..line.size - after_markers(line).size].count(">") }
 
+pub data Span { start: Int, end: Int }
+
+// Cuts the article wherever its text doesn't go on from one line to the next.
+pub fn Source.paragraphs(self) -> List<Span> {
+  var spans = List<Span>(), previous = Span { start: 0, end: 0 }, start = 0
+  for visible_line in @visible.split('\n') {
+    end = start + visible_line.size
+    line = @text[start..end]
+    above = @text[previous.start..previous.end]
+    if edit spans.last() is some(span)
+        and not is_blank_line(above)
+        and not ends_block(above, without_wrapped_number(line, @text[span.start..span.end])) {
+      span.end = end
+    } else {
+      spans.push(Span { start, end })
+    }
+
+    previous = Span { start, end }
+    start = end + 1
+  }
+
+  spans
+}
+
+// A wrapped line may begin with "2019) " or "15. ". Only a 1 begins a list in mid-paragraph.
+fn without_wrapped_number(line: Str, paragraph: Str) -> Text {
+  content = line.trim_start_chars(margin)
+  number = content[..content.skip(0, digits)]
+  first = paragraph.trim_start_chars(margin)
+  is_in_list = first.skip(0, digits) > 0 and after_marker(first) is not none
+  is_wrapped = number.size >= 4 or not (number is "" | "1" or is_in_list)
+  if is_wrapped { line[..line.size - content.size] + "text" } else { line }
+}
+
 // Returns the items of each bulleted list at the left margin.
 pub fn Source.lists(self) -> List<List<Item>> {
   var lists = List<List<Item>>(), items = List<Item>()
