@@ -51,6 +51,11 @@ pub fn Forms.new(surnames: [Text], article: Str) -> Forms {
   Forms { surnames: Set.of(surnames.map(words.name_key)), declared }
 }
 
+// Returns the name and the forms that are declared for it, each of which may take an ending.
+pub fn Forms.spellings(self, name: Str) -> List<Text> {
+  [Text(name)] + (@declared.get(words.name_key(name)) else [])
+}
+
 // Skips a form of `name` at the start of `text`.
 pub fn Forms.skip(self, text: Str, name: Str) -> Str? {
   claim if result is some(left) { text.ends_with(left) }
