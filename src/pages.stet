@@ -29,6 +29,11 @@ fn ends_with_mark(tokens: [Str]) -> Bool {
 
 pub fn is_part_of_list(token: Str) -> Bool { marks.has(token) or is_number(token) }
 
+// Returns true if the token may be part of a list of pages, or come between two such lists.
+pub fn may_be_in_lists(token: Str) -> Bool {
+  is_part_of_list(token) or joiners.has(token) or token == ";"
+}
+
 fn is_number(token: Str) -> Bool {
   token[0].is_digit() or token.lower_ascii().trim_chars(ascii_set("ivxlc")).is_empty()
 }
@@ -37,6 +42,15 @@ fn is_number(token: Str) -> Bool {
 pub fn begin(text: Str) -> Bool {
   (word, some(rest)) = text.cut('.') else return false
   abbreviations.has(word) and words.tokens(rest).first() is some(page) and is_number(page)
+}
+
+// Returns true if the text after a year begins with ": 5" or ", s.".
+pub fn follow_in(text: Str) -> Bool {
+  match words.tokens(text) {
+    [":", page, ..] => is_number(page)
+    [",", "s" | "str" | "p" | "pp", ".", ..] => true
+    else => false
+  }
 }
 
 // Returns true if prose ends with "s." or the like. In prose, the other marks may mean anything.

@@ -5,7 +5,7 @@ import ./bibliography { Bibliography }
 import ./inflection { Forms, is_feminine_of }
 import ./labels { Byline, Person }
 import ./mentions
-import ./prose { Token }
+import ./prose { Token, spelling, without }
 import ./references { GivenName }
 import ./words
 
@@ -253,11 +253,3 @@ fn before_word(tokens: [Token]) -> [Token]? {
 
   if words.is_capitalized(tokens[at].text) { tokens[..at] } else { none }
 }
-
-// Drops the tokens of `phrase`, which has spaces between them, from the end of `tokens`.
-fn without(tokens: [Token], phrase: Str) -> [Token]? {
-  count = phrase.count(" ") + 1
-  if spelling(tokens.last_items(count)) == phrase { tokens[..tokens.size - count] } else { none }
-}
-
-fn spelling(tokens: [Token]) -> Text { tokens.map(token => token.text).join(" ") }

@@ -13,6 +13,15 @@ pub data Link { label: Span, key: Text }
 // `shown`. `is_markdown` is false where a link would be printed as it's typed.
 pub data Paragraph { start: Int, shown: Text, links: List<Link>, is_markdown: Bool }
 
+pub fn Paragraph.link_at(self, offset: Int) -> read Link? {
+  link = try @links.get(@links.partition_point(link => link.label.end <= offset))
+  if link.label.start <= offset { link } else { none }
+}
+
+pub fn Paragraph.end_of_links_before(self, offset: Int) -> Int {
+  @links[..@links.partition_point(link => link.label.end <= offset)].last()?.label.end else 0
+}
+
 // A word, or one other character. `text` has its character references decoded.
 pub data Token { text: Text, start: Int, end: Int }
 
@@ -187,4 +196,17 @@ fn after_glue(text: Str) -> Str? {
   if text.is_empty() or text[0] == ' ' { return none }
   (glue, rest) = words.next_token(text)
   if words.name_key(glue) is "'" | "_" and words.starts_with_word(rest) { rest } else { none }
+}
+
+// Drops the tokens of `phrase`, which has spaces between them, from the end of `tokens`.
+pub fn without(tokens: [Token], phrase: Str) -> [Token]? {
+  count = phrase.count(" ") + 1
+  if spelling(tokens.last_items(count)) == phrase { tokens[..tokens.size - count] } else { none }
+}
+
+pub fn spelling(tokens: [Token]) -> Text { tokens.map(token => token.text).join(" ") }
+
+// Counts the tokens that begin before `offset`.
+pub fn count_before(tokens: [Token], offset: Int) -> Int {
+  tokens.partition_point(token => token.start < offset)
 }

@@ -5,6 +5,7 @@ import ./bibliography { Bibliography }
 import ./citations
 import ./inflection { Forms }
 import ./keys
+import ./plain_citations
 import ./remarks { Remark, Report }
 
 // The lines are those of the article as it was given.
@@ -52,6 +53,8 @@ fn repair_as_typed(text: Str, alphabet: Alphabet) -> Repair {
     fail Refusal { problems: [remark(entry, message)] }
   }
 
+  plain = plain_citations.find(text, article.entries, bibliography, forms)
+  report.warnings.append(plain.filter_map(citation => citation.warning()))
   Repair {
     text: repaired.text(),
     changes: by_line(report.changes),

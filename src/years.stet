@@ -65,6 +65,7 @@ fn closes_brackets(gap: Str) -> Bool {
 // Reads 2019, 1990–1995, 1990/91 or "b. r.". Returns its name and the text that's left.
 fn read_year(text: Str) -> (Text, Str)? {
   for phrase in undated {
+    if text[0] != phrase[0] { continue }  // This only saves time.
     if words.skip_phrase(text, phrase) is some(rest) { return (phrase, rest) }
   }
 

@@ -1,0 +1,100 @@
+import ./alphabet { czech }
+import ./helpers { article_of }
+import ./repairs { Refusal, repair }
+
+// These are in order, so a repair changes nothing.
+const shelf: List<Text> = [
+  "Forum 2000 (2019)",
+  "Malá, Eva (v tisku)",
+  "Novák, Jan (2018)",
+  "Novák, Jan (2019a). Hrady",
+  "Novák, Jan (2019b). Vsi",
+  "Novák, Jan; Bílý, Ivo (2020)",
+  "Novák, Petr (2019)",
+]
+
+// Returns each plain citation that's warned of, and what it fits.
+fn plain_in(prose: Str) -> Text {
+  repaired = repair(article_of(prose, shelf), czech())
+  messages = repaired.warnings.map(warning => warning.message).filter(it => it.starts_with("\""))
+  messages.map(it => it[1..].replace("\" isn't linked, and fits", " =")).join(" | ")
+}
+
+test "a citation fits the entries of its names, its year and any suffix" {
+  (prose, keys) = each(
+    ("Novák 2019", "3, 4, 6"),
+    ("J. Novák, 2019", "3, 4"),
+    ("Novák 2019b", "4"),
+    ("Novák 2018a", "no entry"),
+    ("Novák 2020", "no entry"),
+    ("P. Novák 2019a", "no entry"),
+    ("Novák a Bílý\n2020", "5"),
+    ("Novák [1925] 2018", "2"),
+    ("Malé (v tisku)", "1"),
+    ("Forum 2000 (2019)", "0"),
+  )
+
+  expect plain_in(each("%", "Podle % i jinde.", "(Viz %, s. 2018.)").replace("%", prose))
+    == "{prose} = {keys}"
+}
+
+test "parentheses are quoted whole if they hold one year and its pages" {
+  for pages in ["", ", s. 15", ": 7–9", ", s. xii, 2020 n.", ", s.\n15; 20", " [1925]", ", 15"] {
+    expect plain_in("Novák (2018{pages}) píše") == "Novák (2018{pages}) = 2"
+  }
+
+  for rest in [", zejména s. 5)", " až 2020)", "; viz níže)", "", "\n\n)"] {
+    expect plain_in("Novák (2018{rest}") == "Novák (2018 = 2"
+  }
+}
+
+test "what fits no entry is warned of if it names an author, or is in parentheses" {
+  expect plain_in("Bílý (2017)") == "Bílý (2017) = no entry"
+  expect plain_in("Žák a Bílý 2017") == "Žák a Bílý 2017 = no entry"
+  expect plain_in("(Viz Karel Žák 2017)") == "Žák 2017 = no entry"
+  expect plain_in("(jak (asi) píše K. Žák (2017))") == "K. Žák (2017) = no entry"
+  expect plain_in(each("Babička (1855)", "Žák (2017a)", "(a) Žák 2017 (b)", ":-( Žák 2017")) == ""
+}
+
+test "a suffixed year without an author fits each entry with that year and suffix" {
+  before = each("ve své studii ", "Novákova studie ", "v knize Hrady ", "Novák\n\n")
+  expect plain_in("{before}(2019b, s. 5)") == "2019b = 4"
+  expect plain_in("{before}(2019)") == ""
+}
+
+expect plain_in("viz: 2019a, ve studii (2019c) in the 1990s") == "2019a = 3 | 2019c = no entry"
+
+test "a page is never a year" {
+  prose = each(
+    "Novák, s. 2019",
+    "(Novák, S. 2019)",
+    "viz s. 2019b",
+    "(viz § 2019a)",
+    "(viz s. XII, 2019)",
+    "[Novák 2018](#ref-2): 2019b",
+    "[Novák 2018, s. 1234](#ref-2), 2019b",
+  )
+
+  expect plain_in(prose) == ""
+}
+
+test "names aren't looked for in another block, a link or code" {
+  before = each("# Novák\n", "| Novák | ", "[Novák](#top) ", "`Novák` ", "Novák_", "Novák. ")
+  expect plain_in("{before}2018") == ""
+}
+
+expect plain_in("[Novák 2018, s. XII](#ref-2), Malá v tisku") == "Malá v tisku = 1"
+
+test "a plain citation is warned of on its line, and cites nothing" {
+  repaired = repair(article_of("a\nb Žák\n2019", ["Žák (2019). In Žák 2019"]), czech())
+  expect repaired.changes == []
+    and repaired.warnings == [
+      Remark { line: 2, message: "\"Žák\n2019\" isn't linked, and fits 0" },
+      Remark { line: 5, message: "entry 0: never cited" },
+    ]
+}
+
+test "keys are listed in the repaired order" {
+  warnings = repair(article_of("Žák 2019", ["Žák (2019). B", "Žák (2019). A"]), czech()).warnings
+  expect warnings[0].message.ends_with("fits 1, 0")
+}
