@@ -249,3 +249,45 @@ test "new keys are reported first, and count as changes" with scenarios {
       == "# Literatura\n{entry_line("adam2019", "Adam (2019)")}{entry_line("zak2019", "Žák (2019)")}"
   })
 }
+
+test "a plain citation is warned of without --link too" with scenarios {
+  text = """
+    Viz [Novák 2019a](#ref-hrady).
+
+    Viz Novák 2019b, s. 5.
+
+    Píše o tom i ve své studii (2019b).
+
+    - <a id="ref-hrady"></a>Novák, Jan (2019a). Hrady.
+    - <a id="ref-vsi"></a>Novák, Jan (2019b). Vsi.
+    """
+
+  stdout = """
+    a.md:3: warning: "Novák 2019b" isn't linked, and fits vsi
+    a.md:5: warning: "2019b" isn't linked, and fits vsi
+    a.md:8: warning: entry vsi: never cited
+
+    """
+
+  with_article(text, () => {
+    expect run_command("--check a.md") == CommandResult { stdout }
+  })
+}
+
+test "a plain citation never comes to mean another work" with scenarios {
+  prose = "O vsích píše [Novák (2019a)](#ref-vsi), a také o hradech (Novák 2019b, s. 5)."
+  expect_refused("{prose}\n\n{suffixed}", "linked")
+}
+
+test "an article that's refused gets no keys" with scenarios {
+  text = """
+    O hradech (Novák 2019b).
+
+    ## LITERATURA
+
+    - Novák, Jan (2019). Hrady.
+    - Novák, Jan (2019). Vsi.
+    """
+
+  expect_refused(text, "linked", "--link ")
+}

@@ -121,6 +121,20 @@ pub fn PlainCitation.warning(self) -> Remark? {
   Remark { line: @line, message: "\"{@label}\" isn't linked, and fits {listed(@fits)}" }
 }
 
+// `after` are the same citations as `before`, in the repaired article.
+pub fn changed_meanings(before: [PlainCitation], after: [PlainCitation]) -> List<Remark> {
+  var problems = List<Remark>()
+  for at, citation in before {
+    fits = after.get(at)?.fits else []
+    if fits == citation.fits { continue }
+    change = "the repair would make it fit {listed(fits)} in place of {listed(citation.fits)}"
+    message = "\"{citation.label}\" isn't linked, and {change}, so link it or reword it"
+    problems.push(Remark { line: citation.line, message })
+  }
+
+  problems
+}
+
 fn listed(keys: [Text]) -> Text {
   if keys.is_empty() { "no entry" } else { keys.join(", ") }
 }

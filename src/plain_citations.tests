@@ -98,3 +98,30 @@ test "keys are listed in the repaired order" {
   warnings = repair(article_of("Žák 2019", ["Žák (2019). B", "Žák (2019). A"]), czech()).warnings
   expect warnings[0].message.ends_with("fits 1, 0")
 }
+
+test "an article is refused if a plain citation would come to fit other entries" {
+  (entries, change) = each(
+    (["Žák (2019a). B", "Žák (2019b). A"], "0 in place of 1"),
+    (["Žák (2019). A", "Žák (2019). B"], "1 in place of no entry"),
+    (["Malá (2001)", "Žák (2019b)"], "no entry in place of 1"),
+    (["Žák (2019b). A", "Žák (2019b). B"], "1 in place of 0, 1"),
+  )
+
+  (prose, label) = each(
+    ("Žák (2019b)", "Žák (2019b)"),
+    ("ve studii 2019b", "2019b"),
+    ("v knize Hrady (2019b)", "2019b"),
+  )
+
+  message =
+    "\"{label}\" isn't linked, and the repair would make it fit {change}, so link it or reword it"
+  expect repair(article_of("\n{prose}", entries), czech()) fails Refusal {
+    problems: [Remark { line: 2, message }],
+  }
+}
+
+test "a repair goes ahead around a plain citation whose meaning stays" {
+  prose = each("Žák 2019", "Žák 2019a", "Žák 2019d", "(Malá 2019b)")
+  entries = ["Žák (2019a). A", "Žák (2019b). C", "Žák (2019c). B"]
+  expect repair(article_of(prose, entries), czech()).text.contains("(2019b). B")
+}

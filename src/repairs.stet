@@ -54,9 +54,16 @@ fn repair_as_typed(text: Str, alphabet: Alphabet) -> Repair {
   }
 
   plain = plain_citations.find(text, article.entries, bibliography, forms)
+  repaired_text = repaired.text()
+  if not plain.is_empty() {
+    after = plain_citations.find(repaired_text, entries, bibliography, forms)
+    problems = plain_citations.changed_meanings(plain, after)
+    if not problems.is_empty() { fail Refusal { problems } }
+  }
+
   report.warnings.append(plain.filter_map(citation => citation.warning()))
   Repair {
-    text: repaired.text(),
+    text: repaired_text,
     changes: by_line(report.changes),
     warnings: by_line(report.warnings),
   }
