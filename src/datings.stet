@@ -1,18 +1,25 @@
 // Finds the years in a paragraph that aren't pages, and the names that each belongs to.
+import ./bibliography { Bibliography }
 import ./pages
-import ./plain_names { NameReader, PlainNames }
-import ./prose { Paragraph, Token }
+import ./plain_names { NameReader, PlainName, PlainNames }
+import ./prose { Link, Paragraph, Token }
+import ./wording_parser
 import ./years { Year }
 
-// Offsets are in the paragraph.
-pub data Dating { year: Year, names: PlainNames? }
+// Offsets are in the paragraph. A further year of a series has the names of the first.
+pub data Dating { year: Year, names: PlainNames?, is_further: Bool = false }
 
 pub fn Dating.names_start(self) -> Int {
   if @names is some(names) { names.people[0].start } else { @year.start }
 }
 
 // Returns where its link would begin.
-pub fn Dating.start(self) -> Int { @names_start() }
+pub fn Dating.start(self) -> Int {
+  if @is_further { @year.start } else { @names_start() }
+}
+
+// The last number that looked like a year.
+type Previous = nothing | year | page
 
 pub fn read(
   paragraph: Paragraph,
@@ -20,24 +27,38 @@ pub fn read(
   all_years: [Year],
   edit reader: NameReader,
 ) -> List<Dating> {
-  var found = List<Dating>(), done = 0, follows_page = false
+  var found = List<Dating>(), done = 0, previous = Previous.nothing, series: PlainNames? = none
   for year in all_years {
     at = prose.count_before(tokens, year.start)
     if tokens.get(at)?.start != year.start { continue }  // It's the end of a word.
 
+    end = prose.count_before(tokens, year.end)
+    gap = tokens[done..at]
+    if not gap.all(token => pages.may_be_in_lists(token.text) or token.text == "&") {
+      series = none
+    }
+
     after_links = prose.count_before(tokens, paragraph.end_of_links_before(year.start))
     names = reader.names(without_lead(tokens[after_links..at]), year.name)
-    end = prose.count_before(tokens, year.end)
     follows_author = names is some(it) and not it.people[it.people.size - 1].surnames.is_empty()
-    follows_page = not follows_author
-      and is_page(year, tokens[done..at], tokens[end..], if done > 0 { follows_page } else { none })
-    done = end
-    if follows_page { continue }
+    is_joined = gap.last() is some(last) and last.text is "," | ";" | "a" | "i" | "and" | "&"
+    var dating = Dating { year, names }
+    if names is none and series is not none and is_joined {
+      dating = Dating { year, names: series, is_further: true }
+    }
+
+    if paragraph.link_at(year.start) is some(link) {
+      dating = as_linked(dating, link, paragraph, tokens, edit reader) else continue
+    } else if not follows_author and is_page(year, gap, tokens[end..], previous) {
+      (done, previous) = (end, Previous.page)
+      continue
+    }
 
     // The 2000 of "Forum 2000 (2019)" turns out to be part of a name.
-    dating = Dating { year, names }
-    while found.last() is some(last) and last.year.start >= dating.start() { _ = found.pop() }
+    while found.last() is some(last) and last.year.end > dating.start() { _ = found.pop() }
     found.push(dating)
+    (done, previous) = (end, Previous.year)
+    series = dating.names
   }
 
   found
@@ -49,15 +70,52 @@ fn without_lead(tokens: [Token]) -> [Token] {
   prose.without(rest, ",") else rest
 }
 
-// `gap` has the tokens since the last number like a year, and `follows_page` says whether that was
-// a page. It's none if there was no such number.
-fn is_page(year: Year, gap: [Token], after: [Token], follows_page: Bool?) -> Bool {
+// A link's key shows which of its numbers is the year, and where its names are. Returns none for
+// any other number.
+fn as_linked(
+  dating: Dating,
+  link: Link,
+  paragraph: Paragraph,
+  tokens: [Token],
+  edit reader: NameReader,
+) -> Dating? {
+  entry = try reader.bibliography.find(link.key)
+  reference = reader.bibliography.entries[entry].reference
+  label = paragraph.typed[link.label.start..link.label.end]
+  wording = wording_parser.parse(label, reference, reader.forms) catch _ { return none }
+  year = dating.year
+  if year.start != link.label.start + wording.year_start() { return none }
+
+  if not wording.names.is_empty() {
+    names = tokens[..prose.count_before(tokens, year.start - wording.middle.size)]
+    return Dating { year, names: reader.names(names, year.name, earliest: link.label.start) }
+  }
+
+  if dating.names?.has_author() == true { return dating }
+  Dating { year, names: surnames_of(entry, reader.bibliography, year.start) }
+}
+
+// These stand for names that are too far from their lone year to be read.
+fn surnames_of(entry: Int, bibliography: Bibliography, start: Int) -> PlainNames {
+  authors = bibliography.works[entry].byline
+  people = authors.people.map(person => PlainName {
+    start,
+    surname_start: start,
+    first_names: [],
+    surnames: [person.surname],
+  })
+
+  PlainNames { people, et_al: authors.et_al }
+}
+
+// `gap` has the tokens since the `previous` number.
+fn is_page(year: Year, gap: [Token], after: [Token], previous: Previous) -> Bool {
   start = gap.find_last_where(token => not pages.may_be_in_lists(token.text)).map(at => at + 1)
-  before = if start is none and follows_page is some(was_page) {
-    "{if was_page { "s." } else { "" }} 1234 {prose.spelling(gap)}"
-  } else {
-    // A colon only leads to pages after a year.
-    prose.spelling(gap[(start else 0)..]).replace(":", "")
+  list = prose.spelling(gap[(start else 0)..])
+  before = match if start is none { previous } else { Previous.nothing } {
+    :nothing => list.replace(":", "")  // A colon only leads to pages after a year.
+    :year => "2019 {list}"
+    :page => "s. 1234 {list}"
   }
 
   // These show that it's a year, in "s. 5, 2019b" and "2018: 5, 2019: 7".

@@ -85,6 +85,66 @@ test "names aren't looked for in another block, a link or code" {
 
 expect plain_in("[Novák 2018, s. XII](#ref-2), Malá v tisku") == "Malá v tisku = 1"
 
+// Each ends with a citation of Jan Novák's 2018, in an open parenthesis.
+const first_years: List<Text> = [
+  "(Jan Novák 2018",
+  "J. Novák (2018",
+  "([J. Novák 2018](#ref-2)",
+  "Podle Jana [Nováka (2018](#ref-2)",
+  "Žák a [J. Novákova studie (2018](#ref-2)",
+  "Jan Novák ([2018](#ref-2)",
+  "(Jan Novák 2018, [2018](#ref-2)",
+]
+
+// Returns what the last plain citation fits, with the labels as they're typed.
+fn last_in(prose: Str) -> Text {
+  text = article_of(prose, shelf)
+  entries = articles.parse(text, czech()).entries
+  found = find(text, entries, Bibliography(entries, czech()), Forms([], text))
+  last = found.filter(citation => not citation.label.contains("2018")).last() else return ""
+  "{last.label} = {listed(last.fits)}"
+}
+
+test "a further year has the names of its series, linked or not" {
+  first = each(first_years)
+  for gap in [
+    ", ", "; ", " a ", ", s. 5; ", ", s. 2020; ", ": xii n.;\n", " [1925], ", ", 2017, ",
+  ] {
+    expect last_in("{first}{gap}2019, s. 7)") == "2019 = 3, 4"
+    expect last_in("{first}{gap}2019b)") == "2019b = 4"
+    expect last_in("{first}{gap}v tisku)") == "v tisku = no entry"
+  }
+}
+
+test "a number isn't a further year if it's a page, or the series has ended" {
+  first = each(first_years)
+  for gap in [
+    ", s. ", ": ", ", s. 5, ", ", s. 2020 a ", "), ", ". ", " ", ", ale ", ",\n\n", " | , ",
+  ] {
+    expect last_in("{first}{gap}2019") == ""
+  }
+}
+
+test "after a short page, a suffix or pages of its own show that a number is a year" {
+  expect last_in("Novák 2018, s. 5, 2019b") == "2019b = 4"
+  expect last_in("J. Novák 2018: 5, 2019{each(": 7", ", s. 7")}") == "2019 = 3, 4"
+}
+
+expect last_in("[Novák (2018)](#ref-2), 2019") == ""
+expect last_in("[Novák 2018, s. 1234](#ref-2); 2019") == "2019 = 3, 4, 6"
+expect last_in("Novákova Pole ([2018](#ref-2), 2019)") == "2019 = 3, 4, 6"
+expect last_in("(Novák 2018; Li, 2019)") == "Li, 2019 = no entry"
+expect plain_in("Novák (2018, s. 5; 2019b)") == "Novák (2018 = 2 | 2019b = 4"
+expect plain_in("Žák (2016, 2017) (Žák 2016, 2017)") == "Žák 2016 = no entry | 2017 = no entry"
+
+test "a label's new or lost initials can't change what a further year fits" {
+  (label, entry) = each(("Žák", "Žák, Petr (2018)"), ("J. Žák", "Malá (2018)"))
+  entries = ["Žák, Jan (2018)", "Žák, Jan (2019)", "Žák, Petr (2019)", entry]
+  expect repair(article_of("[{label} 2018](#ref-0),\n2019", entries), czech()) fails Refusal {
+    problems: [Remark { line: 2, .. }],
+  }
+}
+
 test "a plain citation is warned of on its line, and cites nothing" {
   repaired = repair(article_of("a\nb Žák\n2019", ["Žák (2019). In Žák 2019"]), czech())
   expect repaired.changes == []

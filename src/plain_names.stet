@@ -70,8 +70,8 @@ fn PlainName.initials_among(self, own: [GivenName]) -> Text? {
 // `by_shape` has the surnames by the number of tokens and the first letter of each of their
 // spellings. `looked_up` keeps the answers of `surnames_of`, since an article repeats its names.
 pub type NameReader {
-  bibliography: read Bibliography,
-  forms: read Forms,
+  pub readonly bibliography: read Bibliography,
+  pub readonly forms: read Forms,
   by_shape: Map<(Int, Text), Set<Text>>,
   most_tokens: Int,
   looked_up: Map<Text, List<Text>> = Map(),

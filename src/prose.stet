@@ -8,10 +8,10 @@ import ./words
 // A citation that's linked already. Its label stays in view, since a series may go on from it.
 pub data Link { label: Span, key: Text }
 
-// `shown` has the same size as the paragraph, which begins at `start` in the article. Marks that a
+// `shown` has the same size as `typed`, which begins at `start` in the article. Marks that a
 // reader doesn't see are blank, and code and other links are overwritten. Other offsets are in
 // `shown`. `is_markdown` is false where a link would be printed as it's typed.
-pub data Paragraph { start: Int, shown: Text, links: List<Link>, is_markdown: Bool }
+pub data Paragraph { start: Int, typed: Text, shown: Text, links: List<Link>, is_markdown: Bool }
 
 pub fn Paragraph.link_at(self, offset: Int) -> read Link? {
   link = try @links.get(@links.partition_point(link => link.label.end <= offset))
@@ -44,12 +44,13 @@ pub fn paragraphs(source: Source) -> List<Paragraph> {
   source.paragraphs().filter_map(span => {
     before = entries[..entries.partition_point(entry => entry.start < span.end)]
     if before.last() is some(entry) and span.start < entry.end { return none }
-    paragraph(source.visible[span.start..span.end], span.start, defined)
+    paragraph(source, span, defined)
   })
 }
 
 // `defined` are the names that the article has given addresses to.
-fn paragraph(visible: Str, start: Int, defined: Set<Text>) -> Paragraph {
+fn paragraph(source: Source, span: Span, defined: Set<Text>) -> Paragraph {
+  visible = source.visible[span.start..span.end]
   var shown = copy visible.bytes, links = List<Link>(), brackets = List<Int>(), at = 0
   while at < visible.size {
     var end = at + 1
@@ -77,10 +78,11 @@ fn paragraph(visible: Str, start: Int, defined: Set<Text>) -> Paragraph {
     at = end
   }
 
-  is_front_matter = start == 0 and visible.starts_with("---")
+  is_front_matter = span.start == 0 and visible.starts_with("---")
   is_html = tag_name(visible.trim_start()) is some(name) and block_tags.has(name)
   Paragraph {
-    start,
+    start: span.start,
+    typed: source.text[span.start..span.end],
     shown: shown.into_text() else panic("only whole characters are overwritten"),
     links,
     is_markdown: not is_front_matter and not is_html,

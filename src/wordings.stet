@@ -55,6 +55,9 @@ pub fn Wording.text(self) -> Text {
   "{@lead}{names}{@et_al}{@middle}{@year}{@suffix}{@pages}"
 }
 
+// Returns the year's offset in the label.
+pub fn Wording.year_start(self) -> Int { @text().size - @year.size - @suffix.size - @pages.size }
+
 // Returns the wording that shows the names in `shown`, the reference's year and `suffix`.
 pub fn Wording.reworded(self, reference: Reference, shown: Byline, suffix: Str) -> Wording {
   require shown.people.size <= reference.authors.size
