@@ -291,3 +291,127 @@ test "an article that's refused gets no keys" with scenarios {
 
   expect_refused(text, "linked", "--link ")
 }
+
+test "a manuscript is linked and repaired once and for all" with scenarios {
+  text = """
+    Podle Nováka (2019b, s. 15) rostla města podél řek.
+    Hrady stály jinde (Novák 2019a: 7; Chalupa a Malá 2020).
+
+    ## Literatura
+
+    - Novák, Jan (2019a). *Vsi*.
+    - Novák, Jan (2019b). *Města*.
+    - Chalupa, Ivo; Malá, Eva (2020). *Trhy*.
+    """
+
+  stdout = """
+    a.md:1: [Nováka (2019b, s. 15)] (novak2019-2): is linked
+    a.md:2: [Novák 2019a] (novak2019): is linked
+    a.md:2: [Chalupa a Malá 2020] (chalupa2020): is linked
+    a.md:6: entry novak2019: gets its key
+    a.md:7: entry novak2019-2: gets its key
+    a.md:8: entry chalupa2020: gets its key
+    a.md:1: [Nováka (2019b, s. 15)] (novak2019-2): becomes [Nováka (2019a, s. 15)]
+    a.md:2: [Novák 2019a] (novak2019): becomes [Novák 2019b]
+    a.md:6: the bibliography is put in order
+    a.md:6: entry novak2019: 2019a becomes 2019b
+    a.md:7: entry novak2019-2: 2019b becomes 2019a
+
+    """
+
+  after = """
+    Podle [Nováka (2019a, s. 15)](#ref-novak2019-2) rostla města podél řek.
+    Hrady stály jinde ([Novák 2019b](#ref-novak2019): 7; [Chalupa a Malá 2020](#ref-chalupa2020)).
+
+    ## Literatura
+
+    - <a id="ref-chalupa2020"></a>Chalupa, Ivo; Malá, Eva (2020). *Trhy*.
+    - <a id="ref-novak2019-2"></a>Novák, Jan (2019a). *Města*.
+    - <a id="ref-novak2019"></a>Novák, Jan (2019b). *Vsi*.
+    """
+
+  with_article(text, () => {
+    expect run_command("--link a.md") == CommandResult { stdout }
+    expect read_file("a.md") == after
+    expect run_command("--check --link a.md") == CommandResult {}
+  })
+}
+
+test "only a citation that fits one entry is linked" with scenarios {
+  text = """
+    [Novák (2019)](#ref-novak2019) píše o hradech.
+
+    Petr Novák (2019) píše o vsích.
+
+    Jiní váhají (Novák 2019).
+
+    Jinak soudí Svoboda a Novák (2019).
+
+    Román Babička (1855) zmiňují i další (Bílý 2017).
+
+    Mlčí o tom K. Novák (2019).
+
+    - Novák, Petr (2019). Vsi.
+    - <a id="ref-novak2019"></a>Novák, Jan (2019). Hrady.
+    """
+
+  stdout = """
+    a.md:3: [Petr Novák (2019)] (novak2019-2): is linked
+    a.md:13: entry novak2019-2: gets its key
+    a.md:1: [Novák (2019)] (novak2019): becomes [J. Novák (2019)]
+    a.md:13: the bibliography is put in order
+    a.md:5: warning: "Novák 2019" isn't linked, and fits novak2019, novak2019-2
+    a.md:7: warning: "Svoboda a Novák (2019)" isn't linked, and fits no entry
+    a.md:9: warning: "Bílý 2017" isn't linked, and fits no entry
+    a.md:11: warning: "K. Novák (2019)" isn't linked, and fits no entry
+
+    """
+
+  with_article(text, () => {
+    expect run_command("--link a.md") == CommandResult { stdout }
+  })
+}
+
+test "series are linked, and pages, code, links and entries aren't" with scenarios {
+  text = """
+    Viz ([Novák 2017](#ref-pole), s. 2018; 2019).
+
+    Podle Čapka et al. (2018, v tisku) tomu tak není.
+
+    Zápis `Novák 2018` a [web Novák 2018](https://example.org) <!-- Novák 2018 --> zůstanou.
+
+    - Čapek, Josef; Malá, Eva; Bílý, Karel (2018). Cesty.
+    - Čapek, Josef; Malá, Eva; Bílý, Karel (v tisku). Mosty.
+    - <a id="ref-pole"></a>Novák, Jan (2017). Pole.
+    - Novák, Jan (2018). Vsi.
+    - Novák, Jan (2019). Hrady. Navazuje na Novák 2018.
+    """
+
+  stdout = """
+    a.md:1: [2019] (novak2019): is linked
+    a.md:3: [Čapka et al. (2018] (capek2018): is linked
+    a.md:3: [v tisku] (capekvtisku): is linked
+    a.md:7: entry capek2018: gets its key
+    a.md:8: entry capekvtisku: gets its key
+    a.md:10: entry novak2018: gets its key
+    a.md:11: entry novak2019: gets its key
+    a.md:10: warning: entry novak2018: never cited
+
+    """
+
+  with_article(text, () => {
+    expect run_command("--check --link a.md") == CommandResult { exit_code: 1, stdout }
+    expect read_file("a.md") == text
+  })
+}
+
+const manuscript = "Viz Žák 2019.\n\n# Literatura\n- Žák (2019)\n- Adam (2019)\n"
+
+test "two runs at once don't link an article twice" with scenarios {
+  second = each("--link a.md", "a.md")
+  with_article(manuscript, () => check_concurrent("--link a.md", second))
+}
+
+test "whatever fails, a manuscript gets all its keys and links or none" with scenarios {
+  with_article(manuscript, () => check_all_or_nothing("--link a.md"))
+}

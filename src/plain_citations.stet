@@ -4,19 +4,34 @@ import ./articles { Entry }
 import ./bibliography { Bibliography }
 import ./datings { Dating }
 import ./inflection { Forms }
+import ./insertions { Insertion }
+import ./link_spans
 import ./markdown { Source, Span }
 import ./pages
 import ./plain_names { NameReader, PlainNames }
 import ./prose { Paragraph, Token }
 import ./remarks { Remark }
+import ./wording_parser
 import ./years
 
 // `label` is what its link would hold, and `span` is where that is in the article. `fits` has keys,
 // in the repaired order. `is_evident` says that it's a citation even if it fits no entry.
-pub data PlainCitation { span: Span, label: Text, line: Int, fits: List<Text>, is_evident: Bool }
+pub data PlainCitation {
+  span: Span,
+  label: Text,
+  line: Int,
+  fits: List<Text>,
+  is_evident: Bool,
+  can_be_linked: Bool,
+}
 
-// `suffixes` are those that the bibliography's entries have in `text`.
-type Finder { text: Str, lines: LineIndex, bibliography: read Bibliography, suffixes: List<Text> }
+// `suffixes` are those that the bibliography's entries have in the article.
+type Finder {
+  lines: LineIndex,
+  bibliography: read Bibliography,
+  forms: read Forms,
+  suffixes: List<Text>,
+}
 
 // `entries` are those of `text`, which may not have the bibliography's order and suffixes yet.
 pub fn find(
@@ -27,7 +42,7 @@ pub fn find(
 ) -> List<PlainCitation> {
   typed = Map.of(entries, entry => (entry.key, entry.suffix))
   suffixes = bibliography.entries.map(entry => typed.get(entry.key) else panic("they're the same"))
-  finder = Finder { text, lines: LineIndex(text), bibliography, suffixes }
+  finder = Finder { lines: LineIndex(text), bibliography, forms, suffixes }
   var reader = NameReader(bibliography, forms), found = List<PlainCitation>()
   for paragraph in prose.paragraphs(Source(text)) {
     all_years = years.find_all(paragraph.shown)
@@ -63,24 +78,45 @@ fn Finder.citation(
   names = if is_evident { dating.names } else { none }
   if names is none and suffix == "" { return none }
 
-  in_paragraph = if names is none {
-    Span { start: year.start, end: year.end }
+  fits = @fitting(names, year.name, suffix)
+  words = Span { start: dating.start(), end }
+  link = if names is not none and fits is [only] {
+    @link(paragraph, dating, end, only)
   } else {
-    Span { start: dating.start(), end }
+    none
   }
 
-  span = Span {
-    start: paragraph.start + in_paragraph.start,
-    end: paragraph.start + in_paragraph.end,
+  span = if names is none {
+    Span { start: year.start, end: year.end }
+  } else {
+    link else link_spans.around(paragraph.typed, words) else words
   }
 
   PlainCitation {
-    span,
-    label: @text[span.start..span.end],
-    line: @lines.line_at(span.start),
-    fits: @fitting(names, year.name, suffix).map(at => @bibliography.entries[at].key),
+    span: Span { start: paragraph.start + span.start, end: paragraph.start + span.end },
+    label: paragraph.typed[span.start..span.end],
+    line: @lines.line_at(paragraph.start + span.start),
+    fits: fits.map(at => @bibliography.entries[at].key),
     is_evident,
+    can_be_linked: link is not none,
   }
+}
+
+// Returns what a link to `entry` would hold. That has to be read as a label, so the Jan of "Jan
+// Novák" stays outside if the entry has only "Novák, J.".
+fn Finder.link(self, paragraph: Paragraph, dating: Dating, end: Int, entry: Int) -> Span? {
+  if not paragraph.is_markdown { return none }
+
+  reference = @bibliography.entries[entry].reference
+  surname_start = (try dating.names).people[0].surname_start
+  for start in [dating.start(), max(dating.start(), surname_start)] {
+    span = link_spans.around(paragraph.typed, Span { start, end }) else continue
+    label = paragraph.typed[span.start..span.end]
+    wording = wording_parser.parse(label, reference, @forms) catch _ { continue }
+    if span.start + wording.year_start() == dating.year.start { return span }
+  }
+
+  none
 }
 
 // Returns positions in the bibliography.
@@ -114,6 +150,19 @@ fn in_parentheses(tokens: [Token]) -> List<Bool> {
   }
 
   enclosed
+}
+
+// Returns the article with these citations linked. It has the same lines.
+pub fn linked(text: Str, citations: [PlainCitation], edit changes: List<Remark>) -> Text {
+  var marks = List<Insertion>()
+  for citation in citations {
+    key = citation.fits[0]
+    marks.push(Insertion { at: citation.span.start, text: "[" })
+    marks.push(Insertion { at: citation.span.end, text: "]({articles.target_start}{key})" })
+    changes.push(Remark { line: citation.line, message: "[{citation.label}] ({key}): is linked" })
+  }
+
+  insertions.applied(text, marks)
 }
 
 pub fn PlainCitation.warning(self) -> Remark? {

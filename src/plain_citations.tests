@@ -185,3 +185,57 @@ test "a repair goes ahead around a plain citation whose meaning stays" {
   entries = ["Žák (2019a). A", "Žák (2019b). C", "Žák (2019c). B"]
   expect repair(article_of(prose, entries), czech()).text.contains("(2019b). B")
 }
+
+// Returns the prose after --link. A second run has to leave it alone, and warn of as much.
+fn with_links(prose: Str, entries: [Str] = shelf) -> Text {
+  once = repair(article_of(prose, entries), czech(), link: true)
+  twice = repair(once.text, czech(), link: true)
+  expect twice.changes == [] and twice.warnings.size == once.warnings.size
+  once.text.cut_text("\n\n- <a").0
+}
+
+test "a link runs from the names to the year, or to the end of its parentheses" {
+  expected = each(
+    "Viz [Novák 2018](#ref-2), s. 5.",
+    "Podle [Jana Nováka (2018: 5)](#ref-2) a [J. Nováka, 2019b](#ref-4)",
+    "Karel [Novák (2018](#ref-2), zejména s. 5)",
+    "> ([Novák\n> a Bílý 2020](#ref-5); [Malá v tisku](#ref-1))",
+    "[J. Novák (2018](#ref-2): 5; [2019a](#ref-3))",
+    "[viz [**Novák** 2018](#ref-2)]",
+    "| [Forum 2000 (2019)](#ref-0) | *[Petr Novák 2019](#ref-6)* |",
+  )
+
+  var prose = Text(expected)
+  for key in 0..shelf.size { prose = prose.replace("](#ref-{key})", "") }
+  prose = prose.replace("[viz", "⟨").replace("[", "").replace("⟨", "[viz")
+  expect with_links(prose) == expected
+}
+
+test "a first name that a label can't hold stays before the link" {
+  entries = ["Novák, J. (2019)", "Novák, Jan (2018)"]
+  expect with_links("Jan Novák (2019)", entries) == "Jan [Novák (2019)](#ref-0)"
+}
+
+test "a citation that can't be made a link stays plain, with its warning" {
+  prose = each(
+    "Novák a Karel Bílý 2020",
+    "Pozor!Novák 2018",
+    "*viz Novák* 2018",
+    "<td>Novák 2018</td>",
+    "Novák <!-- 2017 --> 2018",
+    "ve studii (2019b)",
+  )
+
+  expect with_links(prose) == prose and plain_in(prose) != ""
+}
+
+test "a new link is refused where a typed one would be" {
+  (prose, word) = each(("Novák (2019a, b)", "suffix"), ("P. Novák 2018, 2019", "unclear"))
+  outcome = with_links(prose) catch Refusal(refusal) { refusal.problems[0].message }
+  expect outcome.contains(word)
+}
+
+test "links and keys are reported in the article's order" {
+  text = "Žák 2019\n# Literatura\n- Žák (2019)\n# Dodatek\nŽák (2019)"
+  expect repair(text, czech(), link: true).changes.map(change => change.line) == [1, 3, 5]
+}

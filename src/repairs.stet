@@ -5,7 +5,7 @@ import ./bibliography { Bibliography }
 import ./citations
 import ./inflection { Forms }
 import ./keys
-import ./plain_citations
+import ./plain_citations { PlainCitation }
 import ./remarks { Remark, Report }
 
 // The lines are those of the article as it was given.
@@ -13,26 +13,44 @@ pub data Repair { text: Text, changes: List<Remark>, warnings: List<Remark> }
 
 pub data Refusal { problems: List<Remark> }
 
-// With `link`, the missing keys are added first.
+// With `link`, the missing keys and links are added first, as if they had been typed.
 pub fn repair(text: Str, alphabet: Alphabet, link: Bool = false) -> Repair {
-  if not link { return repair_as_typed(text, alphabet) }
+  if not link {
+    draft = Draft(text, alphabet)
+    return repair_draft(draft, draft.plain_citations())
+  }
 
   var added = List<Remark>()
   keyed = keys.add(text, alphabet, edit added) catch problem {
     fail Refusal { problems: [problem] }
   }
 
-  repaired = repair_as_typed(keyed, alphabet)
-  Repair { ..repaired, changes: added + repaired.changes }
+  plain = Draft(keyed, alphabet).plain_citations()
+  linked =
+    plain_citations.linked(keyed, plain.filter(citation => citation.can_be_linked), edit added)
+  repaired =
+    repair_draft(Draft(linked, alphabet), plain.filter(citation => not citation.can_be_linked))
+  Repair { ..repaired, changes: by_line(added) + repaired.changes }
 }
 
-fn repair_as_typed(text: Str, alphabet: Alphabet) -> Repair {
+// An article that has been read.
+type Draft { text: Str, article: Article, bibliography: Bibliography, forms: Forms }
+
+fn Draft.new(text: Str, alphabet: Alphabet) -> Draft {
   article = articles.parse(text, alphabet) catch problem { fail Refusal { problems: [problem] } }
   bibliography = Bibliography(article.entries, alphabet)
   surnames =
     article.entries.flat_map(entry => entry.reference.authors.map(author => author.surname))
-  forms = Forms(surnames, text)
+  Draft { text, article, bibliography, forms: Forms(surnames, text) }
+}
 
+fn Draft.plain_citations(self) -> List<PlainCitation> {
+  plain_citations.find(@text, @article.entries, @bibliography, @forms)
+}
+
+// `plain` are the citations that stay plain, with the entries that they fitted as typed.
+fn repair_draft(draft: Draft, plain: [PlainCitation]) -> Repair {
+  Draft { article, bibliography, forms, .. } = draft
   var report = Report {
     changes: entry_changes(article.entries, bibliography),
     warnings: uncited(article).map(entry => remark(entry, "never cited")),
@@ -53,7 +71,6 @@ fn repair_as_typed(text: Str, alphabet: Alphabet) -> Repair {
     fail Refusal { problems: [remark(entry, message)] }
   }
 
-  plain = plain_citations.find(text, article.entries, bibliography, forms)
   repaired_text = repaired.text()
   if not plain.is_empty() {
     after = plain_citations.find(repaired_text, entries, bibliography, forms)
