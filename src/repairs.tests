@@ -290,3 +290,56 @@ test "garbled text beside links is refused, or repaired for good and warned of o
     expect doubts_about_prose(repair(once.text, czech())) == doubts_about_prose(once)
   }
 }
+
+const manuscript_scraps = """
+  Novák|Novák |Nováka (|Malá |Jan |J. |Petr |Svoboda a |van |Forum 2000 |et al. |2018|2019|2019b
+  v tisku|, 2019|; 2018|, s. 5|: |[1925] |(|)|[|]|, |.|-| a | | |*|_|!|\\|`|<i>|<!--|-->|&nbsp;
+  Novák 2018|Novák (2018)|Malá 2019|[Novák 2018](#ref-0)|[2019](#ref-1)|](a)|www.
+  """.split_in(ascii_set("|\n"))
+    .map(Text)
+  + ["\n", "\n\n", "\n> ", "\n- ", "\n# ", " | "].map(Text)
+
+// Returns the prose with only the labels of its citations.
+fn without_link_marks(text: Str) -> Text {
+  article = articles.parse(text, czech())
+  article.passages
+    .map(passage => {
+      passage.citations.map(citation => citation.before + citation.label).join("") + passage.end
+    })
+    .join("")
+}
+
+fn plain_warnings(repaired: Repair) -> List<Remark> {
+  repaired.warnings.filter(warning => warning.message.contains("isn't linked"))
+}
+
+test "a garbled manuscript is refused, or linked and repaired once and for all" (seed: u64) {
+  entries = [
+    "Novák, Jan (2018)",
+    "Novák, Jan (2019a). B",
+    "Novák, Jan (2019b). A",
+    "Novák, Petr (2019)",
+    "Novák, Jan; Malá, Eva (v tisku)",
+    "Malá, E. (2019)",
+    "Forum 2000 (2018)",
+  ]
+
+  var rng = random.new(seed)
+  for _ in 0..50 {
+    prose =
+      List.filled_by(2 + rng.below(9), _ => manuscript_scraps[rng.below(manuscript_scraps.size)])
+    text = article_of(prose.join(""), entries)
+    expect_refused_or_settled(text)
+
+    once = repair(text, czech(), link: true) catch _ { continue }
+    twice = repair(once.text, czech(), link: true)
+    expect twice.changes == [] and twice.text == once.text
+    expect plain_warnings(twice).size == plain_warnings(once).size
+
+    var added = List<Remark>()
+    keyed = keys.add(text, czech(), edit added)
+    plain = Draft(keyed, czech()).plain_citations().filter(citation => citation.can_be_linked)
+    linked = plain_citations.linked(keyed, plain, edit added)
+    expect without_link_marks(linked) == without_link_marks(keyed)
+  }
+}
