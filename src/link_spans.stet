@@ -1,5 +1,6 @@
 // Decides where a link's brackets can go without changing what a reader sees.
 import ./markdown { Source, Span }
+import ./prose
 import ./words
 
 const emphasis = ascii_set("*_")
@@ -21,6 +22,9 @@ pub fn around(text: Str, span: Span) -> Span? {
   // A bracket would change whether these marks open or close anything.
   if marks_before > 0 and closes_emphasis(before) { return none }
   if marks_after > 0 and words.starts_with_word(after) { return none }
+
+  // A link that ended inside "2019’Žák" would leave a new word for a second run to find.
+  if not label.ends_with(")") and prose.after_glue(text[span.end..]) is not none { return none }
 
   (unopened, unclosed) = loose_marks(visible)
   if unopened > marks_before or unclosed > marks_after { return none }

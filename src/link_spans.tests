@@ -11,6 +11,7 @@ fn bracketed(marked: Str) -> Text? {
 test "a link holds an emphasis whole, or is inside it" {
   (marked, expected) = each(
     ("(⟨Žák 2019⟩)", "([Žák 2019])"),
+    ("⟨Žák (2019)⟩’s", "[Žák (2019)]’s"),
     ("*⟨Žák 2019⟩*.", "*[Žák 2019]*."),
     ("**⟨Žák** (2019)⟩", "[**Žák** (2019)]"),
     ("⟨Žák _2019⟩_", "[Žák _2019_]"),
@@ -29,6 +30,7 @@ test "no link is made where it would change what a reader sees" {
     "⟨Žák (*1950)⟩",
     "a*⟨Žák 2019⟩*",
     "*⟨Žák 2019⟩*a",
+    "⟨Žák 2019⟩’Žák 2018",
     "Pozor!⟨Žák 2019⟩",
     "Pozor!*⟨Žák* 2019⟩",
     "\\⟨Žák 2019⟩",

@@ -194,7 +194,7 @@ pub fn tokens(text: Str) -> List<Token> {
 }
 
 // Skips a character that makes one word of two.
-fn after_glue(text: Str) -> Str? {
+pub fn after_glue(text: Str) -> Str? {
   if text.is_empty() or text[0] == ' ' { return none }
   (glue, rest) = words.next_token(text)
   if words.name_key(glue) is "'" | "_" and words.starts_with_word(rest) { rest } else { none }

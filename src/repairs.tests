@@ -294,7 +294,7 @@ test "garbled text beside links is refused, or repaired for good and warned of o
 const manuscript_scraps = """
   Novák|Novák |Nováka (|Malá |Jan |J. |Petr |Svoboda a |van |Forum 2000 |et al. |2018|2019|2019b
   v tisku|, 2019|; 2018|, s. 5|: |[1925] |(|)|[|]|, |.|-| a | | |*|_|!|\\|`|<i>|<!--|-->|&nbsp;
-  Novák 2018|Novák (2018)|Malá 2019|[Novák 2018](#ref-0)|[2019](#ref-1)|](a)|www.
+  Novák 2018|Novák (2018)|Malá 2019|[Novák 2018](#ref-0)|[2019](#ref-1)|](a)|www.|’
   """.split_in(ascii_set("|\n"))
     .map(Text)
   + ["\n", "\n\n", "\n> ", "\n- ", "\n# ", " | "].map(Text)
