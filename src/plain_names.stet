@@ -99,7 +99,7 @@ fn shape(tokens: [Token]) -> (Int, Text) {
 pub fn NameReader.names(edit self, tokens: [Token], year: Str, earliest: Int = 0) -> PlainNames? {
   before_et_al = et_al_phrases.filter_map(phrase => without(tokens, phrase)).first()
   et_al = before_et_al is not none
-  var rest = before_et_al else tokens, people = List<PlainName>(), readings = List<PlainNames>()
+  var rest = before_et_al else tokens, people = List<PlainName>(), counts = List<Int>()
   while @name(rest) is some((name, left)) and name.surname_start >= earliest {
     people.insert(0, name)
 
@@ -108,17 +108,20 @@ pub fn NameReader.names(edit self, tokens: [Token], year: Str, earliest: Int = 0
     if joiners.filter_map(joiner => without(before, joiner)).first() is some(joined) {
       rest = joined
     } else {
-      readings.push(PlainNames { people, et_al })
+      counts.push(people.size)
       rest = without(before, ";") else break
     }
   }
 
   if people.is_empty() { return none }
-  readings.push_unique(PlainNames { people, et_al })
-  if readings is [only] { return only }
+  counts.push_unique(people.size)
 
   // A semicolon may as well end another remark, so it joins only the authors of an entry.
-  readings.last_where(names => @has_entry(names, year)) else readings[0]
+  count = counts[1..].last_where(count => {
+    @has_entry(PlainNames { people: people.last_items(count), et_al }, year)
+  })
+
+  PlainNames { people: people.last_items(count else counts[0]), et_al }
 }
 
 fn NameReader.has_entry(self, names: PlainNames, year: Str) -> Bool {

@@ -124,7 +124,7 @@ fn tag(text: Str) -> (Int, u8)? {
   name = try tag_name(text)
   size = 1 + try text.bytes.find('>')
   if name == "a" and text[..size].lower_ascii().contains("href") {
-    return (text.lower_ascii().bytes.find_bytes("</a>") else size, hidden)
+    return (text.bytes.find_bytes("</a>") else text.bytes.find_bytes("</A>") else size, hidden)
   }
 
   (size, if style_tags.has(name) { ' ' } else { hidden })
