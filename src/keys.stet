@@ -49,6 +49,10 @@ table without_stroke(letter: Char) -> Char {
 }
 
 fn take_free(usual: Str, edit used: Set<Text>) -> Text {
+  claim not (old used).has(result) and used.has(result)
+  claim every key in old used { used.has(key) }
+  claim if not (old used).has(usual) { result == usual }
+
   var key = Text(usual), number = 1
   while used.has(key) {
     number += 1

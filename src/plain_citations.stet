@@ -12,7 +12,7 @@ import ./plain_names { NameReader, PlainNames }
 import ./prose { Paragraph, Token }
 import ./remarks { Remark }
 import ./wording_parser
-import ./years
+import ./years { Year }
 
 // `label` is what its link would hold, and `span` is where that is in the article. `fits` has keys,
 // in the repaired order. `is_evident` says that it's a citation even if it fits no entry.
@@ -40,6 +40,10 @@ pub fn find(
   bibliography: Bibliography,
   forms: Forms,
 ) -> List<PlainCitation> {
+  claim every citation in result {
+    if citation.can_be_linked { citation.fits.size == 1 }
+  }
+
   typed = Map.of(entries, entry => (entry.key, entry.suffix))
   suffixes = bibliography.entries.map(entry => typed.get(entry.key) else panic("they're the same"))
   finder = Finder { lines: LineIndex(text), bibliography, forms, suffixes }
@@ -70,8 +74,17 @@ fn Finder.citation(
   end: Int,
   is_enclosed: Bool,
 ) -> PlainCitation? {
+  // A link goes to the only entry that fits, and never from a year without names.
+  claim if result is some(found) and found.can_be_linked {
+    dating.names is not none and found.fits.size == 1 and every at, entry in @bibliography.entries {
+      if @fits(dating.names, dating.year.name, suffix_in(paragraph, dating.year), at) {
+        entry.key == found.fits[0]
+      }
+    }
+  }
+
   year = dating.year
-  suffix = paragraph.shown[year.suffix_start..year.end]
+  suffix = suffix_in(paragraph, year)
   is_evident = is_enclosed or dating.names?.has_author() == true
 
   // In "v knize Hrady (2019b)", the suffix is a better guide than the title.
@@ -121,14 +134,38 @@ fn Finder.link(self, paragraph: Paragraph, dating: Dating, end: Int, entry: Int)
 
 // Returns positions in the bibliography.
 fn Finder.fitting(self, names: PlainNames?, year: Str, suffix: Str) -> List<Int> {
+  claim every at in result { 0 <= at < @bibliography.entries.size }
+  claim every at in 0..@bibliography.entries.size {
+    result.has(at) == @fits(names, year, suffix, at)
+  }
+
+  // No link goes to a work of another year, or with another suffix than the one that was typed.
+  claim every at in result {
+    @bibliography.works[at].year == year and (suffix == "" or suffix == @suffixes[at])
+  }
+
   var found = List<Int>()
-  for at, work in @bibliography.works {
-    if work.year != year or (suffix != "" and suffix != @suffixes[at]) { continue }
-    if names is some(given) and not given.fit(@bibliography, at) { continue }
-    found.push(at)
+  for at in 0..@bibliography.works.size {
+    invariant every earlier in found {
+      0 <= earlier < at
+        and @bibliography.works[earlier].year == year
+        and (suffix == "" or suffix == @suffixes[earlier])
+    }
+
+    if @fits(names, year, suffix, at) { found.push(at) }
   }
 
   found
+}
+
+fn Finder.fits(self, names: PlainNames?, year: Str, suffix: Str, entry: Int) -> Bool {
+  if @bibliography.works[entry].year != year { return false }
+  if suffix != "" and suffix != @suffixes[entry] { return false }
+  if names is some(given) { given.fit(@bibliography, entry) } else { true }
+}
+
+fn suffix_in(paragraph: Paragraph, year: Year) -> Str {
+  paragraph.shown[year.suffix_start..year.end]
 }
 
 // Returns the end of the parentheses after the names, if they hold only this year and its pages.
@@ -172,6 +209,9 @@ pub fn PlainCitation.warning(self) -> Remark? {
 
 // `after` are the same citations as `before`, in the repaired article.
 pub fn changed_meanings(before: [PlainCitation], after: [PlainCitation]) -> List<Remark> {
+  claim result.is_empty()
+    == every at, citation in before { citation.fits == (after.get(at)?.fits else []) }
+
   var problems = List<Remark>()
   for at, citation in before {
     fits = after.get(at)?.fits else []

@@ -34,6 +34,14 @@ pub fn PlainNames.has_author(self) -> Bool { @people.any(name => not name.surnam
 
 // Returns true if a reader could take these names for the authors of the entry at this position.
 pub fn PlainNames.fit(self, bibliography: Bibliography, entry: Int) -> Bool {
+  // Nobody who's named is missing from the entry, and without "et al." none of its authors is.
+  claim if result {
+    byline = bibliography.works[entry].byline
+    @people.size <= byline.people.size
+      and (@et_al or (@people.size == byline.people.size and not byline.et_al))
+      and every at, name in @people { name.surnames.has(byline.people[at].surname) }
+  }
+
   authors = bibliography.works[entry].byline
   if @people.size > authors.people.size { return false }
 
