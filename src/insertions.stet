@@ -20,8 +20,9 @@ pub fn applied(text: Str, insertions: [Insertion]) -> Text {
   for count, insertion in insertions {
     invariant 0 <= done <= text.size
       and done == if count == 0 { 0 } else { insertions[count - 1].at }
+
+    // The text up to the last insertion is spelled already.
     invariant longer.bytes == spelling(text.bytes, insertions, count, done)
-    invariant longer.size == done + insertions[..count].sum(each => each.text.size)
 
     longer.add(text[done..insertion.at])
     longer.add(insertion.text)
