@@ -59,5 +59,6 @@
 - "Vaňka" fits both Vaněk and Vaňka, but beside a Nováková, "Novákovou" doesn't fit Novák.
 - A plain year goes on with a series after a comma, a semicolon or a conjunction, with only pages between. After "s. 5, " it's a page, unless it has a suffix or pages of its own. After a linked lone year with no author right before it, it has that entry's surnames.
 - Links of any kind, addresses and HTML tags aren't searched for plain citations.
-- A citation that fits one entry stays plain if its label would be refused, or if a link there would change what a reader sees: right after `!`, across the edge of an emphasis or a tag, in a block of HTML or in front matter.
+- A citation that fits one entry stays plain if a label couldn't hold its names, or if a link there would change what a reader sees: right after `!`, `^`, `]` or a backslash, inside a word, across the edge of an emphasis or a tag, in a block of HTML or in front matter.
+- A suffixed year without names that fits no entry is warned of only in parentheses.
 - Files are UTF-8. The report's line numbers are those from before the repair.

@@ -10,6 +10,38 @@ Sorts a Markdown article's bibliography in Czech alphabetical order, and repairs
 
 It prints each change, and then warnings, such as works that are never cited. It exits with 0 on success, with 1 if `--check` finds something to change, and with 2 if a file can't be read, understood or saved.
 
+## From a manuscript to a repaired article
+A manuscript has no keys or links. `--link` adds them, and then repairs or refuses the article as if they had been typed. This is [examples/manuscript.md](examples/manuscript.md):
+
+    Podle Nováka (2019b, s. 15) rostla města podél řek.
+    Hrady stály jinde (Novák 2019: 7).
+
+    ## Literatura
+
+    - Novák, Jan (2019a). *Vsi*.
+    - Novák, Jan (2019b). *Města*.
+
+1. Put the bibliography in a bulleted list under the heading Literatura, Seznam literatury, Použitá literatura, Bibliografie or References. A list in which one item has a key needs no heading.
+2. Copy the file to `out/a.md`, and run `out/citefix --check --link out/a.md` to see what would change. Then run it without `--check`. Each entry gets a key, and each citation that fits exactly one entry, as it was typed, gets a link:
+
+       Podle [Nováka (2019a, s. 15)](#ref-novak2019-2) rostla města podél řek.
+       Hrady stály jinde (Novák 2019: 7).
+
+       ## Literatura
+
+       - <a id="ref-novak2019-2"></a>Novák, Jan (2019a). *Města*.
+       - <a id="ref-novak2019"></a>Novák, Jan (2019b). *Vsi*.
+
+3. Read the warnings. What stays plain gets one on every run, with or without `--link`, and doesn't count as citing a work:
+
+       out/a.md:2: warning: "Novák 2019" isn't linked, and fits novak2019-2, novak2019
+
+4. Link each of those by hand, as `[Novák 2019](#ref-novak2019)`, or correct it so that it fits one entry. Then run the command again.
+
+If the repair would change which entries a plain citation fits, the article is refused and gets no keys. Correct or reword that citation, or type its entry's anchor and its link yourself.
+
+A plain citation is names and then a year, as in `Novák a Malá 2019a`, `Novák et al., 2019` or `Nováka (2019, s. 15)`, or a further year, as in `Novák 2018, s. 5; 2019`. One that fits no entry is warned of only if it names an author of the bibliography, or is in parentheses with its names. A suffixed year without names, as in `ve své studii (2019b)`, is warned of and never linked.
+
 ## The article
 A citation is a link to `#ref-KEY`. An entry is a list item that begins with that anchor, its authors and its year. Readers see neither key. So this:
 
@@ -28,11 +60,15 @@ becomes this, with a warning that `vsi` is never cited:
     - <a id="ref-vsi"></a>Novák, Petr (2019). *Vsi*.
 
 - **Entries** list their authors as `Novák, Jan; Malá, Eva`, or with ` – ` between them, and may end the list with `et al.` or `a kol.` An institution has no comma, and `Novák P.` is refused for lacking one. The year may be a range, `b. r.` or `v tisku`. Indent an entry's further lines.
-- **Citations** have the names, the year and its suffix inside the link, and the pages inside it or after it. Each work needs a link of its own, and a year alone may follow another citation, as in `[Novák 2018](#ref-a), [2019](#ref-b)`. The names may instead all come before the link, as in `Novák a Malá ([2019](#ref-b))`, but there they're only checked, and never repaired. Text without a link isn't a citation, and nor is a comment, or code in backticks or a fence.
+- **Citations** have the names, the year and its suffix inside the link, and the pages inside it or after it. Each work needs a link of its own, and a year alone may follow another citation, as in `[Novák 2018](#ref-a), [2019](#ref-b)`. The names may instead all come before the link, as in `Novák a Malá ([2019](#ref-b))`, but there they're only checked, and never repaired. A citation without a link is never rewritten. Nothing in a comment, or in code in backticks or a fence, is a citation.
 - **Endings** are kept, and never made up. A coauthor who's added to a sentence arrives in the nominative, with a warning. Correct the ending once, and it stays. If an irregular form isn't recognized, declare it anywhere in the article: `<!-- forms of Kůň: Koně, Koněm -->`.
 - **The alphabet** is [src/czech.txt](src/czech.txt), which is built in. `--alphabet` takes another file of that form.
 
 ## Limits
+- A plain citation's year has to come right after its names. Forms such as "Novákova studie (2019)", "Novák (ed.) 2019" and "Novák [2019]" aren't seen, unless the year has a suffix. Nor is the b of "2019a, b" while that stays plain, or any plain citation inside an entry.
+- A first name that no namesake has isn't checked, so "Karel Novák (2019)" is linked to Jan Novák's work if the bibliography has no Karel Novák. An entry that gives only initials has no first name to check.
+- Names reach back over any capitalized word that's joined to them, so "v Praze, Novák (2019)" fits no entry. They don't reach over "s", so "Novák s Malou (2019)" is read as Malá's.
+- A citation stays plain, with its warning, where a link would break the markup, or where a label couldn't hold its names. Indented code counts as prose, and does get links.
 - Beside a link, the program looks for a suffix after the year, a name that's joined to the authors, a namesake's first name, and the names that a lone year belongs to. Other text beside a link isn't checked.
 - The words for coauthors, such as "s kolegy", are a fixed list.
 - A second surname after an inflected one isn't recognized, so "Malé Bílé" is read as a name and a title.
@@ -57,6 +93,14 @@ Those rely on `fits` in src/labels.stet, which says what names a reader could ta
 - A number that's recognized as a page, by `may_come_after` in src/pages.stet, is never read as the year.
 
 So it isn't proved that a finished label reads as the names that were chosen. These are only tested: which of its words are names, initials or marks of pages; the spelling of what's added; and finding a second work or more coauthors in it. An inflected surname that could be someone else's gets only a warning. The checks of the text beside a link are only tested too.
+
+**Linking.** Proved:
+- A plain citation is chosen for a link only if it has names, and exactly one entry fits the names, the year and the suffix that were read from it.
+- An entry fits only if it has that year, any suffix that was read, and the named surnames in their order. Without "et al.", it has no other authors.
+- The step that inserts anchors and link marks keeps the rest of the text, byte for byte.
+- A new key is none of those that were found in the article or given before it.
+
+That a citation which stays plain keeps its entries is checked on every run, by looking it up again in the repaired article. These are only tested: finding plain citations, headings and the keys in use; reading names, and whether first names agree; telling pages from years; that the chosen links are the ones written; and that their brackets don't change what a reader sees. Generated manuscripts are compared with a third model, and garbled ones have to be refused or linked for good.
 
 **Also proved:**
 - Cutting an article or a label into its parts, and joining them again, gives the same text.
