@@ -86,16 +86,14 @@ fn as_linked(
   year = dating.year
   if year.start != link.label.start + wording.year_start() { return none }
 
-  if not wording.names.is_empty() {
-    names = tokens[..prose.count_before(tokens, year.start - wording.middle.size)]
-    return Dating { year, names: reader.names(names, year.name, earliest: link.label.start) }
-  }
+  if wording.names.is_empty() and dating.names?.has_author() == true { return dating }
 
-  if dating.names?.has_author() == true { return dating }
-  Dating { year, names: surnames_of(entry, reader.bibliography, year.start) }
+  before_middle = tokens[..prose.count_before(tokens, year.start - wording.middle.size)]
+  names = reader.names(before_middle, year.name, earliest: link.label.start)
+  Dating { year, names: names else surnames_of(entry, reader.bibliography, year.start) }
 }
 
-// These stand for names that are too far from their lone year to be read.
+// These stand for names that can't be read, such as those far from their lone year.
 fn surnames_of(entry: Int, bibliography: Bibliography, start: Int) -> PlainNames {
   authors = bibliography.works[entry].byline
   people = authors.people.map(person => PlainName {

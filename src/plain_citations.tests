@@ -133,6 +133,8 @@ test "after a short page, a suffix or pages of its own show that a number is a y
 expect last_in("[Novák (2018)](#ref-2), 2019") == ""
 expect last_in("[Novák 2018, s. 1234](#ref-2); 2019") == "2019 = 3, 4, 6"
 expect last_in("Novákova Pole ([2018](#ref-2), 2019)") == "2019 = 3, 4, 6"
+expect last_in("van [Novák 2018](#ref-2); 2019") == "2019 = 3, 4, 6"
+expect last_in("[Novák etal. 2020](#ref-5); 2020") == "2020 = 5"
 expect last_in("(Novák 2018; Li, 2019)") == "Li, 2019 = no entry"
 expect plain_in("Novák (2018, s. 5; 2019b)") == "Novák (2018 = 2 | 2019b = 4"
 expect plain_in("Žák (2016, 2017) (Žák 2016, 2017)") == "Žák 2016 = no entry | 2017 = no entry"

@@ -108,7 +108,7 @@ pub fn NameReader.names(edit self, tokens: [Token], year: Str, earliest: Int = 0
   before_et_al = et_al_phrases.filter_map(phrase => without(tokens, phrase)).first()
   et_al = before_et_al is not none
   var rest = before_et_al else tokens, people = List<PlainName>(), counts = List<Int>()
-  while @name(rest) is some((name, left)) and name.surname_start >= earliest {
+  while rest is [.., last] and last.start >= earliest and @name(rest) is some((name, left)) {
     people.insert(0, name)
 
     // The Karel of "Svoboda a Karel Novák" may be nobody's first name, but Svoboda is still joined.
