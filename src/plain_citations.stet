@@ -83,6 +83,13 @@ fn Finder.citation(
     }
   }
 
+  claim if result is some(found) and found.can_be_linked {
+    any at, entry in @bibliography.entries {
+      found.fits.first() == entry.key
+        and @fits(dating.names, dating.year.name, suffix_in(paragraph, dating.year), at)
+    }
+  }
+
   year = dating.year
   suffix = suffix_in(paragraph, year)
   is_evident = is_enclosed or dating.names?.has_author() == true
