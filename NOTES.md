@@ -1,9 +1,8 @@
 # Notes
 
 ## Open questions about the spec
-- Should a citation that fits one entry, but can't be made a link as it's typed, stop the repair? It stays plain, with its warning. One is "Svoboda a Jan Novák (2019)" where the entry has only "Novák, J.".
-- Is the title in "v knize Hrady (2019b)" a name? It's no author's, so the ticket would let it pass in silence while its suffix goes stale. It's read as a suffixed year without names.
-- Should a list without keys under "Literatura" stop a run without `--link`? If another list has keys, it's left alone, as it was before.
+- What becomes of pages when a series is put in order? The ticket doesn't say, and rule 6 keeps them with their citations. So they move with their year, from inside its link or after it. Where that can't be done safely, the series keeps its order.
+- Should a series that has to keep its order be warned of? The ticket asks for warnings as now, so it isn't. One is "Jan Novák 2019, 2010" where the entry of 2010 has only "Novák, J.", since a second run would refuse "Jan Novák 2010".
 
 ## Rules that must always hold
 1. Every citation identifies exactly one bibliography entry, the same one as before.
@@ -16,6 +15,7 @@
 8. A warning about the text before a citation never changes what's written, and comes on every run until that text is corrected.
 9. A plain citation is linked only to the one entry that it fitted as typed. One that's left plain never comes to mean another work.
 10. Linking adds only anchors and link marks. It changes no existing key, and no text that a reader sees.
+11. A series that's put in order cites the same works as before, each as many times.
 
 ## Other rules that a user would notice
 - An article is Markdown, where a link's target is a key that readers don't see. Indented text and `<code>` count as prose, so their citations are repaired.
@@ -41,6 +41,11 @@
 - A link holds one work. It's refused if it also has another year in which its first author's surname has an entry, a name and a year after its own year, or a second suffix, as in "2019a, b" or "2019a, b.". A number right after "s." or a colon doesn't count, and nor does a year in square brackets. So the 2018 of "Novák 2019, 2018" is kept as a page, unless a Novák has an entry of that year.
 - A link that ends with its year or suffix is refused if a letter follows directly, or a hyphen and a letter where the label's or the entry's year is one such as "v tisku". So it is if a comma and a lone letter from a to h follow, and then, with or without a period, `,` `;` `:` `)` or the end of the paragraph or the table's cell. Emphasis with `*` or `_` makes no difference.
 - In "Novák 2018, 2019", the first citation shows whatever either year needs. If the names are outside the link and would need additions, the article is refused. So it is if the names don't identify the later work, or spell out a first name that isn't its author's. A series ends at a blank line, a closing parenthesis or any word but a conjunction or a mark of pages.
+- Every run puts the years of a series in order, inside an entry too. They run as in the bibliography, whichever list or author they're from, and then by their repaired suffixes. Ties keep their order.
+- A year takes along its suffix, its key, its pages and a first edition's year. Names, other words before the year, separators, parentheses and emphasis stay where they are.
+- A series keeps its order if a year of it is left plain, before its links, between them or after them. `--link` links first, and orders afterward.
+- It also keeps its order if a page might be left with another year, or if a second run would refuse the new order, reword it or find another series in it.
+- A reordered series gets one line, with its entries' years and suffixes, after the other changes of the line where its first link begins. The rest is reported as though nothing had moved.
 - A lone year belongs to the last names before it that begin with its first author. If those are exactly the authors of another entry of that year, the article is refused. There's a warning if they differ in another way, if there are none, or if another first author of that year is joined to them or stands right before the link.
 - A link with names is warned of too if the first author of another entry of that year is joined to them. Names are joined by "a", "and", "&" or "–", and the cited author's first names may come between.
 - There's a warning if the word right before a link with names, or before the first surname that a lone year belongs to, is the initial or first name of a namesake anywhere in the bibliography, and can't be the cited author's. An author without a first name could have any. This warning and the one about joined names come once for a series.
@@ -51,6 +56,7 @@
 - Blank lines and unindented comments between entries stay where they are, and indented ones move with their entry.
 - A citation inside an entry is repaired too, and counts as citing its work.
 - An unknown or repeated key, an item without a key in a list that has some (unless `--link` gives it one), or a link to `#ref-` of another form stops the whole repair.
+- Without `--link`, a list without keys is left alone if another list has keys, even under "Literatura".
 - A bibliography's heading may be underlined or emphasized. An item that can't be read as an entry stops `--link`, and so does one with a misplaced anchor.
 - A key counts as used even in a comment or in code. In a new key, ł, đ and ø lose their strokes.
 - A plain citation's year follows its names after a space, a comma or an opening parenthesis, in the same paragraph or cell. A year in square brackets is skipped, as a first edition's.
@@ -59,6 +65,7 @@
 - "Vaňka" fits both Vaněk and Vaňka, but beside a Nováková, "Novákovou" doesn't fit Novák.
 - A plain year goes on with a series after a comma, a semicolon or a conjunction, with only pages between. After "s. 5, " it's a page, unless it has a suffix or pages of its own. After a linked lone year with no author right before it, it has that entry's surnames.
 - Links of any kind, addresses and HTML tags aren't searched for plain citations.
-- A citation that fits one entry stays plain if a label couldn't hold its names, or if a link there would change what a reader sees: right after `!`, `^`, `]` or a backslash, inside a word, across the edge of an emphasis or a tag, in a block of HTML or in front matter.
+- A citation that fits one entry stays plain, with its warning, and doesn't stop the repair, if a label couldn't hold its names, as for "Svoboda a Jan Novák" where the entry has only "Novák, J.". So it does if a link there would change what a reader sees: right after `!`, `^`, `]` or a backslash, inside a word, across the edge of an emphasis or a tag, in a block of HTML or in front matter.
+- The title in "v knize Hrady (2019b)" is no author's name, so that's a suffixed year without names.
 - A suffixed year without names that fits no entry is warned of only in parentheses.
 - Files are UTF-8. The report's line numbers are those from before the repair.
