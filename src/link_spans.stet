@@ -36,7 +36,7 @@ pub fn around(text: Str, span: Span) -> Span? {
 }
 
 // Counts the marks that close an emphasis from before `label`, and those that open one for after.
-fn loose_marks(label: Str) -> (Int, Int) {
+pub fn loose_marks(label: Str) -> (Int, Int) {
   var unopened = 0, unclosed = 0
   for at, byte in label.bytes {
     if not emphasis.has(byte) { continue }

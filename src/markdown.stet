@@ -317,6 +317,17 @@ fn after_tag(text: Str) -> Str? {
 
 pub fn without_emphasis(text: Str) -> Text { text.replace("*", "").replace("_", "") }
 
+// Drops each "[^1]".
+pub fn without_footnote_marks(text: Str) -> Text {
+  var plain = "", rest = text
+  while rest.cut_text("[^") is (before, some(inside)) and inside.cut(']').1 is some(after) {
+    plain.add(before)
+    rest = after
+  }
+
+  plain + rest
+}
+
 // Drops the second part of each "[text](address)" and "[text][name]".
 pub fn without_link_targets(text: Str) -> Text {
   var plain = "", depth = 0

@@ -34,7 +34,7 @@ pub fn may_be_in_lists(token: Str) -> Bool {
   is_part_of_list(token) or joiners.has(token) or token == ";"
 }
 
-fn is_number(token: Str) -> Bool {
+pub fn is_number(token: Str) -> Bool {
   token[0].is_digit() or token.lower_ascii().trim_chars(ascii_set("ivxlc")).is_empty()
 }
 
