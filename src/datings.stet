@@ -34,16 +34,13 @@ pub fn read(
 
     end = prose.count_before(tokens, year.end)
     gap = tokens[done..at]
-    if not gap.all(token => pages.may_be_in_lists(token.text) or token.text == "&") {
-      series = none
-    }
+    if ends_series(gap) { series = none }
 
     after_links = prose.count_before(tokens, paragraph.end_of_links_before(year.start))
     names = reader.names(without_lead(tokens[after_links..at]), year.name)
     follows_author = names is some(it) and not it.people[it.people.size - 1].surnames.is_empty()
-    is_joined = gap.last() is some(last) and last.text is "," | ";" | "a" | "i" | "and" | "&"
     var dating = Dating { year, names }
-    if names is none and series is not none and is_joined {
+    if names is none and series is not none and is_joined(gap) {
       dating = Dating { year, names: series, is_further: true }
     }
 
@@ -62,6 +59,39 @@ pub fn read(
   }
 
   found
+}
+
+fn ends_series(gap: [Token]) -> Bool {
+  not gap.all(token => pages.may_be_in_lists(token.text) or token.text == "&")
+}
+
+fn is_joined(gap: [Token]) -> Bool {
+  gap.last() is some(last) and last.text is "," | ";" | "a" | "i" | "and" | "&"
+}
+
+// Returns true if a plain year goes on from a link. `own_pages` are in it, and `after` follows it.
+pub fn has_year_after(own_pages: Str, after: Str) -> Bool {
+  text = prose.shown(own_pages + after)
+  tokens = prose.tokens(text)
+  var done = 0, previous = Previous.year
+  for year in years.find_all(text).filter(year => year.start >= own_pages.size) {
+    gap = tokens[done..prose.count_before(tokens, year.start)]
+    if ends_series(gap) { return false }
+
+    done = prose.count_before(tokens, year.end)
+    if not is_page(year, gap, tokens[done..], previous) { return is_joined(gap) }
+    previous = Previous.page
+  }
+
+  false
+}
+
+// Returns true if a lone year would go on from a plain one in the text `before` it.
+pub fn has_year_before(before: Str) -> Bool {
+  text = prose.shown(before)
+  year = years.find_all(text).last() else return false
+  gap = prose.tokens(text[year.end..])
+  is_joined(gap) and not ends_series(gap)
 }
 
 // Drops what may come between names and their year.

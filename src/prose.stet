@@ -48,6 +48,11 @@ pub fn paragraphs(source: Source) -> List<Paragraph> {
   })
 }
 
+// Returns a piece of prose as a paragraph shows it.
+pub fn shown(text: Str) -> Text {
+  paragraph(Source(text), Span { start: 0, end: text.size }, Set()).shown
+}
+
 // `defined` are the names that the article has given addresses to.
 fn paragraph(source: Source, span: Span, defined: Set<Text>) -> Paragraph {
   visible = source.visible[span.start..span.end]
