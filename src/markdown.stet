@@ -144,6 +144,18 @@ fn ends_paragraph(line: Str) -> Bool {
 // In a quotation, a blank line still has its >.
 fn is_blank_line(line: Str) -> Bool { line.trim_start_chars(margin).is_blank() }
 
+// The first line doesn't count, since `text` may begin at the end of one.
+pub fn up_to_blank_line(text: Str) -> Str {
+  var end = text.bytes.find_or_end('\n')
+  while end < text.size {
+    line = text[end + 1..].cut('\n').0
+    if is_blank_line(line) { break }
+    end += 1 + line.size
+  }
+
+  text[..end]
+}
+
 // Returns the visible text from `start` to the end of its paragraph or its table's cell, within
 // `start..end`. If a [ comes first, the text ends with it, since another link may begin there.
 pub fn Source.text_after(self, start: Int, end: Int) -> Str {

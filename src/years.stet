@@ -56,6 +56,11 @@ pub fn find_all(text: Str) -> List<Year> {
   found
 }
 
+// Returns true if a year after `text` would be like the second of "[1925] 2019".
+pub fn ends_with_first_edition(text: Str) -> Bool {
+  find_all(text).last() is some(year) and closes_brackets(text[year.end..])
+}
+
 // The bracket may be escaped, and then `markdown.Source` shows it as a backslash.
 fn closes_brackets(gap: Str) -> Bool {
   rest = gap.trim_start_chars(ascii_set("]\\"))
