@@ -6,7 +6,7 @@ import ./labels { Byline, Work }
 import ./markdown
 import ./references { GivenName }
 import ./words
-import ./years
+import ./years { Year }
 
 pub type Bibliography {
   pub readonly entries: List<Entry>,
@@ -72,13 +72,21 @@ type Place {
   list: Int,
   authors: List<(SortKey, SortKey)>,
   et_al: Bool,
-  is_forthcoming: Bool,
-  year: SortKey,
+  year: YearPlace,
   // These are apart so that "Města. Praha" precedes "Města a lidé. Brno".
   sentences: List<SortKey>,
 }
 
 Place is Ordered
+
+// Letters sort before numbers, so undated works come first.
+pub type YearPlace { is_forthcoming: Bool, name: SortKey }
+
+pub YearPlace is Ordered
+
+pub fn YearPlace.new(year: Year, alphabet: Alphabet) -> YearPlace {
+  YearPlace { is_forthcoming: year.is_forthcoming(), name: alphabet.sort_key(year.name) }
+}
 
 // Entries that tie stay in their order, so that their suffixes don't change from run to run.
 fn sorted(entries: [Entry], alphabet: Alphabet) -> List<Entry> {
@@ -99,8 +107,7 @@ fn place(entry: Entry, alphabet: Alphabet) -> Place {
       (alphabet.sort_key(author.surname), alphabet.sort_key(given_names))
     }),
     et_al: reference.et_al,
-    is_forthcoming: reference.year.is_forthcoming(),
-    year: alphabet.sort_key(reference.year.name),
+    year: YearPlace(reference.year, alphabet),
     sentences: description.split_in(ascii_set(".:?!")).map(sentence => alphabet.sort_key(sentence)),
   }
 }

@@ -120,6 +120,17 @@ fn in_series(readings: [Reading]) -> List<List<Reading>> {
   all_series
 }
 
+// Counts the citations of the series with which `citations` begin.
+pub fn series_size(citations: [Citation], bibliography: Bibliography, forms: Forms) -> Int {
+  for at in 1..citations.size {
+    if not only_joins(citations[at].before) { return at }
+    reading = understand(citations[at], bibliography, forms) catch _ { return at }
+    if reading.has_names() { return at }
+  }
+
+  citations.size
+}
+
 // Only the first citation may have names, and no blank line comes between two of them.
 spec fn is_series(readings: [Reading]) -> Bool {
   readings.size > 0 and every at in 1..readings.size {

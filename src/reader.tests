@@ -190,13 +190,26 @@ fn Article.text(self) -> Text {
 }
 
 fn Article.repaired(self) -> Article {
-  names = @series.map(series => {
-    cited = series.keys.map(key => @books[key])
-    years = cited.filter(book => have_same_writers(book, cited[0])).map(book => book.year)
-    shortest_names(cited[0], years, @books)
-  })
-
+  names = @series.map(series => @names_for(series.keys))
   Article { ..self, names, suffixes: suffixes_of(@books), order: sorted_keys(@books) }
+}
+
+fn Article.names_for(self, keys: [Int]) -> Names {
+  cited = keys.map(key => @books[key])
+  years = cited.filter(book => have_same_writers(book, cited[0])).map(book => book.year)
+  shortest_names(cited[0], years, @books)
+}
+
+// A series keeps its order if the new one would call for other names, or leave a year unclear.
+fn Article.ordered(self) -> Article {
+  var ordered = self
+  for edit series in ordered.series {
+    keys = series.keys.sorted_by(key => (Int(@books[key].year), @suffixes[key]))
+    has_same_names = @names_for(keys).text(0) == @names_for(series.keys).text(0)
+    if has_same_names and @is_clear(keys) { series.keys = keys }
+  }
+
+  ordered
 }
 
 // Returns the entries that a reader finds for these names, with the year and suffix of `key`.
@@ -251,19 +264,16 @@ fn draft_series(books: [Book], edit rng: random.Rng) -> Series {
 }
 
 // A series may go on with other writers' books, if they would be cited by the same names.
-fn Article.has_unclear_year(self) -> Bool {
-  for at, series in @series {
-    for key in series.keys {
-      book = @books[key]
-      own = shortest_names(book, [book.year], @books).text(0).replace(".-", ". ")
-      is_clear =
-        have_same_writers(book, @names[at].book) or own == @names[at].text(0).replace(".-", ". ")
-      if not is_clear { return true }
-    }
-  }
-
-  false
+fn Article.is_clear(self, keys: [Int]) -> Bool {
+  names = @names_for(keys)
+  keys.all(key => {
+    book = @books[key]
+    own = shortest_names(book, [book.year], @books).text(0).replace(".-", ". ")
+    have_same_writers(book, names.book) or own == names.text(0).replace(".-", ". ")
+  })
 }
+
+fn Article.has_unclear_year(self) -> Bool { @series.any(series => not @is_clear(series.keys)) }
 
 fn expect_repair(before: Article) {
   after = before.repaired()
@@ -274,7 +284,7 @@ fn expect_repair(before: Article) {
   }
 
   expect not after.has_unclear_year()
-  expect repaired.text == after.text()
+  expect repaired.text == after.ordered().text()
   for at, series in after.series {
     for key in series.keys { expect after.look_up(after.names[at], key) == [key] }
   }

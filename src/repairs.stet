@@ -7,6 +7,7 @@ import ./inflection { Forms }
 import ./keys
 import ./plain_citations { PlainCitation }
 import ./remarks { Remark, Report }
+import ./series_order { Sorter }
 
 // The lines are those of the article as it was given.
 pub data Repair { text: Text, changes: List<Remark>, warnings: List<Remark> }
@@ -17,7 +18,7 @@ pub data Refusal { problems: List<Remark> }
 pub fn repair(text: Str, alphabet: Alphabet, link: Bool = false) -> Repair {
   if not link {
     draft = Draft(text, alphabet)
-    return repair_draft(draft, draft.plain_citations())
+    return repair_draft(draft, draft.plain_citations(), alphabet)
   }
 
   var added = List<Remark>()
@@ -28,8 +29,8 @@ pub fn repair(text: Str, alphabet: Alphabet, link: Bool = false) -> Repair {
   plain = Draft(keyed, alphabet).plain_citations()
   linked =
     plain_citations.linked(keyed, plain.filter(citation => citation.can_be_linked), edit added)
-  repaired =
-    repair_draft(Draft(linked, alphabet), plain.filter(citation => not citation.can_be_linked))
+  left = plain.filter(citation => not citation.can_be_linked)
+  repaired = repair_draft(Draft(linked, alphabet), left, alphabet)
   Repair { ..repaired, changes: by_line(added) + repaired.changes }
 }
 
@@ -49,21 +50,25 @@ fn Draft.plain_citations(self) -> List<PlainCitation> {
 }
 
 // `plain` are the citations that stay plain, with the entries that they fitted as typed.
-fn repair_draft(draft: Draft, plain: [PlainCitation]) -> Repair {
+fn repair_draft(draft: Draft, plain: [PlainCitation], alphabet: Alphabet) -> Repair {
   Draft { article, bibliography, forms, .. } = draft
   var report = Report {
     changes: entry_changes(article.entries, bibliography),
     warnings: uncited(article).map(entry => remark(entry, "never cited")),
   }
 
-  passages =
+  var passages =
     article.passages.map(passage => citations.relabeled(passage, bibliography, forms, edit report))
-  entries = bibliography.entries.map(entry => Entry {
+  var entries = bibliography.entries.map(entry => Entry {
     ..entry,
     rest: citations.relabeled(entry.rest, bibliography, forms, edit report),
   })
 
   if not report.problems.is_empty() { fail Refusal { problems: by_line(report.problems) } }
+
+  sorter = Sorter { bibliography, forms, alphabet }
+  for edit passage in passages { sorter.put_in_order(edit passage, edit report.changes) }
+  for edit entry in entries { sorter.put_in_order(edit entry.rest, edit report.changes) }
 
   repaired = Article { passages, entries }
   if repaired.hidden_entry() is some(entry) {

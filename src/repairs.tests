@@ -101,19 +101,32 @@ const scraps: List<Text> = "[|]|(|)|`|<!--|-->|\n|\n\n|\r\n|\n  |- |*| |\u{a0}|&
 data Damage { position: u32, removed: u8, scrap: u8 }
 
 // Everything in an article but its labels, its suffixes and the order of its entries.
-fn untouchable(text: Str) -> List<Text> {
+fn untouchable(text: Str, is_reordered: Bool) -> List<Text> {
   article = articles.parse(text, czech())
-  entries = article.entries.map(entry => entry.head + without_labels(entry.rest))
-  article.passages.map(without_labels) + entries.sorted()
+  entries = article.entries.map(entry => entry.head + without_labels(entry.rest, is_reordered))
+  article.passages.map(passage => without_labels(passage, is_reordered)) + entries.sorted()
 }
 
-fn without_labels(passage: articles.Passage) -> Text {
-  passage.citations.map(citation => "{citation.before}[]({citation.target})").join("") + passage.end
+const page_chars = ascii_set("0123456789 ,.:;-*_as")
+
+// Where a series is reordered, its targets may change places, and so may the pages after them.
+fn without_labels(passage: articles.Passage, is_reordered: Bool) -> Text {
+  texts = passage.citations.map(citation => citation.before) + [passage.end]
+  targets = passage.citations.map(citation => citation.target)
+  if not is_reordered { return "{texts} {targets}" }
+
+  fixed = texts.map(text => text.trim_start_chars(page_chars))
+  "{texts[0]} {fixed} {texts.join("").char_list().sorted()} {targets.sorted()}"
+}
+
+fn Repair.has_reordered_series(self) -> Bool {
+  @changes.any(change => change.message.starts_with("the series"))
 }
 
 fn expect_refused_or_settled(text: Str) {
   repaired = repair(text, czech()) catch _ { return }
-  expect untouchable(repaired.text) == untouchable(text)
+  is_reordered = repaired.has_reordered_series()
+  expect untouchable(repaired.text, is_reordered) == untouchable(text, is_reordered)
   expect repaired.changes.is_empty() == (repaired.text == text)
   expect repair(repaired.text, czech()).text == repaired.text
 }
@@ -259,14 +272,15 @@ const prose_scraps: List<Text> = [
   "[Novák 2019](#ref-3)",
 ]
 
-// Leaves out the labels, and the warnings that a repair may settle.
-fn doubts_about_prose(repaired: Repair) -> List<Text> {
+// Leaves out the labels, and the warnings that a repair may settle. A series is warned of once, so
+// after it's reordered the warning may come with another key.
+fn doubts_about_prose(repaired: Repair, is_reordered: Bool) -> List<Text> {
   repaired.warnings
     .filter(
       warning => warning.message.contains("text before it")
         or warning.message.contains("belongs to")
     )
-    .map(warning => Text(warning.message.split_text("] (")[1]))
+    .map(warning => Text(warning.message.split_text(if is_reordered { "): " } else { "] (" })[1]))
 }
 
 test "garbled text beside links is refused, or repaired for good and warned of on each run" (
@@ -287,7 +301,9 @@ test "garbled text beside links is refused, or repaired for good and warned of o
     expect_refused_or_settled(text)
 
     once = repair(text, czech()) catch _ { continue }
-    expect doubts_about_prose(repair(once.text, czech())) == doubts_about_prose(once)
+    is_reordered = once.has_reordered_series()
+    expect doubts_about_prose(repair(once.text, czech()), is_reordered)
+      == doubts_about_prose(once, is_reordered)
   }
 }
 

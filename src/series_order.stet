@@ -1,0 +1,113 @@
+// Puts the years of each series in order, once their labels have been repaired.
+import ./alphabet { Alphabet }
+import ./articles { Citation, Entry, Passage }
+import ./bibliography { Bibliography, YearPlace }
+import ./citations
+import ./inflection { Forms }
+import ./remarks { Remark, Report }
+import ./slots { CitedYear, Slot }
+import ./wording_parser
+
+pub data Sorter { bibliography: read Bibliography, forms: read Forms, alphabet: read Alphabet }
+
+pub fn Sorter.put_in_order(self, edit passage: Passage, edit changes: List<Remark>) {
+  var start = 0
+  while start < passage.citations.size {
+    size = citations.series_size(passage.citations[start..], @bibliography, @forms)
+    end = start + size
+    if size > 1 and @reordered(passage, start, end) is some(series) {
+      for at, citation in series.citations { passage.citations[start + at] = citation }
+      if end == passage.citations.size { passage.end = series.end }
+      years = series.citations[..size].map(citation => @year_of(citation.key))
+      message = "the series is put in order: {years.join(", ")}"
+      changes.push(Remark { line: series.citations[0].line, message })
+    }
+
+    start = end
+  }
+}
+
+// Returns the series at `start..end` in order, with what follows it: the next citation, or else the
+// passage's end. Returns none if it's in order already, or has to keep its order.
+fn Sorter.reordered(self, passage: Passage, start: Int, end: Int) -> Passage? {
+  if passage.citations[start..end].map(citation => @place(citation.key)).is_sorted() { return none }
+
+  size = end - start
+  before = Passage {
+    citations: passage.citations[start..].first_items(size + 1),
+    end: if end == passage.citations.size { passage.end } else { "" },
+  }
+
+  old_slots = try @slots(before, size)
+  years = old_slots.map(slot => slot.year).sorted_by(year => @place(year.key))
+  after = filled(before, old_slots, years)
+
+  // Reading it again shows whether the pages are clear in their new places too.
+  new_slots = try @slots(after, size)
+  for at, year in years {
+    (from, to) = (old_slots[at], new_slots[at])
+    if from.has_plain_year or to.has_plain_year or not to.year.reads_as(year) { return none }
+    if year != from.year and not (from.is_clear and to.is_clear) { return none }
+  }
+
+  if @is_settled(after, size) { after } else { none }
+}
+
+// Cuts up the first `size` citations.
+fn Sorter.slots(self, series: Passage, size: Int) -> List<Slot>? {
+  var found = List<Slot>()
+  for at, citation in series.citations[..size] {
+    reference = @entry(citation.key).reference
+    wording = wording_parser.parse(citation.label, reference, @forms) catch _ { return none }
+    after = if series.citations.get(at + 1) is some(next) {
+      next.before[..]
+    } else {
+      series.end[..]
+    }
+
+    found.push(Slot(citation, wording, after, is_last: at == size - 1))
+  }
+
+  found
+}
+
+fn filled(series: Passage, places: [Slot], years: [CitedYear]) -> Passage {
+  var moved = series
+  for at, slot in places {
+    moved.citations[at] = slot.filled(moved.citations[at], years[at])
+    if edit moved.citations.get(at + 1) is some(next) {
+      next.before = slot.text_after(next.before, years[at])
+      next.visible_before = slot.text_after(next.visible_before, years[at])
+    } else {
+      moved.end = slot.text_after(moved.end, years[at])
+    }
+  }
+
+  moved
+}
+
+// Returns true if a second run would find a series of this size, and neither refuse nor reword it.
+// The names may not suit the new first year, as "Jan Novák" doesn't suit an entry of "Novák, J.".
+fn Sorter.is_settled(self, series: Passage, size: Int) -> Bool {
+  var report = Report {}
+  alone = Passage { citations: series.citations[..size], end: "" }
+  _ = citations.relabeled(alone, @bibliography, @forms, edit report)
+  report.problems.is_empty()
+    and report.changes.is_empty()
+    and citations.series_size(series.citations, @bibliography, @forms) == size
+}
+
+fn Sorter.entry(self, key: Str) -> read Entry {
+  @bibliography.entries[@bibliography.find(key) else panic("an unknown key stops the repair")]
+}
+
+fn Sorter.year_of(self, key: Str) -> Text {
+  entry = @entry(key)
+  entry.reference.year.name + entry.suffix
+}
+
+// The suffix's size comes first, since aa follows z.
+fn Sorter.place(self, key: Str) -> (YearPlace, Int, Text) {
+  entry = @entry(key)
+  (YearPlace(entry.reference.year, @alphabet), entry.suffix.size, entry.suffix)
+}
