@@ -80,6 +80,11 @@ pub fn Passage.text(self) -> Text {
   text + @end
 }
 
+// Returns the text between the citation at this position and the next.
+pub fn Passage.text_after(self, at: Int) -> Str {
+  if @citations.get(at + 1) is some(next) { next.before } else { @end }
+}
+
 // Returns the text without its citations, which is the part that a repair never changes.
 pub fn Passage.prose(self) -> Text { @citations.map(cited => cited.before).join("") + @end }
 

@@ -4,6 +4,7 @@ import ./articles { Citation, Entry, Passage }
 import ./bibliography { Bibliography, YearPlace }
 import ./citations
 import ./inflection { Forms }
+import ./markdown { Source }
 import ./remarks { Remark, Report }
 import ./slots { CitedYear, Slot }
 import ./wording_parser
@@ -50,7 +51,37 @@ fn Sorter.reordered(self, passage: Passage, start: Int, end: Int) -> Passage? {
     if year != from.year and not (from.is_clear and to.is_clear) { return none }
   }
 
+  // A line break can't move to another block, and a link that spans two is no link to Markdown.
+  if before.citations[..size].any(it => it.label.has('\n'))
+      or years.any(it => it.pages_outside.has('\n')) {
+    line = line_before(passage, start)
+    if not (is_one_block(line, before, old_slots) and is_one_block(line, after, new_slots)) {
+      return none
+    }
+  }
+
   if @is_settled(after, size) { after } else { none }
+}
+
+// Returns the start of the line on which the citation at this position begins.
+fn line_before(passage: Passage, at: Int) -> Text {
+  from = passage.citations[..at + 1].find_last_where(citation => citation.before.has('\n')) else 0
+  text =
+    Passage { citations: passage.citations[from..at], end: passage.citations[at].before }.text()
+  text.cut_last('\n').1 else text
+}
+
+// Returns true if the lines of the series are in one paragraph, which could go on after them.
+fn is_one_block(line: Str, series: Passage, places: [Slot]) -> Bool {
+  after = series.text_after(places.size - 1)
+  pages_end = places[places.size - 1].outside?.end else 0
+  text = Passage {
+    citations: series.citations[..places.size],
+    end: after[..pages_end + after.bytes[pages_end..].find_or_end('\n')],
+  }.text()
+
+  // The paragraph may be in a numbered list, where a line such as "5) " begins an item.
+  Source("1. {line}{text[series.citations[0].before.size..]}\ntext").paragraphs().size == 1
 }
 
 // Cuts up the first `size` citations.
@@ -59,13 +90,8 @@ fn Sorter.slots(self, series: Passage, size: Int) -> List<Slot>? {
   for at, citation in series.citations[..size] {
     reference = @entry(citation.key).reference
     wording = wording_parser.parse(citation.label, reference, @forms) catch _ { return none }
-    after = if series.citations.get(at + 1) is some(next) {
-      next.before[..]
-    } else {
-      series.end[..]
-    }
-
-    found.push(Slot(citation, wording, after, is_last: at == size - 1))
+    after = series.text_after(at)
+    found.push(Slot(citation, wording, after, is_first: at == 0, is_last: at == size - 1))
   }
 
   found

@@ -29,7 +29,13 @@ pub data Slot {
 }
 
 // `after` is the text up to the next citation, which is of the same series unless this `is_last`.
-pub fn Slot.new(citation: Citation, wording: Wording, after: Str, is_last: Bool) -> Slot {
+pub fn Slot.new(
+  citation: Citation,
+  wording: Wording,
+  after: Str,
+  is_first: Bool,
+  is_last: Bool,
+) -> Slot {
   label = citation.label
   year_end = label.size - wording.pages.size
   year_start = first_edition_start(label[..year_end]) else wording.year_start()
@@ -60,7 +66,7 @@ pub fn Slot.new(citation: Citation, wording: Wording, after: Str, is_last: Bool)
       and not ends_sentence(year.text + all_pages, rest)
       and not (is_alone and years.ends_with_first_edition(citation.visible_before)),
     has_plain_year: datings.has_year_after(year.pages_inside, nearby)
-      or (is_alone and datings.has_year_before(citation.visible_before)),
+      or (is_first and is_alone and datings.has_year_before(citation.visible_before)),
   }
 }
 

@@ -10,7 +10,7 @@ fn cut(prose: Str, is_last: Bool = true) -> (Slot, Citation, Text) {
   citation = article.passages[0].citations[0]
   after = article.passages[0].end
   wording = wording_parser.parse(citation.label, article.entries[0].reference, Forms([], text))
-  (Slot(citation, wording, after, is_last), citation, after)
+  (Slot(citation, wording, after, is_first: true, is_last: is_last), citation, after)
 }
 
 const other = CitedYear {

@@ -1,0 +1,223 @@
+import random
+import ./alphabet { czech }
+import ./helpers { article_of, entry_line }
+import ./repairs { repair }
+
+// These are in order, and the keys are their positions.
+const shelf: List<Text> = [
+  "Novák, Jan (b. r.)",
+  "Novák, Jan (2010)",
+  "Novák, Jan (2015)",
+  "Novák, Jan (2019a). A",
+  "Novák, Jan (2019b). B",
+  "Novák, Jan (v tisku)",
+]
+
+// In these tests, "]#1" is short for "](#ref-1)".
+fn with_targets(prose: Str) -> Text {
+  var text = Text(prose)
+  for key in 0..10 { text = text.replace("]#{key}", "](#ref-{key})") }
+  text
+}
+
+// A second run has to leave the result alone.
+fn expect_order(before: Str, after: Str, entries: [Str] = shelf) {
+  once = repair(article_of(with_targets(before), entries), czech())
+  expect once.text.cut_text("\n\n- <a").0 == with_targets(after)
+  expect repair(once.text, czech()).changes == []
+}
+
+test "pages go with their year, and the rest stays where it is" {
+  (before, after) = each(
+    ("[Novák 2015, s. xii]#2; [2010]#1.", "[Novák 2010]#1; [2015, s. xii]#2."),
+    ("([Novák 2015]#2, s. 5; [2010]#1: 7–9)", "([Novák 2010]#1: 7–9; [2015]#2, s. 5)"),
+    ("[Novák (2015]#2, s. 5; [2010: 7)]#1", "[Novák (2010: 7]#1; [2015, s. 5)]#2"),
+    ("[Nováka (2015, s. 5)]#2 a [(2010)]#1", "[Nováka (2010)]#1 a [(2015, s. 5)]#2"),
+    ("Novák ([2015]#2 a [též 2010]#1, s. 5 n.)", "Novák ([2010]#1, s. 5 n. a [též 2015]#2)"),
+    ("[*Novák [1925] 2015*]#2, [2010]#1", "[*Novák 2010*]#1, [[1925] 2015]#2"),
+    ("[Novák 2015]#2, [2010]#1, s. 5, 2019", "[Novák 2010]#1, s. 5, 2019, [2015]#2"),
+    ("[Novák 2015]#2, [2010]#1 a 5 dalších", "[Novák 2010]#1, [2015]#2 a 5 dalších"),
+    ("[Novák 2010]#1, [b. r.]#0, [2015]#2, s. xii", "[Novák b. r.]#0, [2010]#1, [2015]#2, s. xii"),
+    (
+      "[Novák 2015: 1]#2, [2010](#ref-1 \"Pole\"), [2015: 0]#2",
+      "[Novák 2010](#ref-1 \"Pole\"), [2015: 1]#2, [2015: 0]#2",
+    ),
+  )
+
+  expect_order(before, after)
+}
+
+test "a series keeps its order if a page might end up with another year" {
+  prose = each(
+    "[Novák 2015]#2, [2010]#1, s. xii",
+    "[Novák 2015]#2, [2010]#1, s. 5, pozn. 3",
+    "[Novák 2015]#2, [2010]#1, s. 5 násl.",
+    "Novák ([2015]#2, [2010]#1), s. 5",
+    "[Novák 2015]#2, s. 5; [2010]#1 a 7 dalších",
+    "[Novák 2015]#2, [1925] [2010]#1",
+    "| [Novák 2015]#2 | 5 | [2010]#1 |",
+  )
+
+  expect_order(prose, prose)
+}
+
+test "a series keeps its order if a year of it is plain" {
+  prose = each(
+    "Novák 2019b, [2015]#2, [2010]#1",
+    "[Novák 2015]#2, 2019, [2010]#1",
+    "[Novák 2015]#2, s. 5, 2019a; [2010]#1",
+    "[Novák 2015]#2, [2010]#1, [2019a]#3, s. xii; 1968",
+    "[Novák 2015]#2, [2010]#1 a v tisku",
+    "([Novák 2015]#2, [2010]#1,\n2019) píše",
+  )
+
+  expect_order(prose, prose)
+}
+
+test "a series keeps its order if a second run would refuse it, or find another series" {
+  prose = each(
+    "[Jan Novák 2015]#2, [2010]#1",
+    "[Novák 2015]#2, [2010, s. 5]#1, b)",
+    "[Novák 2015]#2, [2010]#1, s.\n5,\n[b. r.]#0",
+  )
+
+  expect_order(prose, prose, ["Novák, J. (b. r.)", "Novák, J. (2010)", "Novák, Jan (2015)"])
+}
+
+test "a line break moves only within its paragraph" {
+  quoted = "> a [Novák 2010]#1 b [Novák "
+  expect_order("{quoted}2015]#2, [2010, s.\n> 5]#1", "{quoted}2010, s.\n> 5]#1, [2015]#2")
+
+  prose = each(
+    "# [Novák 2015]#2,\n[2010, s.\n5]#1",
+    "[Novák 2015]#2, s.\n1; [2010]#1. Dále",
+    "[Novák 2015]#2, s.\n4; [2010]#1. | [Novák\n2010]#1",
+    "1. Viz\n   [Novák 2015]#2, s.\n4; [2010]#1) dále",
+    "[Novák 2019b\n> ]#4, [2010]#1",
+    "[Novák 2015]#2, [2010\n# ]#1",
+  )
+
+  expect_order(prose, prose)
+}
+
+test "years run as in one bibliography, whichever list they're in" {
+  text = with_targets("[Žák in press]#0, [1990–91]#1, [n. d.]#2, [1990]#3, [b. r.]#4\n\n")
+    + entry_line("0", "Žák (in press)")
+    + "# B\n{entry_line("1", "Žák (1990–91)")}"
+    + "# C\n{entry_line("2", "Žák (n. d.)")}{entry_line("3", "Žák (1990)")}"
+    + "# D\n{entry_line("4", "Žák (b. r.)")}"
+  expect repair(text, czech()).changes.map(change => change.message)
+    == ["the series is put in order: b. r., n. d., 1990, 1990–91, in press"]
+}
+
+test "the suffix aa follows z" {
+  entries = List.filled_by(27, at => "Žák (2019). Díl {at}")
+  text = article_of("[Žák 2019](#ref-26), [2019](#ref-25)", entries)
+  expect repair(text, czech()).text.starts_with("[Žák 2019z](#ref-25), [2019aa](#ref-26)")
+}
+
+test "a series inside an entry is put in order, unless a year of it is plain" {
+  (end, is_ordered) = each((".", true), (", 2019.", false))
+  text = article_of("", shelf + [with_targets("Žák (2020). In [Novák 2015]#2, [2010]#1{end}")])
+  expect repair(text, czech()).changes
+    == [Remark { line: 9, message: "the series is put in order: 2010, 2015" }].filter(
+      _ => is_ordered
+    )
+}
+
+// The rest of this file is a model, which builds a series from its parts in either order.
+const year_texts: List<Text> = ["b. r.", "2010", "2015", "2019a", "2019b", "v tisku"]
+const separators: List<Text> = [", ", "; ", " a ", " i ", ";\n"]
+const page_forms: List<Text> = ["", "", ", s. #", ": #", ", str. #–9, 12", ", s. # n.", ", § #"]
+
+// Each has the text before a series, the start of its first label, and the text after it.
+const frames: List<(Text, Text, Text)> = [
+  ("Viz ", "Novák ", " a jinde."),
+  ("(", "viz Novák, ", "). Pak 3."),
+  ("Podle ", "Nováka (", ") ne."),
+  ("Novák (", "", ")"),
+  ("(", "Novák ", "; Malá 2001, s. 7)"),
+]
+
+data Cited { key: Int, inside: Text, outside: Text }
+
+fn series_text(series: [Cited], gaps: [Text], frame: Int) -> Text {
+  (before, head, after) = frames[frame]
+  var text = Text(before)
+  for at, cited in series {
+    text.add(if at == 0 { "[{head}" } else { "{gaps[at]}[" })
+    text.add("{year_texts[cited.key]}{cited.inside}](#ref-{cited.key}){cited.outside}")
+  }
+
+  text + after
+}
+
+test "a series comes out as if it had been typed in order" (seed: u64) {
+  var rng = random.new(seed)
+  for _ in 0..20 {
+    series = List.filled_by(1 + rng.below(5), at => {
+      pages = page_forms[rng.below(page_forms.size)].replace("#", "{at + 1}")
+      key = rng.below(shelf.size)
+      if rng.below(2) == 0 {
+        Cited { key, inside: pages, outside: "" }
+      } else {
+        Cited { key, inside: "", outside: pages }
+      }
+    })
+
+    gaps = series.map(_ => separators[rng.below(separators.size)])
+    frame = rng.below(frames.size)
+    sorted = series.sorted_by(cited => cited.key)
+    repaired = repair(article_of(series_text(series, gaps, frame), shelf), czech())
+    expect repaired.text == article_of(series_text(sorted, gaps, frame), shelf)
+
+    message = "the series is put in order: {sorted.map(cited => year_texts[cited.key]).join(", ")}"
+    expect repaired.changes == [Remark { line: 1, message }].filter(_ => sorted != series)
+  }
+}
+
+const scraps = """
+  , |, |; | a |.| |(|)|*|_|-|b|, b|s. |, s. 5|: 7|, xii| n.|, obr. 3| 2015|, 2019b|[1925] |[^1]
+  <i>|</i>|<!-- 1 -->|`a`| píše| Malá
+  """.split_in(ascii_set("|\n"))
+    .map(Text)
+  + ["\n", "\n> ", "\n# ", "\n1. ", " | "].map(Text)
+
+fn garbage(edit rng: random.Rng) -> Text {
+  if rng.below(4) > 0 { return "" }
+  List.filled_by(1 + rng.below(2), _ => scraps[rng.below(scraps.size)]).join("")
+}
+
+// Returns the key of the link that holds `page`, or else of the last one before it.
+fn key_with(page: Str, text: Str) -> Text {
+  citations = articles.parse(text, czech()).passages[0].citations
+  at = citations.find_where(it => it.before.contains(page) or it.label.contains(page))
+    else return citations[citations.size - 1].key
+  citations[if citations[at].label.contains(page) { at } else { at - 1 }].key
+}
+
+test "a garbled series is refused, or ordered for good with each page at its work" (
+  seed: u64,
+  link: Bool,
+) {
+  var rng = random.new(seed)
+  for _ in 0..30 {
+    var prose = garbage(edit rng), pages = List<Text>()
+    for at in 0..2 + rng.below(2) {
+      key = rng.below(shelf.size)
+      page = ", s. 90{at}"
+      (inside, outside) = [(page[..], ""), ("", page[..]), ("", "")][rng.below(3)]
+      if inside != outside { pages.push(page) }
+      prose.add(if at == 0 { "[Novák " } else { separators[rng.below(separators.size)] + "[" })
+      prose.add("{garbage(edit rng)}{year_texts[key]}{inside}{garbage(edit rng)}](#ref-{key})")
+      prose.add(outside + garbage(edit rng))
+    }
+
+    text = article_of(prose, shelf)
+    once = repair(text, czech(), link) catch _ { continue }
+    expect repair(once.text, czech(), link).changes == []
+    for page in pages {
+      expect once.text.count(page) == 1 and key_with(page, once.text) == key_with(page, text)
+    }
+  }
+}
