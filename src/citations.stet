@@ -122,6 +122,8 @@ fn in_series(readings: [Reading]) -> List<List<Reading>> {
 
 // Counts the citations of the series with which `citations` begin.
 pub fn series_size(citations: [Citation], bibliography: Bibliography, forms: Forms) -> Int {
+  claim min(1, citations.size) <= result <= citations.size
+
   for at in 1..citations.size {
     if not only_joins(citations[at].before) { return at }
     reading = understand(citations[at], bibliography, forms) catch _ { return at }

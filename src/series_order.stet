@@ -11,13 +11,28 @@ import ./wording_parser
 
 pub data Sorter { bibliography: read Bibliography, forms: read Forms, alphabet: read Alphabet }
 
+spec fn keys(citations: [Citation]) -> [Text] { citations.map(citation => citation.key) }
+
 pub fn Sorter.put_in_order(self, edit passage: Passage, edit changes: List<Remark>) {
+  // No work is lost or gained, and --check misses no change.
+  claim is_permutation(keys(passage.citations), keys((old passage).citations))
+  claim if changes.size == old changes.size { passage == old passage }
+
   var start = 0
   while start < passage.citations.size {
+    invariant start >= 0 and is_permutation(keys(passage.citations), keys((old passage).citations))
+    invariant changes.size >= old changes.size
+    invariant if changes.size == old changes.size { passage == old passage }
+
     size = citations.series_size(passage.citations[start..], @bibliography, @forms)
     end = start + size
     if size > 1 and @reordered(passage, start, end) is some(series) {
+      spec earlier = passage.citations
       for at, citation in series.citations { passage.citations[start + at] = citation }
+      prove keys(earlier)
+        == keys(earlier[..start]) + keys(earlier[start..end]) + keys(earlier[end..])
+      prove keys(passage.citations)
+        == keys(earlier[..start]) + keys(series.citations[..size]) + keys(earlier[end..])
       if end == passage.citations.size { passage.end = series.end }
       years = series.citations[..size].map(citation => @year_of(citation.key))
       message = "the series is put in order: {years.join(", ")}"
@@ -31,6 +46,13 @@ pub fn Sorter.put_in_order(self, edit passage: Passage, edit changes: List<Remar
 // Returns the series at `start..end` in order, with what follows it: the next citation, or else the
 // passage's end. Returns none if it's in order already, or has to keep its order.
 fn Sorter.reordered(self, passage: Passage, start: Int, end: Int) -> Passage? {
+  // It cites the same works, each as many times, and the next citation keeps its own.
+  claim if result is some(series) {
+    series.citations.size == min(end + 1, passage.citations.size) - start
+      and is_permutation(keys(series.citations[..end - start]), keys(passage.citations[start..end]))
+      and series.citations.get(end - start)?.key == passage.citations.get(end)?.key
+  }
+
   if passage.citations[start..end].map(citation => @place(citation.key)).is_sorted() { return none }
 
   size = end - start
@@ -42,6 +64,10 @@ fn Sorter.reordered(self, passage: Passage, start: Int, end: Int) -> Passage? {
   old_slots = try @slots(before, size)
   years = old_slots.map(slot => slot.year).sorted_by(year => @place(year.key))
   after = filled(before, old_slots, years)
+  proof permutation_map(years, old_slots.map(slot => slot.year), year => year.key)
+  prove keys(after.citations[..size]) == years.map(year => year.key)
+  prove keys(passage.citations[start..end])
+    == old_slots.map(slot => slot.year).map(year => year.key)
 
   // Reading it again shows whether the pages are clear in their new places too.
   new_slots = try @slots(after, size)
@@ -86,6 +112,10 @@ fn is_one_block(line: Str, series: Passage, places: [Slot]) -> Bool {
 
 // Cuts up the first `size` citations.
 fn Sorter.slots(self, series: Passage, size: Int) -> List<Slot>? {
+  claim if result is some(all) {
+    all.size == size and every at, slot in all { slot.year.key == series.citations[at].key }
+  }
+
   var found = List<Slot>()
   for at, citation in series.citations[..size] {
     reference = @entry(citation.key).reference
@@ -98,6 +128,11 @@ fn Sorter.slots(self, series: Passage, size: Int) -> List<Slot>? {
 }
 
 fn filled(series: Passage, places: [Slot], years: [CitedYear]) -> Passage {
+  claim result.citations.size == series.citations.size
+  claim every at, citation in result.citations {
+    citation.key == if at < places.size { years[at].key } else { series.citations[at].key }
+  }
+
   var moved = series
   for at, slot in places {
     moved.citations[at] = slot.filled(moved.citations[at], years[at])

@@ -36,6 +36,8 @@ pub fn Slot.new(
   is_first: Bool,
   is_last: Bool,
 ) -> Slot {
+  claim result.year.key == citation.key and result.year.target == citation.target
+
   label = citation.label
   year_end = label.size - wording.pages.size
   year_start = first_edition_start(label[..year_end]) else wording.year_start()
@@ -103,6 +105,10 @@ fn ends_sentence(moving: Str, rest: Str) -> Bool {
 
 // Returns this slot's citation with another year in it.
 pub fn Slot.filled(self, citation: Citation, year: CitedYear) -> Citation {
+  // The key that's written is the year's own, and the names stay at the front.
+  claim result.key == year.key and result.target == year.target
+  claim result.label.starts_with(@head + year.text + @closers + year.pages_inside)
+
   inside = if @outside is none { year.pages_inside + year.pages_outside } else { year.pages_inside }
   Citation {
     ..citation,
