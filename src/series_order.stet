@@ -64,7 +64,6 @@ fn Sorter.reordered(self, passage: Passage, start: Int, end: Int) -> Passage? {
   old_slots = try @slots(before, size)
   years = old_slots.map(slot => slot.year).sorted_by(year => @place(year.key))
   after = filled(before, old_slots, years)
-  proof permutation_map(years, old_slots.map(slot => slot.year), year => year.key)
   prove keys(after.citations[..size]) == years.map(year => year.key)
   prove keys(passage.citations[start..end])
     == old_slots.map(slot => slot.year).map(year => year.key)
