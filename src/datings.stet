@@ -69,7 +69,7 @@ fn is_joined(gap: [Token]) -> Bool {
   gap.last() is some(last) and last.text is "," | ";" | "a" | "i" | "and" | "&"
 }
 
-// Returns true if a plain year goes on from a link. `own_pages` are in it, and `after` follows it.
+// Returns true if a plain year goes on from a link. `own_pages` end it, and `after` follows it.
 pub fn has_year_after(own_pages: Str, after: Str) -> Bool {
   text = prose.shown(own_pages + after)
   tokens = prose.tokens(text)

@@ -65,7 +65,11 @@ pub fn may_be_left(found: Str, rest: Str) -> Bool {
       // In a sentence, a colon or "s" may lead to any number.
       is_marked = pages.may_come_after("2019{found} {lead.join(" ")}")
         and not (other_words > 0 and lead.last() is some(":" | "s"))
-      return is_marked or (other_words <= 1 and not counts_something(tokens[at + 1..]))
+
+      // The year of a first edition, in its brackets, is as good as a page.
+      is_year = token.size == 4 and token[0].is_digit() and lead.last() is not some("[" | "\\")
+      return is_marked
+        or (other_words <= 1 and not is_year and not counts_something(tokens[at + 1..]))
     }
 
     if words.is_capitalized(token) and token is not "S" | "Str" { return false }
@@ -120,13 +124,13 @@ fn closers_size(text: Str) -> Int {
   text.size - rest.size
 }
 
-// Measures the start of `text` that has no tag, no code and no half of a pair of brackets.
+// Measures the start of `text` that has no tag or code, and no half of a comment or of brackets.
 fn balanced_size(text: Str) -> Int {
   var size = 0, depth = 0
   for at, byte in text.bytes {
     if byte is '(' | '[' { depth += 1 }
     if byte is ')' | ']' { depth -= 1 }
-    if depth < 0 or byte is '<' | '`' { break }
+    if depth < 0 or byte is '<' | '`' or text.bytes[at..].starts_with("-->") { break }
     if depth == 0 { size = at + 1 }
   }
 

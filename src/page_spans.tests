@@ -20,6 +20,7 @@ test "a label's pages leave out its separator, and what it closes" {
     "⟨, passim⟩ a",
     "⟨, *s. 5*⟩**",
     "⟨, s. 5⟩</i>",
+    "⟨: 3⟩--><!--",
     "*</b>⟨, s. 5⟩",
     "⟨⟩, s. 5*, 7",
   )
@@ -76,6 +77,7 @@ test "pages that aren't found whole are noticed" {
       " (s. 5)",
       "), s. 5",
       " [1925]",
+      " \\\\1925\\\\ píše",
       "[^1], s. 5",
       ", <i>s. 5</i>",
     )
@@ -98,6 +100,8 @@ test "other numbers aren't taken for pages that are left" {
       " pracuje s 5 hrady",
       " uvádí tyto počty: 5",
       " píše o roce 1348.",
+      " v roce 1348.",
+      "), 2015.",
     )
   )
 }

@@ -36,6 +36,8 @@ test "pages go with their year, and the rest stays where it is" {
     ("Novák ([2015]#2 a [též 2010]#1, s. 5 n.)", "Novák ([2010]#1, s. 5 n. a [též 2015]#2)"),
     ("[*Novák [1925] 2015*]#2, [2010]#1", "[*Novák 2010*]#1, [[1925] 2015]#2"),
     ("[Novák 2015]#2, [2010]#1, s. 5, 2019", "[Novák 2010]#1, s. 5, 2019, [2015]#2"),
+    ("[Novák 2015--><!--]#2; [2010]#1", "[Novák 2010--><!--]#1; [2015]#2"),
+    ("[Novák (2015]#2, [2010)]#1, 2019.", "[Novák (2010]#1, [2015)]#2, 2019."),
     ("[Novák 2015]#2, [2010]#1 a 5 dalších", "[Novák 2010]#1, [2015]#2 a 5 dalších"),
     ("[Novák 2010]#1, [b. r.]#0, [2015]#2, s. xii", "[Novák b. r.]#0, [2010]#1, [2015]#2, s. xii"),
     (

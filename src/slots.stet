@@ -67,7 +67,7 @@ pub fn Slot.new(
       and (is_last or not prose.tokens(rest).any(token => token.text[0].is_digit()))
       and not ends_sentence(year.text + all_pages, rest)
       and not (is_alone and years.ends_with_first_edition(citation.visible_before)),
-    has_plain_year: datings.has_year_after(year.pages_inside, nearby)
+    has_plain_year: datings.has_year_after(year.pages_inside + tail, nearby)
       or (is_first and is_alone and datings.has_year_before(citation.visible_before)),
   }
 }
