@@ -44,7 +44,9 @@
 - Every run puts the years of a series in order, inside an entry too. They run as in the bibliography, whichever list or author they're from, and then by their repaired suffixes. Ties keep their order.
 - A year takes along its suffix, its key, its pages and a first edition's year. Names, other words before the year, separators, parentheses and emphasis stay where they are.
 - A series keeps its order if a year of it is left plain, before its links, between them or after them. `--link` links first, and orders afterward.
-- It also keeps its order if a page might be left with another year, or if a second run would refuse the new order, reword it or find another series in it.
+- It also keeps its order if a second run would refuse the new order, reword it or find another series in it, or if a line break would move to another block or begin one.
+- The pages that move are the rest of a label, and a list of numbers right after its link that begins with a comma, a colon, "s.", "str.", "p.", "pp." or "§".
+- A series keeps its order if a year would leave or come to a place where other text could be its pages. That's "s. xii", "obr. 3", "passim" or "[1925]" outside the link, pages after the series' parentheses, the 12 of "s. 5, 12 let", or any other number between two links, even a footnote's. So it does if the period of "b. r." or "n." would move from right before a capital.
 - A reordered series gets one line, with its entries' years and suffixes, after the other changes of the line where its first link begins. The rest is reported as though nothing had moved.
 - A lone year belongs to the last names before it that begin with its first author. If those are exactly the authors of another entry of that year, the article is refused. There's a warning if they differ in another way, if there are none, or if another first author of that year is joined to them or stands right before the link.
 - A link with names is warned of too if the first author of another entry of that year is joined to them. Names are joined by "a", "and", "&" or "–", and the cited author's first names may come between.

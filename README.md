@@ -1,6 +1,6 @@
 # citefix
 
-Sorts a Markdown article's bibliography in Czech alphabetical order, and repairs its author-year citations in place. It adds just enough initials, coauthors or year suffixes to tell works apart, and removes those that are no longer needed.
+Sorts a Markdown article's bibliography in Czech alphabetical order, and repairs its author-year citations in place. It adds just enough initials, coauthors or year suffixes to tell works apart, and removes those that are no longer needed. It also puts the years of each series in order.
 
     stet release -o out/citefix
     cp examples/article.md out/article.md
@@ -61,6 +61,7 @@ becomes this, with a warning that `vsi` is never cited:
 
 - **Entries** list their authors as `Novák, Jan; Malá, Eva`, or with ` – ` between them, and may end the list with `et al.` or `a kol.` An institution has no comma, and `Novák P.` is refused for lacking one. The year may be a range, `b. r.` or `v tisku`. Indent an entry's further lines.
 - **Citations** have the names, the year and its suffix inside the link, and the pages inside it or after it. Each work needs a link of its own, and a year alone may follow another citation, as in `[Novák 2018](#ref-a), [2019](#ref-b)`. The names may instead all come before the link, as in `Novák a Malá ([2019](#ref-b))`, but there they're only checked, and never repaired. A citation without a link is never rewritten. Nothing in a comment, or in code in backticks or a fence, is a citation.
+- **A series** is a citation and the lone years that go on from it. Its years are put in the bibliography's order, and then in that of their suffixes. So `[Novák 2019](#ref-b), s. 5; [2010](#ref-a)` becomes `[Novák 2010](#ref-a); [2019](#ref-b), s. 5`. Each year takes its suffix, its key and its pages along, while the names, separators and parentheses stay where they are. A series with a year that's left plain keeps its order, and `--link` links first.
 - **Endings** are kept, and never made up. A coauthor who's added to a sentence arrives in the nominative, with a warning. Correct the ending once, and it stays. If an irregular form isn't recognized, declare it anywhere in the article: `<!-- forms of Kůň: Koně, Koněm -->`.
 - **The alphabet** is [src/czech.txt](src/czech.txt), which is built in. `--alphabet` takes another file of that form.
 
@@ -70,6 +71,9 @@ becomes this, with a warning that `vsi` is never cited:
 - Names reach back over any capitalized word that's joined to them, so "v Praze, Novák (2019)" fits no entry. They don't reach over "s", so "Novák s Malou (2019)" is read as Malá's.
 - A citation stays plain, with its warning, where a link would break the markup, or where a label couldn't hold its names. Indented code counts as prose, and does get links.
 - Beside a link, the program looks for a suffix after the year, a name that's joined to the authors, a namesake's first name, and the names that a lone year belongs to. Other text beside a link isn't checked.
+- A series keeps its order, without a warning, if a page might end up with another year. Pages after a link can move only if they're numbers, as in `, s. 5–7, 9 n.` or `: 5`. To have `s. xii`, `obr. 3` or a first edition's `[1925]` move, put it inside its link. A note with no number after a link, such as "a jinde", stays where it is.
+- A series also keeps its order if its names wouldn't do for the new first year, as "Jan Novák" doesn't for an entry of "Novák, J.".
+- The period of "b. r." or "s. 5 n." moves with it, even if it was the last of its paragraph.
 - The words for coauthors, such as "s kolegy", are a fixed list.
 - A second surname after an inflected one isn't recognized, so "Malé Bílé" is read as a name and a title.
 - Output that can't be written may end a run with 101, after the article is saved.
@@ -87,12 +91,19 @@ The proofs are about the calls that return. That the program never panics is onl
 Those rely on `fits` in src/labels.stet, which says what names a reader could take for which authors. That definition is only tested, and so are reading each entry's authors, initials and year, and which spellings count as the same surname.
 
 **Writing them.** Proved, for each passage of prose and each entry's text:
-- Only labels change, so a citation keeps its key and its place. A key without an entry is found as a problem.
+- Only labels change in this step, so a citation keeps its key and its place. A key without an entry is found as a problem.
 - A label has the chosen number of names, and its entry's suffix. It has initials just where they were chosen, unless a first name was read from it.
 - It keeps the spelling of each surname that stays in it, and ends with the pages that were read from it.
 - A number that's recognized as a page, by `may_come_after` in src/pages.stet, is never read as the year.
 
 So it isn't proved that a finished label reads as the names that were chosen. These are only tested: which of its words are names, initials or marks of pages; the spelling of what's added; and finding a second work or more coauthors in it. An inflected surname that could be someone else's gets only a warning. The checks of the text beside a link are only tested too.
+
+**Ordering a series.** Proved:
+- The step that reorders a series gives it the same keys as before, each as many times. So does the one that goes through a passage or an entry's text.
+- A passage or an entry's text that this step changes gets a line in the report.
+- A year is written into its new link with its own key and the pages that were found inside its old one, after the text that stays at the front.
+
+It's checked on every run, by reading a reordered series again, that each year has the pages that were found for it, and that the labels need no further repair. If not, the series keeps its order. These are only tested: the order itself; finding a series' end, its pages and its plain years; and that the text around it stays. Generated series are compared with a model, and garbled ones have to keep each page with its work.
 
 **Linking.** Proved:
 - A plain citation is chosen for a link only if it has names, and exactly one entry fits the names, the year and the suffix that were read from it.
