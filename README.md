@@ -101,7 +101,7 @@ So it isn't proved that a finished label reads as the names that were chosen. Th
 **Ordering a series.** Proved:
 - The step that reorders a series gives it the same keys as before, each as many times. So does the one that goes through a passage or an entry's text.
 - A passage or an entry's text that this step changes gets a line in the report.
-- A year is written into its new link with its own key and the pages that were found inside its old one, after the text that stays at the front.
+- The step that writes a year into its new link gives it its own key, and the pages that were found inside its old link, after the text that stays at the front.
 
 It's checked on every run, by reading a reordered series again, that each year has the pages that were found for it, and that the labels need no further repair. If not, the series keeps its order. These are only tested: the order itself; finding a series' end, its pages and its plain years; and that the text around it stays. Generated series are compared with a model, and garbled ones have to keep each page with its work.
 
