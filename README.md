@@ -79,39 +79,43 @@ becomes this, with a warning that `vsi` is never cited:
 - Output that can't be written may end a run with 101, after the article is saved.
 
 ## What's proved, and what's tested
-The proofs are about the calls that return. That the program never panics is only tested.
+The proofs are about single steps, and about the calls that return. It's only tested that each step's answer reaches the saved article, that a sound article isn't refused, and that the program never panics.
 
 **Choosing labels.** Proved, for every bibliography, over all its lists together:
 - A key has one entry, and finds that entry.
 - The names that are chosen for a citation, with its entry's year and suffix, fit that entry and no other. Where there's no suffix, the names and the year are enough.
-- In a series such as "Novák 2018, 2019", the first citation's names do that for every year, or else a problem is found. A series never crosses a blank line.
-- Nobody's initials could be left out of the chosen names, and fewer authors wouldn't do for the years that they're chosen for.
+- In a series such as "Novák 2018, 2019", the names that are chosen for the first citation do that for every year, or else a problem is found. They never serve for a year beyond a blank line.
+- Nobody's initials could be left out of the chosen names, and fewer authors wouldn't do for the years that they're chosen for. That those are just the years that are cited is only tested.
 - A work gets a suffix exactly when names can't tell it from another of its year. Among works that could be taken for each other, suffixes rise in the bibliography's order, and skip none.
 
-Those rely on `fits` in src/labels.stet, which says what names a reader could take for which authors. That definition is only tested, and so are reading each entry's authors, initials and year, and which spellings count as the same surname.
+Those rely on `fits` in src/labels.stet, which says what names a reader could take for which authors. That definition is only tested, and so are reading each entry's authors, initials and year, which spellings count as the same surname, and which citations make up a series. Nothing is proved of names that stand before a link, as in `Novák ([2019](#ref-b))`.
 
-**Writing them.** Proved, for each passage of prose and each entry's text:
+**Writing them.** Proved, in the prose and inside entries:
 - Only labels change in this step, so a citation keeps its key and its place. A key without an entry is found as a problem.
-- A label has the chosen number of names, and its entry's suffix. It has initials just where they were chosen, unless a first name was read from it.
+- A new label has the chosen number of names, and its entry's suffix. It has initials just where they were chosen, unless a first name was read from it.
 - It keeps the spelling of each surname that stays in it, and ends with the pages that were read from it.
 - A number that's recognized as a page, by `may_come_after` in src/pages.stet, is never read as the year.
 
-So it isn't proved that a finished label reads as the names that were chosen. These are only tested: which of its words are names, initials or marks of pages; the spelling of what's added; and finding a second work or more coauthors in it. An inflected surname that could be someone else's gets only a warning. The checks of the text beside a link are only tested too.
+It isn't proved that a finished label reads as the names that were chosen. These are only tested: which of its words are names, initials or marks of pages; the spelling of what's added; and finding a second work or more coauthors in it. An inflected surname that could be someone else's gets only a warning. The checks of the text beside a link are only tested too.
 
 **Ordering a series.** Proved:
-- The step that reorders a series gives it the same keys as before, each as many times. So does the one that goes through a passage or an entry's text.
-- A passage or an entry's text that this step changes gets a line in the report.
-- The step that writes a year into its new link gives it its own key, and the pages that were found inside its old link, after the text that stays at the front.
+- A reordered series has the same keys as before, each as many times.
+- If ordering changes any text, the report gets a line.
+- A year that's written into another link takes along its key, and the pages that were found inside its old link.
 
-It's checked on every run, by reading a reordered series again, that each year has the pages that were found for it, and that the labels need no further repair. If not, the series keeps its order. These are only tested: the order itself; finding a series' end, its pages and its plain years; and that the text around it stays. Generated series are compared with a model, and garbled ones have to keep each page with its work.
+It isn't proved that pages stay with their work, since finding them is only tested. A page that's missed stays where it is, and so can end up with another year. Every run reads a reordered series again, and checks that each year has the pages that were found for it, and that the labels need no further repair. If not, the series keeps its order.
+
+These are only tested too: the order itself; finding where a series ends, and any plain year in it; and that the text around it stays. Generated series are compared with a model, and garbled ones have to keep each page with its work.
 
 **Linking.** Proved:
 - A plain citation is chosen for a link only if it has names, and exactly one entry fits the names, the year and the suffix that were read from it.
-- An entry fits only if it has that year, any suffix that was read, and the named surnames in their order. Without "et al.", it has no other authors.
+- An entry fits only if it has that year, any suffix that was read, and the surnames that were recognized, in their order. Without "et al.", it has no other authors.
 - The step that inserts anchors and link marks keeps the rest of the text, byte for byte.
 - A new key is none of those that were found in the article or given before it.
 
-That a citation which stays plain keeps its entries is checked on every run, by looking it up again in the repaired article. These are only tested: finding plain citations, headings and the keys in use; reading names, and whether first names agree; telling pages from years; that the chosen links are the ones written; and that their brackets don't change what a reader sees. Generated manuscripts are compared with a third model, and garbled ones have to be refused or linked for good.
+It isn't proved that a link goes to the work that the author meant. "Horáková" is recognized as a form of Horák, unless the bibliography has a Horáková.
+
+Every run checks that a citation which stays plain fits the same entries after the repair. That covers only the citations and suffixes that were found. These are only tested: finding plain citations, headings and the keys in use; reading names, and whether first names agree; telling pages from years; that the chosen links are the ones written; and that their brackets don't change what a reader sees. Generated manuscripts are compared with a third model, and garbled ones have to be refused or linked for good.
 
 **Also proved:**
 - Cutting an article or a label into its parts, and joining them again, gives the same text.
