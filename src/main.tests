@@ -514,3 +514,42 @@ test "a series with a plain year keeps its order until that's linked" with scena
     expect run_command("--link a.md") == CommandResult { stdout: changes }
   })
 }
+
+test "a series is put in order only if it plainly ends" with scenarios {
+  text = """
+    Viz ([Novák 2019](#ref-hrady); [2010](#ref-pole), díl I, s. 35).
+
+    Viz ([Novák 2019](#ref-hrady); [2010](#ref-pole), Abb. 3).
+
+    Viz ([Novák 2019](#ref-hrady); [2010](#ref-pole), 123 pozn. 4).
+
+    Viz ([Novák 2019](#ref-hrady); [2010](#ref-pole): e1234).
+
+    Viz ([Novák 2019](#ref-hrady); [2010](#ref-pole), s. 12, Obr. 3).
+
+    Viz ([Novák 2019](#ref-hrady); [2010](#ref-pole), 2. Aufl.).
+
+    Viz ([Novák 2019](#ref-hrady); [2010](#ref-pole) a jinde).
+
+    Viz [Novák 2019](#ref-hrady), s. 5n.; [2010](#ref-pole).
+
+    Viz ([Novák 2019](#ref-hrady); [2010](#ref-pole), s. 35).
+
+    Viz ([Novák 2019](#ref-hrady); [2010](#ref-pole); [Malá 2001](#ref-trhy)).
+
+    Viz [Novák 2019](#ref-hrady), [2010](#ref-pole) a [Malá 2001](#ref-trhy).
+
+    Viz [Novák 2019](#ref-hrady); [2010](#ref-pole), s. 5. Jinde nic.
+
+    [Novák (2019](#ref-hrady), [2010)](#ref-pole) píše o krajině.
+
+    - <a id="ref-trhy"></a>Malá, Eva (2001). Trhy.
+    - <a id="ref-pole"></a>Novák, Jan (2010). Pole.
+    - <a id="ref-hrady"></a>Novák, Jan (2019). Hrady.
+    """
+
+  stdout = [17, 19, 21, 23, 25].map(line => "a.md:{line}: the series is put in order: 2010, 2019\n")
+  with_article(text, () => {
+    expect run_command("--check a.md") == CommandResult { exit_code: 1, stdout: stdout.join("") }
+  })
+}
