@@ -223,3 +223,48 @@ test "a garbled series is refused, or ordered for good with each page at its wor
     }
   }
 }
+
+// A place in a work is made of these, whether or not the program knows them for pages.
+const place_leads: List<Text> = [", ", ", ", ": ", " "]
+
+const place_words =
+  "|||s. |Abb. |tab. |díl |zejm. kap. |Úvod, s. |<i>Úvod</i> ".split('|').map(Text)
+
+const place_numbers = "3|12–15|I|xii|e1234|S12|*7*".split('|').map(Text)
+const place_ends = "||||n.| a d.| vlevo| pozn. 4|. Aufl.| <i>passim</i>".split('|').map(Text)
+
+fn any_place(edit rng: random.Rng) -> Text {
+  parts = [place_leads, place_words, place_numbers, place_ends]
+  parts.map(choices => choices[rng.below(choices.size)]).join("")
+}
+
+// Returns each year with all that a reader sees after it, apart from periods.
+fn years_with_places(series: Str) -> List<Text> {
+  shown = markdown.without_link_targets(series).split_in(ascii_set("[].")).join("")
+  shown.trim_prefix("Novák ").split_text("; ").map(Text).sorted()
+}
+
+test "whatever names a place in a work stays with its year, and no period is doubled" (seed: u64) {
+  var rng = random.new(seed)
+  for _ in 0..50 {
+    var keys: List<Int> = [1, 2, 5]
+    rng.shuffle(edit keys)
+    links = keys.first_items(2 + rng.below(2)).map(key => {
+      place = List.filled_by(rng.below(3), _ => any_place(edit rng)).join("")
+      (inside, outside) = if rng.below(2) == 0 { (place[..], "") } else { ("", place[..]) }
+      "[{year_texts[key]}{inside}](#ref-{key}){outside}"
+    })
+
+    series = "[Novák {links.join("; ")[1..]}"
+    (before, after) = [("(", ") ne"), ("Viz ", ". Dále"), ("| ", " | 5 |")][rng.below(3)]
+    once = repair(article_of("{before}{series}{after}", shelf), czech()) catch _ { continue }
+    prose = once.text.cut('\n').0
+    expect years_with_places(prose[before.size..prose.size - after.size])
+      == years_with_places(series)
+    expect doubled_periods(prose) <= doubled_periods(series + after)
+  }
+}
+
+fn doubled_periods(prose: Str) -> Int {
+  markdown.without_link_targets(prose).replace("]", "").count("..")
+}
