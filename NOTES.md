@@ -1,8 +1,7 @@
 # Notes
 
 ## Open questions about the spec
-- What becomes of pages when a series is put in order? The ticket doesn't say, and rule 6 keeps them with their citations. So they move with their year, from inside its link or after it. Where that can't be done safely, the series keeps its order.
-- Should a series that has to keep its order be warned of? The ticket asks for warnings as now, so it isn't. One is "Jan Novák 2019, 2010" where the entry of 2010 has only "Novák, J.", since a second run would refuse "Jan Novák 2010".
+None.
 
 ## Rules that must always hold
 1. Every citation identifies exactly one bibliography entry, the same one as before.
@@ -10,7 +9,7 @@
 3. Year suffixes appear only where names can't tell works apart, and follow the bibliography's order.
 4. The bibliography is in the alphabet's order, and no entry is lost. Uncited works are reported.
 5. A surname keeps the ending that the author gave it.
-6. Page numbers stay with their citations, and the rest of the article isn't touched.
+6. Pages, figures and volumes stay with their work, and the rest of the article isn't touched.
 7. An article is repaired completely or left as it was, without new keys, and a second run with the same options neither changes nor refuses a repaired one.
 8. A warning about the text before a citation never changes what's written, and comes on every run until that text is corrected.
 9. A plain citation is linked only to the one entry that it fitted as typed. One that's left plain never comes to mean another work.
@@ -45,8 +44,9 @@
 - A year takes along its suffix, its key, its pages and a first edition's year. Names, other words before the year, separators, parentheses and emphasis stay where they are.
 - A series keeps its order if a year of it is left plain, before its links, between them or after them. `--link` links first, and orders afterward.
 - It also keeps its order if a second run would refuse the new order, reword it or find another series in it, or if a line break would move to another block or begin one.
+- A series that plainly ends before another citation has one comma or one of "a", "i", "and" and "&" there, and then the link. A sentence ends with ".", "!", "?" or "…", but not with a period before a number, a small letter or a word such as "Aufl." or "Bd.". A parenthesis that isn't closed lasts to the end of its paragraph.
 - The pages that move are the rest of a label, and a list of numbers right after its link that begins with a comma, a colon, "s.", "str.", "p.", "pp." or "§".
-- A series keeps its order if a year would leave or come to a place where other text could be its pages. That's "s. xii", "obr. 3", "passim" or "[1925]" outside the link, pages after the series' parentheses, the 12 of "s. 5, 12 let", or any other number between two links, even a footnote's. So it does if the period of "b. r." or "n." would move from right before a capital.
+- A series keeps its order if a year would leave or come to a place where other text could be its pages. That's "s. xii", "obr. 3", "passim" or "[1925]" outside the link, pages after the series' parentheses, the 12 of "s. 5, 12 let", a word in a link that can't move with its pages, as in `, <i>Úvod</i>`, or any other number between two links, even a footnote's. So it does if the period of "b. r." or "n." would move from right before a capital.
 - A reordered series gets one line, with its entries' years and suffixes, after the other changes of the line where its first link begins. The rest is reported as though nothing had moved.
 - A lone year belongs to the last names before it that begin with its first author. If those are exactly the authors of another entry of that year, the article is refused. There's a warning if they differ in another way, if there are none, or if another first author of that year is joined to them or stands right before the link.
 - A link with names is warned of too if the first author of another entry of that year is joined to them. Names are joined by "a", "and", "&" or "–", and the cited author's first names may come between.

@@ -2,13 +2,14 @@
 import scan { LineIndex }
 import unicode
 import ./alphabet { Alphabet }
-import ./markdown { Item, Source }
+import ./markdown { Item, Source, Span }
 import ./references { Reference }
 import ./remarks { Remark }
 
 // This is `{before}[{label}]({target})` in the article. `before` is the text since the last
 // citation, and `visible_before` is the same with its comments and code hidden. `visible_after` is
-// what follows the link, as `Source.text_after` gives it.
+// what follows the link, as `Source.text_after` gives it. `ends_in_parentheses` says that one is
+// open where the label ends.
 pub data Citation {
   before: Text,
   label: Text,
@@ -17,6 +18,7 @@ pub data Citation {
   line: Int,
   visible_before: Text,
   visible_after: Text,
+  ends_in_parentheses: Bool,
 }
 
 pub data Passage { citations: List<Citation>, end: Text }
@@ -144,7 +146,7 @@ pub fn keys_in(text: Str) -> Set<Text> {
 
 fn ends_key(byte: u8) -> Bool { byte.is_space() or byte is '"' | '(' | ')' }
 
-type Reader { source: Source, lines: LineIndex }
+type Reader { source: Source, lines: LineIndex, parentheses: List<Span> }
 
 pub fn parse(text: Str, alphabet: Alphabet) -> Article {
   // Nothing is lost by cutting an article up and putting it together again.
@@ -153,7 +155,8 @@ pub fn parse(text: Str, alphabet: Alphabet) -> Article {
   // A key has only one entry.
   claim if succeeds { result.entries.all_distinct(entry => entry.key) }
 
-  reader = Reader { source: Source(text), lines: LineIndex(text) }
+  source = Source(text)
+  reader = Reader { source, lines: LineIndex(text), parentheses: source.parentheses() }
   var passages = List<Passage>(), entries = List<Entry>(), keys = Set<Text>(), done = 0
   for list, items in reader.source.lists() {
     invariant spelling(passages, entries, entries.size) == text.bytes[..done]
@@ -287,7 +290,13 @@ fn Reader.citation(self, start: Int, at: Int, end: Int) -> Citation? {
     line: @lines.line_at(open),
     visible_before: @source.visible[start..open],
     visible_after: @source.text_after(at + target.size + 1, end),
+    ends_in_parentheses: @is_in_parentheses(at - 2),
   }
+}
+
+fn Reader.is_in_parentheses(self, at: Int) -> Bool {
+  @parentheses.get(@parentheses.partition_point(span => span.end <= at)) is some(span)
+    and span.start <= at
 }
 
 // Finds the last [ that hasn't been closed.

@@ -206,6 +206,25 @@ pub fn Source.paragraphs(self) -> List<Span> {
   spans
 }
 
+// Returns what each outermost pair of them holds. One that isn't closed ends with its paragraph.
+pub fn Source.parentheses(self) -> List<Span> {
+  var spans = List<Span>()
+  for paragraph in @paragraphs() {
+    var depth = 0
+    for at in paragraph.start..paragraph.end {
+      if @visible[at] == '(' {
+        if depth == 0 { spans.push(Span { start: at + 1, end: paragraph.end }) }
+        depth += 1
+      } else if @visible[at] == ')' and depth > 0 {
+        depth -= 1
+        if depth == 0 { spans[spans.size - 1].end = at }
+      }
+    }
+  }
+
+  spans
+}
+
 // A wrapped line may begin with "2019) " or "15. ". Only a 1 begins a list in mid-paragraph.
 fn without_wrapped_number(line: Str, paragraph: Str) -> Text {
   content = line.trim_start_chars(margin)

@@ -62,6 +62,8 @@ fn Sorter.reordered(self, passage: Passage, start: Int, end: Int) -> Passage? {
   }
 
   old_slots = try @slots(before, size)
+  if not old_slots[size - 1].ends_plainly { return none }
+
   years = old_slots.map(slot => slot.year).sorted_by(year => @place(year.key))
   after = filled(before, old_slots, years)
   prove keys(after.citations[..size]) == years.map(year => year.key)
@@ -73,7 +75,9 @@ fn Sorter.reordered(self, passage: Passage, start: Int, end: Int) -> Passage? {
   for at, year in years {
     (from, to) = (old_slots[at], new_slots[at])
     if from.has_plain_year or to.has_plain_year or not to.year.reads_as(year) { return none }
-    if year != from.year and not (from.is_clear and to.is_clear) { return none }
+    if year != from.year and (to.has_two_periods or not (from.is_clear and to.is_clear)) {
+      return none
+    }
   }
 
   // A line break can't move to another block, and a link that spans two is no link to Markdown.

@@ -38,8 +38,8 @@ test "pages go with their year, and the rest stays where it is" {
     ("[Novák 2015]#2, [2010]#1, s. 5, 2019", "[Novák 2010]#1, s. 5, 2019, [2015]#2"),
     ("[Novák 2015--><!--]#2; [2010]#1", "[Novák 2010--><!--]#1; [2015]#2"),
     ("[Novák (2015]#2, [2010)]#1, 2019.", "[Novák (2010]#1, [2015)]#2, 2019."),
-    ("[Novák 2015]#2, [2010]#1 a 5 dalších", "[Novák 2010]#1, [2015]#2 a 5 dalších"),
-    ("[Novák 2010]#1, [b. r.]#0, [2015]#2, s. xii", "[Novák b. r.]#0, [2010]#1, [2015]#2, s. xii"),
+    ("[Novák 2010]#1, [b. r.]#0, [2015]#2; s. xii", "[Novák b. r.]#0, [2010]#1, [2015]#2; s. xii"),
+    ("[Novák 2015]#2; [2010]#1, s. 5n.; viz", "[Novák 2010]#1, s. 5n.; [2015]#2; viz"),
     (
       "[Novák 2015: 1]#2, [2010](#ref-1 \"Pole\"), [2015: 0]#2",
       "[Novák 2010](#ref-1 \"Pole\"), [2015: 1]#2, [2015: 0]#2",
@@ -58,6 +58,84 @@ test "a series keeps its order if a page might end up with another year" {
     "[Novák 2015]#2, s. 5; [2010]#1 a 7 dalších",
     "[Novák 2015]#2, [1925] [2010]#1",
     "| [Novák 2015]#2 | 5 | [2010]#1 |",
+    "[Novák 2015]#2, [2010]#1 a 5 dalších",
+    "[Novák 2010]#1, [b. r.]#0, [2015]#2, s. xii",
+    "[Novák 2015]#2; [2010, <i>Úvod</i>, s. 5]#1",
+    "[Novák 2015, díl <i>II</i>]#2; [2010]#1",
+    "[Novák (2015]#2; [2010, s. 5.)]#1",
+    "[Novák (2015]#2; [2010), díl I]#1",
+    "[Novák 2019a]#3, s. 900; [b. r.)b]#0, s. 901",
+  )
+
+  expect_order(prose, prose)
+}
+
+// Each frame has % for a series.
+fn expect_order_in(frame: Str, is_ordered: Bool) {
+  pages = each("", ", s. 5")
+  typed = "[Novák 2015]#2; [2010]#1{pages}"
+  ordered = "[Novák 2010]#1{pages}; [2015]#2"
+  expect_order(
+    frame.replace("%", typed),
+    frame.replace("%", if is_ordered { ordered } else { typed }),
+  )
+}
+
+test "a series that plainly ends is put in order" {
+  frame = each(
+    "(%) píše",
+    "(*%*)",
+    "(<em>%</em>&nbsp;)",
+    "%; jinde",
+    "% <!-- díl I -->\n\ndíl I",
+    "# %\ndíl I",
+    "| % | díl I |",
+    "%, [Novák 2015]#2",
+    "(% &amp;\n*[Novák 2015]#2*)",
+    "% i [Novák 2015]#2",
+    "%.[^1] Dále",
+    "%.<sup>a</sup> Dále",
+    "„%!“ praví",
+    "a) (viz [Novák 2015]#2) %? Ne",
+    "%… Dále",
+    ":-(\n\n%.",
+    "1. :-(\n2. `(` %.",
+  )
+
+  expect_order_in(frame, is_ordered: true)
+}
+
+test "any other series keeps its order" {
+  frame = each(
+    "% píše",
+    "%,",
+    "%: Úvod",
+    "% (Úvod)",
+    "%\ndíl I",
+    "%[^1].",
+    "[viz %]",
+    "%, [Úvod](#uvod)",
+    "%, viz [Novák 2015]#2",
+    "%,\n\n[Novák 2015]#2",
+    "% a Novák ([2015]#2)",
+    "(%.)",
+    "(%. Úvod",
+    "(viz (též) [Novák 2015]#2;\n%. Úvod)",
+    "%. díl I",
+    "%. 2. díl",
+    "%, 2. Aufl.",
+  )
+
+  expect_order_in(frame, is_ordered: false)
+}
+
+test "a series keeps its order if two periods would meet" {
+  prose = each(
+    "[Novák 2015]#2, s. 5n.; [2010]#1.",
+    "[Novák 2015, s. 5 a násl.]#2; [2010.]#1",
+    "[Novák 2015]#2, *s. 5 n.*; [2010]#1. Dále",
+    "*[Novák 2015, s. 5 n.]#2; [2010]#1*.",
+    "[Novák 2010]#1. [b. r.]#0",
   )
 
   expect_order(prose, prose)
@@ -132,9 +210,13 @@ const year_texts: List<Text> = ["b. r.", "2010", "2015", "2019a", "2019b", "v ti
 const separators: List<Text> = [", ", "; ", " a ", " i ", ";\n"]
 const page_forms: List<Text> = ["", "", ", s. #", ": #", ", str. #–9, 12", ", s. # n.", ", § #"]
 
+// A series keeps its order before this.
+const open_end = " a jinde."
+
 // Each has the text before a series, the start of its first label, and the text after it.
 const frames: List<(Text, Text, Text)> = [
-  ("Viz ", "Novák ", " a jinde."),
+  ("Viz ", "Novák ", open_end),
+  ("Viz ", "Novák ", "; jinde ne."),
   ("(", "viz Novák, ", "). Pak 3."),
   ("Podle ", "Nováka (", ") ne."),
   ("Novák (", "", ")"),
@@ -169,7 +251,7 @@ test "a series comes out as if it had been typed in order" (seed: u64) {
 
     gaps = series.map(_ => separators[rng.below(separators.size)])
     frame = rng.below(frames.size)
-    sorted = series.sorted_by(cited => cited.key)
+    sorted = if frames[frame].2 == open_end { series } else { series.sorted_by(cited => cited.key) }
     repaired = repair(article_of(series_text(series, gaps, frame), shelf), czech())
     expect repaired.text == article_of(series_text(sorted, gaps, frame), shelf)
 

@@ -5,6 +5,7 @@ import ./markdown { Source, Span }
 import ./page_spans
 import ./pages
 import ./prose
+import ./series_ends
 import ./wordings { Wording }
 import ./words
 import ./years
@@ -23,9 +24,11 @@ pub data Slot {
   head: Text,
   closers: Text,
   tail: Text,
-  outside: Span?,        // This is where pages go in the text after the link, if any can.
-  is_clear: Bool,        // Nothing that stays could belong to the year.
-  has_plain_year: Bool,  // A year without a link is its neighbor in the series.
+  outside: Span?,         // This is where pages go in the text after the link, if any can.
+  is_clear: Bool,         // Nothing that stays could belong to the year.
+  has_plain_year: Bool,   // A year without a link is its neighbor in the series.
+  ends_plainly: Bool,     // A series that ended here would plainly end.
+  has_two_periods: Bool,  // What moves ends with a period, and what stays begins with one.
 }
 
 // `after` is the text up to the next citation, which is of the same series unless this `is_last`.
@@ -57,6 +60,7 @@ pub fn Slot.new(
   rest = tail + nearby[(outside?.end else 0)..]
   all_pages = year.pages_inside + year.pages_outside
   is_alone = wording.names.is_empty()
+  next = shown_tokens(tail + citation.visible_after[(outside?.end else 0)..])
   Slot {
     year,
     head,
@@ -65,11 +69,24 @@ pub fn Slot.new(
     outside,
     is_clear: not page_spans.may_be_left(all_pages, rest)
       and (is_last or not prose.tokens(rest).any(token => token.text[0].is_digit()))
+      and shown_tokens(tail).filter(words.starts_with_word).all(series_ends.is_conjunction)
       and not ends_sentence(year.text + all_pages, rest)
       and not (is_alone and years.ends_with_first_edition(citation.visible_before)),
     has_plain_year: datings.has_year_after(year.pages_inside + tail, nearby)
       or (is_first and is_alone and datings.has_year_before(citation.visible_before)),
+    ends_plainly: series_ends.is_plain(
+      next,
+      is_before_link: citation.visible_after.size > after.size,
+      is_in_parentheses: citation.ends_in_parentheses or tail.has(')'),
+    ),
+    has_two_periods: markdown.without_emphasis(year.text + all_pages).ends_with(".")
+      and next.first() == ".",
   }
+}
+
+// Leaves out comments and emphasis.
+fn shown_tokens(text: Str) -> List<Text> {
+  prose.tokens(prose.shown(text)).map(token => token.text)
 }
 
 // Finds the bracket in "Novák [1925] 2019".
