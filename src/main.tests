@@ -553,3 +553,10 @@ test "a series is put in order only if it plainly ends" with scenarios {
     expect run_command("--check a.md") == CommandResult { exit_code: 1, stdout: stdout.join("") }
   })
 }
+
+const unkeyed = "## Literatura\n\n- Novák, Jan (2019a). Vsi.\n- Novák, Jan (2019b). Hrady.\n"
+
+test "a citation that fits no entry is refused if its suffix would go stale" with scenarios {
+  prose = each("U Prahy, Novák (2019a) vsi pomíjí.", "O vsích (Novak 2019a).")
+  expect_refused("{prose}\n\n{unkeyed}", "linked", "--link ")
+}
