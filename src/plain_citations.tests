@@ -1,3 +1,4 @@
+import random
 import ./alphabet { czech }
 import ./helpers { article_of }
 import ./repairs { Refusal, repair }
@@ -240,4 +241,36 @@ test "a new link is refused where a typed one would be" {
 test "links and keys are reported in the article's order" {
   text = "Žák 2019\n# Literatura\n- Žák (2019)\n# Dodatek\nŽák (2019)"
   expect repair(text, czech(), link: true).changes.map(change => change.line) == [1, 3, 5]
+}
+
+// These are right, misspelled, unknown, incomplete or missing.
+const typed_names =
+  "Žák|Zak|J. Žák|Žák et al.|Prahy, Žák|Malá|Bílý|Žákova studie|".split('|').map(Text)
+
+// Returns the keys of the entries in which a reader finds this year, with its suffix.
+fn keys_with(year: Str, text: Str) -> List<Text> {
+  lines = text.lines().filter(line => line.starts_with("- ") and line.contains("({year})"))
+  lines.map(line => Text(line.split_text("ref-")[1].cut('"').0)).sorted()
+}
+
+test "a suffix that's left plain keeps its works, whatever names come before it" (
+  seed: u64,
+  link: Bool,
+) {
+  var rng = random.new(seed)
+  for _ in 0..30 {
+    suffixes = ["", "a", "b", "c"]
+    entries = List.filled_by(1 + rng.below(3), _ => {
+      "Žák, Jan Petr (2019{suffixes[rng.below(4)]}). Díl {rng.below(9)}"
+    })
+
+    year = "2019{suffixes[1 + rng.below(3)]}"
+    frame = ["Viz # (%).", "(# %, s. 5)", "(# 2018; %)"][rng.below(3)]
+    prose = frame.replace("#", typed_names[rng.below(typed_names.size)]).replace("%", year)
+    text = article_of(prose, entries.map(entry => entry[..]))
+    repaired = repair(text, czech(), link) catch _ { continue }
+    if repaired.text.starts_with(prose) {
+      expect keys_with(year, repaired.text) == keys_with(year, text)
+    }
+  }
 }
