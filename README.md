@@ -38,7 +38,7 @@ A manuscript has no keys or links. `--link` adds them, and then repairs or refus
 
 4. Link each of those by hand, as `[Novák 2019](#ref-novak2019)`, or correct it so that it fits one entry. Then run the command again.
 
-If the repair would change which entries a plain citation fits, the article is refused and gets no keys. Correct or reword that citation, or type its entry's anchor and its link yourself.
+If the repair would change which entries a plain citation fits, the article is refused and gets no keys. One that has a suffix and fits no entry, such as `(Novak 2019a)`, is judged by its year and suffix alone, so the article is refused if the repair would change which entries have those. Correct or reword that citation, or type its entry's anchor and its link yourself.
 
 A plain citation is names and then a year, as in `Novák a Malá 2019a`, `Novák et al., 2019` or `Nováka (2019, s. 15)`, or a further year, as in `Novák 2018, s. 5; 2019`. One that fits no entry is warned of only if it names an author of the bibliography, or is in parentheses with its names. A suffixed year without names, as in `ve své studii (2019b)`, is warned of and never linked.
 
@@ -68,6 +68,7 @@ becomes this, with a warning that `vsi` is never cited:
 
 ## Limits
 - A plain citation's year has to come right after its names. Forms such as "Novákova studie (2019)", "Novák (ed.) 2019" and "Novák [2019]" aren't seen, unless the year has a suffix. Nor is the b of "2019a, b" while that stays plain, or any plain citation inside an entry.
+- A suffixed citation that fits no entry stops the repair even if the suffixes that change are another author's. One without a suffix only gets its warning.
 - A first name that no namesake has isn't checked, so "Karel Novák (2019)" is linked to Jan Novák's work if the bibliography has no Karel Novák. An entry that gives only initials has no first name to check.
 - Names reach back over any capitalized word that's joined to them, so "v Praze, Novák (2019)" fits no entry. They don't reach over "s", so "Novák s Malou (2019)" is read as Malá's.
 - A citation stays plain, with its warning, where a link would break the markup, or where a label couldn't hold its names. Indented code counts as prose, and does get links.
@@ -117,7 +118,7 @@ These are only tested too: the order itself; finding where a series ends, and an
 
 It isn't proved that a link goes to the work that the author meant. "Horáková" is recognized as a form of Horák, unless the bibliography has a Horáková.
 
-Every run checks that a citation which stays plain fits the same entries after the repair. That covers only the citations and suffixes that were found. These are only tested: finding plain citations, headings and the keys in use; reading names, and whether first names agree; telling pages from years; that the chosen links are the ones written; and that their brackets don't change what a reader sees. Generated manuscripts are compared with a third model, and garbled ones have to be refused or linked for good.
+Every run checks that a citation which stays plain fits the same entries after the repair. If it has a suffix and fits none, the same entries have to have its year and suffix. That covers only the citations and suffixes that were found. These are only tested: finding plain citations, headings and the keys in use; reading names, and whether first names agree; telling pages from years; that the chosen links are the ones written; and that their brackets don't change what a reader sees. Generated manuscripts are compared with a third model, and garbled ones have to be refused or linked for good.
 
 **Also proved:**
 - Cutting an article or a label into its parts, and joining them again, gives the same text.

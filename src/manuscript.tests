@@ -113,6 +113,14 @@ fn look_up(mention: Mention, date: (Year, Text), books: [Book]) -> List<Text> {
   places.map(at => keys[at]).sorted()
 }
 
+// A reader who finds no such names goes by the year and its suffix alone.
+fn last_resort(mention: Mention, date: (Year, Text), books: [Book]) -> List<Text> {
+  if date.1 == "" or not look_up(mention, date, books).is_empty() { return [] }
+  keys = keys_of(books)
+  places = List.filled_by(books.size, at => at)
+  places.filter(at => (books[at].year, books[at].suffix) == date).map(at => keys[at])
+}
+
 // Returns the paragraph as it's typed, or as a typesetter would link it.
 fn paragraph(mention: Mention, books: [Book], is_in_sentence: Bool, has_links: Bool) -> Text {
   names = mention.names_text(is_inflected: is_in_sentence)
@@ -200,8 +208,10 @@ test "an article is refused exactly when a plain citation would change its meani
     books = List.filled_by(1 + rng.below(6), _ => any_book(edit rng))
     mention = any_mention(books, edit rng)
     after = as_repaired(books, repair(manuscript([], books, keys_of(books)), czech()).text)
-    stays =
-      mention.dates.all(date => look_up(mention, date, books) == look_up(mention, date, after))
+    stays = mention.dates.all(date => {
+      look_up(mention, date, books) == look_up(mention, date, after)
+        and last_resort(mention, date, books) == last_resort(mention, date, after)
+    })
 
     text = manuscript([paragraph(mention, books, false, false)], books, keys_of(books))
     is_refused = {

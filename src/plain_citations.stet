@@ -15,12 +15,14 @@ import ./wording_parser
 import ./years { Year }
 
 // `label` is what its link would hold, and `span` is where that is in the article. `fits` has keys,
-// in the repaired order. `is_evident` says that it's a citation even if it fits no entry.
+// in the repaired order. Where its names may mislead, `by_suffix` has those that its year and
+// suffix could mean. `is_evident` says that it's a citation even if it fits no entry.
 pub data PlainCitation {
   span: Span,
   label: Text,
   line: Int,
   fits: List<Text>,
+  by_suffix: List<Text>,
   is_evident: Bool,
   can_be_linked: Bool,
 }
@@ -117,9 +119,16 @@ fn Finder.citation(
     label: paragraph.typed[span.start..span.end],
     line: @lines.line_at(paragraph.start + span.start),
     fits: fits.map(at => @bibliography.entries[at].key),
+    by_suffix: @by_suffix(year.name, suffix, fits),
     is_evident,
     can_be_linked: link is not none,
   }
+}
+
+// Names that fit no entry may be a slip, so then any work with this year and suffix could be meant.
+fn Finder.by_suffix(self, year: Str, suffix: Str, fits: [Int]) -> List<Text> {
+  if suffix == "" or not fits.is_empty() { return [] }
+  @fitting(none, year, suffix).map(at => @bibliography.entries[at].key)
 }
 
 // Returns what a link to `entry` would hold. That has to be read as a label, so the Jan of "Jan
@@ -216,14 +225,23 @@ pub fn PlainCitation.warning(self) -> Remark? {
 
 // `after` are the same citations as `before`, in the repaired article.
 pub fn changed_meanings(before: [PlainCitation], after: [PlainCitation]) -> List<Remark> {
-  claim result.is_empty()
-    == every at, citation in before { citation.fits == (after.get(at)?.fits else []) }
+  claim result.is_empty() == every at, citation in before {
+    citation.fits == (after.get(at)?.fits else [])
+      and citation.by_suffix == (after.get(at)?.by_suffix else [])
+  }
 
   var problems = List<Remark>()
   for at, citation in before {
     fits = after.get(at)?.fits else []
-    if fits == citation.fits { continue }
-    change = "the repair would make it fit {listed(fits)} in place of {listed(citation.fits)}"
+    by_suffix = after.get(at)?.by_suffix else []
+    (was, now) = if fits == citation.fits {
+      (citation.by_suffix, by_suffix)
+    } else {
+      (citation.fits, fits)
+    }
+
+    if now == was { continue }
+    change = "the repair would make it fit {listed(now)} in place of {listed(was)}"
     message = "\"{citation.label}\" isn't linked, and {change}, so link it or reword it"
     problems.push(Remark { line: citation.line, message })
   }

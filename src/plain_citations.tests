@@ -174,6 +174,8 @@ test "an article is refused if a plain citation would come to fit other entries"
     ("Žák (2019b)", "Žák (2019b)"),
     ("ve studii 2019b", "2019b"),
     ("v knize Hrady (2019b)", "2019b"),
+    ("u Prahy, Žák (2019b)", "Prahy, Žák (2019b)"),
+    ("(Malá 2019b)", "Malá 2019b"),
   )
 
   message =
@@ -184,7 +186,7 @@ test "an article is refused if a plain citation would come to fit other entries"
 }
 
 test "a repair goes ahead around a plain citation whose meaning stays" {
-  prose = each("Žák 2019", "Žák 2019a", "Žák 2019d", "(Malá 2019b)")
+  prose = each("Žák 2019", "Žák 2019a", "Žák 2019d", "(Malá 2019a)", "(Malá 2019)")
   entries = ["Žák (2019a). A", "Žák (2019b). C", "Žák (2019c). B"]
   expect repair(article_of(prose, entries), czech()).text.contains("(2019b). B")
 }
