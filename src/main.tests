@@ -560,3 +560,33 @@ test "a citation that fits no entry is refused if its suffix would go stale" wit
   prose = each("U Prahy, Novák (2019a) vsi pomíjí.", "O vsích (Novak 2019a).")
   expect_refused("{prose}\n\n{unkeyed}", "linked", "--link ")
 }
+
+test "a second suffix is refused, however it's joined on" with scenarios {
+  rest = each("–b).", "/b).", "; b).", " a b).", ", b. Další věta)")
+  message = "the letter after this link reads as a suffix, so put it in a link or reword the text"
+  expect_refused("O obojím (Novák 2019a{rest}\n\n{unkeyed}", message, "--link ")
+}
+
+test "a second suffix is refused after a link that was typed" with scenarios {
+  prose = "Viz [Novák 2019a](#ref-vsi) a b. Další věta cituje [Nováka 2019b](#ref-hrady)."
+  expect_refused("{prose}\n\n{suffixed}", "suffix")
+}
+
+test "other letters may follow a link, and a suffix that stays is only warned of" with scenarios {
+  text = """
+    Viz [Novák 2019a](#ref-hrady), f. 12.
+
+    Píše o tom [Novák 2019b](#ref-vsi), a to podrobně.
+
+    Jsou dva zdroje: a) [Malá 2001](#ref-trhy); b) archiv.
+
+    O hradech (Novak 2019a).
+
+    - <a id="ref-trhy"></a>Malá, Eva (2001). Trhy.
+    - <a id="ref-hrady"></a>Novák, Jan (2019a). Hrady.
+    - <a id="ref-vsi"></a>Novák, Jan (2019b). Vsi.
+    """
+
+  stdout = "a.md:7: warning: \"Novak 2019a\" isn't linked, and fits no entry\n"
+  with_article(text, () => { expect run_command("a.md") == CommandResult { stdout } })
+}
