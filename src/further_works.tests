@@ -1,3 +1,4 @@
+import random
 import ./alphabet { czech }
 import ./helpers { article_of }
 import ./remarks { Remark }
@@ -178,5 +179,39 @@ test "a second suffix is refused wherever its link ends" {
   text = "Novák (2019a, b{each("", ".")}{each(")", ", s. 5)", ": 5)", "; jinde)")}"
   for end in [text.size, text.cut(',').0.size, text.cut('b').0.size + 1] {
     expect problems_in("[{text[..end]}](#ref-0){text[end..]}").size == 1
+  }
+}
+
+const suffix_joiners = "–|—|-|--|\u{2011}|&ndash;| – |/|, |,\n|; | a |, a ".split('|').map(Text)
+const after_suffixes = "|)|.|. Další věta|, s. 5| píše|: 7| (s. 5)".split('|').map(Text)
+
+// Returns the titles that a reader finds for the two suffixes in an article's first citation.
+fn titles_cited(text: Str, joiner: Str) -> List<Text> {
+  shown = markdown.without_link_targets(text).split_in(ascii_set("[]*")).join("")
+  letters = shown.split_text("Novák 2019")[1]
+  [letters[..1], letters[1 + joiner.size..][..1]].map(letter => {
+    Text(text.split_text("(2019{letter}). ")[1].cut('\n').0)
+  })
+}
+
+test "two suffixes of one year are refused, or cite the same two works afterward" (seed: u64) {
+  var rng = random.new(seed)
+  for _ in 0..30 {
+    var titles = ["Hrady", "Pole", "Trhy", "Vsi"]
+    rng.shuffle(edit titles)
+    entries = List.filled_by(4, at => "Novák, Jan (2019{"abcd"[at..at + 1]}). {titles[at]}")
+    joiner = suffix_joiners[rng.below(suffix_joiners.size)]
+    second = ["b", "c", "d", "*b*"][rng.below(4)]
+    rest = after_suffixes[rng.below(after_suffixes.size)]
+    prose = [
+      "Novák 2019a{joiner}{second}{rest}",
+      "[Novák 2019a](#ref-0){joiner}{second}{rest}",
+      "[Novák 2019a{joiner}](#ref-0){second}{rest}",
+      "[Novák 2019a{joiner}{second}{rest}](#ref-0)",
+    ][rng.below(4)]
+
+    text = article_of(prose, entries.map(entry => entry[..]))
+    repaired = repair(text, czech(), link: true) catch _ { continue }
+    expect titles_cited(repaired.text, joiner) == titles_cited(text, joiner)
   }
 }
