@@ -39,6 +39,7 @@ None.
 - A number after "s.", "str.", "§" or the like is a page, and so is the rest of its list, so "Novák, s. 2019" is refused for having no year, and "Novák 2019s. 5" for its missing space. A number after a colon is a page too, unless it's the entry's year right after the names.
 - A link holds one work. It's refused if it also has another year in which its first author's surname has an entry, a name and a year after its own year, or a second suffix, as in "2019a, b" or "2019a, b.". A number right after "s." or a colon doesn't count, and nor does a year in square brackets. So the 2018 of "Novák 2019, 2018" is kept as a page, unless a Novák has an entry of that year.
 - A link that ends with its year or suffix is refused if a letter follows directly, or a hyphen and a letter where the label's or the entry's year is one such as "v tisku". So it is if a comma and a lone letter from a to h follow, and then, with or without a period, `,` `;` `:` `)` or the end of the paragraph or the table's cell. Emphasis with `*` or `_` makes no difference.
+- The rule for a second suffix holds wherever the link ends, so also inside it, and for several joiners in a row, as in "2019a, a b". The first letter of "e-mail" or "d’Arc" isn't lone. The II of "d. II" is a number, and the V of "b. V Praze" isn't.
 - In "Novák 2018, 2019", the first citation shows whatever either year needs. If the names are outside the link and would need additions, the article is refused. So it is if the names don't identify the later work, or spell out a first name that isn't its author's. A series ends at a blank line, a closing parenthesis or any word but a conjunction or a mark of pages.
 - Every run puts the years of a series in order, inside an entry too. They run as in the bibliography, whichever list or author they're from, and then by their repaired suffixes. Ties keep their order.
 - A year takes along its suffix, its key, its pages and a first edition's year. Names, other words before the year, separators, parentheses and emphasis stay where they are.

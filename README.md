@@ -61,6 +61,7 @@ becomes this, with a warning that `vsi` is never cited:
 
 - **Entries** list their authors as `Novák, Jan; Malá, Eva`, or with ` – ` between them, and may end the list with `et al.` or `a kol.` An institution has no comma, and `Novák P.` is refused for lacking one. The year may be a range, `b. r.` or `v tisku`. Indent an entry's further lines.
 - **Citations** have the names, the year and its suffix inside the link, and the pages inside it or after it. Each work needs a link of its own, and a year alone may follow another citation, as in `[Novák 2018](#ref-a), [2019](#ref-b)`. The names may instead all come before the link, as in `Novák a Malá ([2019](#ref-b))`, but there they're only checked, and never repaired. A citation without a link is never rewritten. Nothing in a comment, or in code in backticks or a fence, is a citation.
+- **A second suffix** needs a link of its own too, so "2019a–b" is refused. That's any link that ends with a suffix, as typed or as repaired, if a dash, hyphen, slash, comma, semicolon or "a" follows it, and then a lone letter from b to h. A letter doesn't count before a period and then a number or a small letter, as in "f. 12" and "b. r.".
 - **A series** is a citation and the lone years that go on from it. Its years are put in the bibliography's order, and then in that of their suffixes. So `[Novák 2019](#ref-b), s. 5; [2010](#ref-a)` becomes `[Novák 2010](#ref-a); [2019](#ref-b), s. 5`. Each year takes its suffix, its key and its pages along, while the names, separators and parentheses stay where they are. A series with a year that's left plain keeps its order, and `--link` links first.
 - **A series has to end plainly,** or it keeps its order, without a warning. Right after its last year and any pages that can move, emphasis aside, must come a closing parenthesis, a semicolon, the end of the paragraph or cell, a comma or a conjunction and then another linked citation, or, outside parentheses, the mark that ends a sentence. It also keeps its order if the new one would put two periods together, as in "s. 5n..".
 - **Endings** are kept, and never made up. A coauthor who's added to a sentence arrives in the nominative, with a warning. Correct the ending once, and it stays. If an irregular form isn't recognized, declare it anywhere in the article: `<!-- forms of Kůň: Koně, Koněm -->`.
@@ -72,6 +73,7 @@ becomes this, with a warning that `vsi` is never cited:
 - A first name that no namesake has isn't checked, so "Karel Novák (2019)" is linked to Jan Novák's work if the bibliography has no Karel Novák. An entry that gives only initials has no first name to check.
 - Names reach back over any capitalized word that's joined to them, so "v Praze, Novák (2019)" fits no entry. They don't reach over "s", so "Novák s Malou (2019)" is read as Malá's.
 - A citation stays plain, with its warning, where a link would break the markup, or where a label couldn't hold its names. Indented code counts as prose, and does get links.
+- A second suffix isn't seen after another word, as in "2019a až c" or "2019a i b", beyond h, or where the next sentence begins with a number or a small letter. An a is seen only after a comma, as in "(2019b, a)". A letter that's no suffix may be refused, as in "Novák 2019a; b) archiv", so reword that.
 - Beside a link, the program looks for a suffix after the year, a name that's joined to the authors, a namesake's first name, and the names that a lone year belongs to. Other text beside a link isn't checked.
 - A series keeps its order, without a warning, if a page might end up with another year. Pages after a link can move only if they're numbers, as in `, s. 5–7, 9 n.` or `: 5`. To have `s. xii`, `obr. 3` or a first edition's `[1925]` move, put it inside its link.
 - A series that doesn't plainly end keeps its order even if what follows is harmless, as in "Novák 2019; 2010 píše". What comes after a plain end stays where it is, and is only checked for pages. So in "Novák (2019; 2010), díl I", "2010; Abb. 3" or "2010. Úvod", it ends up after another year. Outside parentheses, "2010, 2. Lieferung" is read as a page and a new sentence.

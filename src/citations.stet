@@ -87,11 +87,15 @@ fn understand(citation: Citation, bibliography: Bibliography, forms: Forms) -> R
     fail remark(citation, "this is a page number, so put the link around the year")
   }
 
-  if further_works.are_named_in(wording, bibliography.works[entry], bibliography.works) {
+  // A second run will find the entry's suffix in the label, so that counts too.
+  has_suffix = wording.suffix != "" or bibliography.entries[entry].suffix != ""
+  if further_works.are_named_in(wording, bibliography.works[entry], bibliography.works)
+      or (has_suffix and further_works.adds_suffix(wording.pages)) {
     fail remark(citation, "this may name a second work, so move that part out of the link")
   }
 
-  if further_works.has_suffix_outside(wording, bibliography.works[entry], citation.visible_after) {
+  if further_works.has_suffix_outside(wording, bibliography.works[entry], citation.visible_after)
+      or (has_suffix and further_works.adds_suffix(wording.pages + citation.visible_after)) {
     message = "the letter after this link reads as a suffix, so put it in a link or reword the text"
     fail remark(citation, message)
   }

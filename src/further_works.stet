@@ -3,8 +3,9 @@
 import html
 import unicode
 import ./labels { Work }
-import ./markdown
+import ./markdown { Source }
 import ./pages
+import ./prose
 import ./wordings { Wording }
 import ./words
 import ./years { Year }
@@ -66,6 +67,43 @@ pub fn has_suffix_outside(wording: Wording, cited: Work, after: Str) -> Bool {
     ['-' | '\u{2010}' | '\u{2011}', next] => takes_hyphen and unicode.is_letter(next)
     else => words.skip_spaces(text).strip_prefix(",") is some(rest) and is_lone_suffix(rest)
   }
+}
+
+// This finds the b of "2019a–b" and of "2019a a b". `text` follows the first suffix, so a letter
+// there is likelier to be one than after a bare year.
+pub fn adds_suffix(text: Str) -> Bool {
+  shown = markdown.without_emphasis(markdown.without_html(Source(text).visible))
+  var rest = shown[..], is_joined = false
+  loop {
+    (token, after) = words.next_token(words.skip_spaces(rest))
+    if not joins_suffixes(token) {
+      return is_joined
+        and could_be_suffix(token)
+        and not is_in_word(after)
+        and not is_abbreviation(after)
+    }
+
+    (rest, is_joined) = (after, true)
+  }
+}
+
+fn joins_suffixes(token: Str) -> Bool { token is "," | ";" | "/" | "a" or is_dash(token) }
+
+fn is_dash(token: Str) -> Bool { token == "−" or words.name_key(token) == "-" }
+
+// Returns true if the letter before `text` is part of a word, such as "d’Arc" or "e-mail".
+fn is_in_word(text: Str) -> Bool {
+  if prose.after_glue(text) is not none { return true }
+  word = words.next_token(text.strip_prefix("-") else return false).0
+  word.char_count() > 1 and not word[0].is_digit()
+}
+
+// Returns true if the letter before `text` is like those of "f. 12", "d. II" and "b. r.". The V of
+// "b. V Praze" is no number.
+fn is_abbreviation(text: Str) -> Bool {
+  next = words.next_token(words.skip_spaces(text.strip_prefix(".") else return false)).0
+  is_roman = next.size > 1 and pages.is_number(next) and next == next.upper_ascii()
+  is_roman or words.continues_sentence(next)
 }
 
 // Returns true if `text` begins with a letter that no word or page follows, as one does in "a to"

@@ -65,10 +65,13 @@ test "pages that look like another work stay as they are" {
 
 expect repaired("Novákův rok 1968 (2019)") == "Novákův rok 1968 (2019b)"
 
-// Returns the problems with an article that cites one of two works of Novák's in `year`. If there
-// are none, a second run has to agree.
+// Returns the problems with an article that cites one of two works of Novák's in `year`.
 fn problems_in(prose: Str, year: Str = "2019", title: Str = "B") -> List<Text> {
-  text = article_of(prose, ["Novák, Jan ({year}). {title}", "Novák, Jan ({year}). A"])
+  problems_with(article_of(prose, ["Novák, Jan ({year}). {title}", "Novák, Jan ({year}). A"]))
+}
+
+// If there are none, a second run has to agree.
+fn problems_with(text: Str) -> List<Text> {
   once = repair(text, czech()) catch refusal {
     return refusal.problems.map(problem => problem.message)
   }
@@ -114,12 +117,17 @@ const pages_and_words: List<Text> = [
   ", i)",
   ", B)",
   ", 5b)",
-  "; b)",
+  "; i)",
+  " a b. r.",
+  "; f.&nbsp;*12*",
+  ", d. II",
+  " a č. 5",
+  ", e-mail",
+  " a d’Arc",
   "–a",
   "-5",
   "[^a]",
   "<br>a",
-  ", b. Dále",
   ", a [Novák 2019](#ref-1)",
   ", a\n[Novák 2019](#ref-1)",
   ", a\n<!-- b -->\nto",
@@ -133,9 +141,19 @@ test "text after a year is refused exactly when it reads as a suffix" {
   for text in pages_and_words { expect problems_in(link + text, year) == [] }
 }
 
+test "after a suffix, as typed or as repaired, more ways lead to a second one" {
+  text =
+    each("–b", " — c", "--h", "/b-c", "; b)", " a b ", ", b. Dále", ", b. V Praze", "–<i>b</i>")
+  (typed, entry) = (each("", "a"), each("Novák, Jan (2019). A", "Žák, Jan (2019)"))
+  prose = each(links[..2] + links[3..]).replace("^", "2019{typed}") + text
+  problems = problems_with(article_of(prose, ["Novák, Jan (2019). B", entry]))
+  has_suffix = typed != "" or entry.starts_with("Novák")
+  expect if has_suffix { is_refused_for_suffix(problems) } else { problems == [] }
+}
+
 test "a hyphen joins a suffix if the label's year is a word, or is going to be" {
   (typed, year) = (each("2019", "v tisku", "b. r.-a"), each("2019", "v tisku", "nedatováno"))
-  problems = problems_in("[Novák {typed}](#ref-0){each("-", "\u{2011}")}b", year)
+  problems = problems_in("[Novák {typed}](#ref-0){each("-", "\u{2011}")}a", year)
   is_number = typed == "2019" and year == "2019"
   expect if is_number { problems == [] } else { is_refused_for_suffix(problems) }
 }
@@ -211,7 +229,12 @@ test "two suffixes of one year are refused, or cite the same two works afterward
     ][rng.below(4)]
 
     text = article_of(prose, entries.map(entry => entry[..]))
-    repaired = repair(text, czech(), link: true) catch _ { continue }
+    repaired = repair(text, czech(), link: true) catch refusal {
+      expect refusal.problems is [problem]
+        and ["reads as a suffix", "a second work"].any(reason => problem.message.contains(reason))
+      continue
+    }
+
     expect titles_cited(repaired.text, joiner) == titles_cited(text, joiner)
   }
 }

@@ -1,6 +1,6 @@
 // Says whether a series plainly ends. Pages can be written in too many ways to know them all, so
 // any other text after its last year might belong to that work.
-import unicode
+import ./words
 
 const conjunctions = "a i and &".words().map(Text)
 
@@ -13,14 +13,10 @@ pub fn is_plain(rest: [Text], is_before_link: Bool, is_in_parentheses: Bool) -> 
   match rest {
     [] | [")" | ";", ..] => true
     [joiner, "["] if joiner == "," or is_conjunction(joiner) => is_before_link
-    [".", next, ..] if continues_sentence(next) or german_parts.has(next) => false
+    [".", next, ..] if words.continues_sentence(next) or german_parts.has(next) => false
     ["." | "!" | "?" | "…", ..] => not is_in_parentheses
     else => false
   }
 }
 
 pub fn is_conjunction(token: Str) -> Bool { conjunctions.has(token) }
-
-fn continues_sentence(text: Str) -> Bool {
-  text.first_chars(1).char_list().any(c => c.is_digit() or unicode.is_lower(c))
-}

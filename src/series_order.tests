@@ -164,6 +164,11 @@ test "a series keeps its order if a second run would refuse it, or find another 
   expect_order(prose, prose, ["Novák, J. (b. r.)", "Novák, J. (2010)", "Novák, Jan (2015)"])
 }
 
+test "a series keeps its order if a suffix would come before a lone letter" {
+  prose = "a) [Novák 2019a]#3, [2010]#1; b) archiv"
+  expect_order(prose, prose)
+}
+
 test "a line break moves only within its paragraph" {
   quoted = "> a [Novák 2010]#1 b [Novák "
   expect_order("{quoted}2015]#2, [2010, s.\n> 5]#1", "{quoted}2010, s.\n> 5]#1, [2015]#2")

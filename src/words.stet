@@ -50,6 +50,11 @@ pub fn starts_with_word(text: Str) -> Bool { text.first_chars(1).char_list().any
 
 pub fn is_capitalized(text: Str) -> Bool { text.first_chars(1).char_list().any(unicode.is_upper) }
 
+// A period before a number or a small letter ends an abbreviation, and not a sentence.
+pub fn continues_sentence(after_period: Str) -> Bool {
+  after_period.first_chars(1).char_list().any(c => c.is_digit() or unicode.is_lower(c))
+}
+
 // Skips `phrase`, in which a space stands for any spaces, or none.
 pub fn skip_phrase(text: Str, phrase: Str) -> Str? {
   claim if result is some(left) { text.ends_with(left) }
