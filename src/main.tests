@@ -590,3 +590,21 @@ test "other letters may follow a link, and a suffix that stays is only warned of
   stdout = "a.md:7: warning: \"Novak 2019a\" isn't linked, and fits no entry\n"
   with_article(text, () => { expect run_command("a.md") == CommandResult { stdout } })
 }
+
+test "an entry of Týž is refused at its line" with scenarios {
+  text = """
+    O polích (Novák 2010) a o vsích (Svoboda 2015).
+
+    ## Literatura
+
+    - Novák, Jan (2010). Pole.
+    - Týž (2019). Hrady.
+    - Svoboda, Petr (2015). Vsi.
+    """
+
+  expect_refused(
+    text,
+    "a.md:6: error: this entry can't get a key: write the author's name",
+    "--link ",
+  )
+}
