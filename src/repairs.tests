@@ -1,4 +1,5 @@
 import random
+import unicode
 import ./alphabet { czech }
 import ./helpers { article_of, entry_line }
 
@@ -357,5 +358,52 @@ test "a garbled manuscript is refused, or linked and repaired once and for all" 
     plain = Draft(keyed, czech()).plain_citations().filter(citation => citation.can_be_linked)
     linked = plain_citations.linked(keyed, plain, edit added)
     expect without_link_marks(linked) == without_link_marks(keyed)
+  }
+}
+
+const same_author = "Týž Táž Tíž Titíž Tentýž Tatáž Idem Eadem".words().map(Text)
+
+// Each has ^ for a word that stands for the author of the entry above.
+const ways_to_repeat: List<Text> = [
+  "^ (2019)",
+  "^, 2019",
+  "^. 2019",
+  "*^* (2019)",
+  "\\[^\\] (2019)",
+  "^ (ed.) (2019)",
+  "^ a kol. (2019)",
+  "^ – Malá, Eva (2019)",
+  "^ a Malá, Eva (2019)",
+  "^ — Malá, Eva (2019)",
+  "Malá, Eva; ^ (2019)",
+]
+
+// Returns the entry in which a reader finds the name of this title's author.
+fn entry_naming(title: Str, text: Str) -> Text {
+  above = text.split_text(title)[0].lines()
+  Text(above.last_where(line => line.contains(", Jan")) else "")
+}
+
+test "no work comes to stand under another author" (seed: u64, link: Bool) {
+  var rng = random.new(seed)
+  for _ in 0..20 {
+    word = same_author[rng.below(same_author.size)]
+    typed = [word, unicode.upper(word), unicode.lower(word), unicode.nfd(word)][rng.below(4)]
+    var entries = ["Adam", "Novák", "Svoboda", "Žák"].map(name => "{name}, Jan (2010)")
+    rng.shuffle(edit entries)
+    at = 1 + rng.below(entries.size)
+    entries.insert(
+      at,
+      ways_to_repeat[rng.below(ways_to_repeat.size)].replace("^", typed) + ". Hrady",
+    )
+
+    text = article_of("", entries.map(entry => entry[..]))
+    repaired = repair(text, czech(), link) catch Refusal(refusal) {
+      expect refusal.problems is [problem] and problem.line == 3 + at
+      expect refusal.problems[0].message.contains("the author's name")
+      continue
+    }
+
+    expect entry_naming("Hrady", repaired.text) == entry_naming("Hrady", text)
   }
 }
