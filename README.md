@@ -59,7 +59,7 @@ becomes this, with a warning that `vsi` is never cited:
     - <a id="ref-mesta"></a>Novák, Jan (2019b). *Města*.
     - <a id="ref-vsi"></a>Novák, Petr (2019). *Vsi*.
 
-- **Entries** list their authors as `Novák, Jan; Malá, Eva`, or with ` – ` between them, and may end the list with `et al.` or `a kol.` An institution has no comma, and `Novák P.` is refused for lacking one. The year may be a range, `b. r.` or `v tisku`. Indent an entry's further lines.
+- **Entries** list their authors as `Novák, Jan; Malá, Eva`, or with ` – ` between them, and may end the list with `et al.` or `a kol.` An institution has no comma, and `Novák P.` is refused for lacking one. An author who's just Týž, Táž, Tíž, Titíž, Tentýž, Tatáž, Idem or Eadem, in any case of letters, is refused too, so write the name. The year may be a range, `b. r.` or `v tisku`. Indent an entry's further lines.
 - **Citations** have the names, the year and its suffix inside the link, and the pages inside it or after it. Each work needs a link of its own, and a year alone may follow another citation, as in `[Novák 2018](#ref-a), [2019](#ref-b)`. The names may instead all come before the link, as in `Novák a Malá ([2019](#ref-b))`, but there they're only checked, and never repaired. A citation without a link is never rewritten. Nothing in a comment, or in code in backticks or a fence, is a citation.
 - **A second suffix** needs a link of its own too, so "2019a–b" is refused. That's any link that ends with a suffix, as typed or as repaired, if a dash, hyphen, slash, comma, semicolon or "a" follows it, and then a lone letter from b to h. A letter doesn't count before a period and then a number or a small letter, as in "f. 12" and "b. r.".
 - **A series** is a citation and the lone years that go on from it. Its years are put in the bibliography's order, and then in that of their suffixes. So `[Novák 2019](#ref-b), s. 5; [2010](#ref-a)` becomes `[Novák 2010](#ref-a); [2019](#ref-b), s. 5`. Each year takes its suffix, its key and its pages along, while the names, separators and parentheses stay where they are. A series with a year that's left plain keeps its order, and `--link` links first.
@@ -79,6 +79,7 @@ becomes this, with a warning that `vsi` is never cited:
 - A series that doesn't plainly end keeps its order even if what follows is harmless, as in "Novák 2019; 2010 píše". What comes after a plain end stays where it is, and is only checked for pages. So in "Novák (2019; 2010), díl I", "2010; Abb. 3" or "2010. Úvod", it ends up after another year. Outside parentheses, "2010, 2. Lieferung" is read as a page and a new sentence.
 - A series also keeps its order if its names wouldn't do for the new first year, as "Jan Novák" doesn't for an entry of "Novák, J.".
 - The period of "b. r." or "s. 5 n." moves with it, even if it was the last of its paragraph.
+- The words for "the same author" are a fixed list. Any other, such as "Id." or "Ders.", is sorted as an institution's name.
 - The words for coauthors, such as "s kolegy", are a fixed list.
 - A second surname after an inflected one isn't recognized, so "Malé Bílé" is read as a name and a title.
 - Output that can't be written may end a run with 101, after the article is saved.

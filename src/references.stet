@@ -14,6 +14,9 @@ pub const particles = "da de del della den der di dos du la le ten ter van von z
 // What may follow a name without being part of it.
 const roles: List<Text> = ["ed", "eds", "Ed", "Eds", "red", "Hg", "Hrsg", "Jr", "Sr", "ml", "st"]
 
+// These stand for the authors of the entry above, which sorting may change.
+const same_author = "týž táž tíž titíž tentýž tatáž idem eadem".words().map(words.name_key)
+
 pub data GivenName { name: Text, initial: Text }
 
 // An institution has its whole name as its surname.
@@ -26,6 +29,7 @@ pub table Problem | message: Str {
   full_date       | "write the year by itself, as in \"(2019, 12. května)\""
   no_comma        | "put a comma between a surname and its initials, as in \"Novák, P.; Malá, E.\""
   bad_author      | "expected only authors before the year, as in \"Novák, Jan; Malá, Eva (2019)\""
+  no_name         | "write the author's name, since \"Týž\" or \"Idem\" may be sorted under another"
 }
 
 // An entry may give a first name in full, or only its initial.
@@ -51,6 +55,12 @@ pub fn Reference.work(self) -> Work {
 
 pub fn parse(text: Str, alphabet: Alphabet) -> Reference {
   found = years.find_all(text)
+
+  // The year of "Týž 2019: Hrady" would be taken for part of a name.
+  if found.first() is some(first) and is_same_author(plain(text[..first.lead_start])) {
+    fail Problem.no_name
+  }
+
   year = found.first_where(year => ends_authors(year, text)) else fail Problem.no_year
   if year.is_range() and text.bytes[year.end..] is ['-' | '/', '0'..='9', ..] {
     fail Problem.full_date
@@ -103,6 +113,8 @@ fn parse_author(text: Str, alphabet: Alphabet) -> Author {
     if not is_first_name { name = name.trim_suffix(", {role}") }
   }
 
+  if is_same_author(name) { fail Problem.no_name }
+
   (surname, given_names) = name.cut(',')
   has_markup = surname.bytes.any(b => b is ':' | '`' | '<' | '>' | '#')
     or surname.count("(") != surname.count(")")
@@ -111,6 +123,14 @@ fn parse_author(text: Str, alphabet: Alphabet) -> Author {
   has_period = surname.trim().ends_with(".") or written[surname.size..].starts_with(".")
   if has_period and ends_with_initial(surname, alphabet) { fail Problem.no_comma }
   Author { surname: surname.trim(), given: parse_given_names(given_names else "", alphabet) }
+}
+
+// This also finds "Týž (vyd.)", and "Týž a Malá, Eva", which would be read as one person.
+fn is_same_author(name: Str) -> Bool {
+  parts = unicode.words(name.trim_suffix(","))
+  is_alone =
+    parts.get(1) is none | some("a" | "and" | "&" | "-" | "—" | "/") or parts[1].starts_with("(")
+  is_alone and parts.first() is some(word) and same_author.has(words.name_key(word))
 }
 
 // This finds "Novák P" and "Sartre J.-P". "N. N" has no surname that could clash.

@@ -126,3 +126,8 @@ test "a name that doesn't end with a surname and its initial is an institution's
     expect summary(place.replace("^", name)).contains(name.trim_suffix("."))
   }
 }
+
+test "a name that only begins like \"Týž\" or \"Idem\" is read" {
+  name = each("Idem, Jan", "Idem Press", "Idema", "Taz")
+  expect summary("{name} (2019)").contains(name.cut(',').0)
+}

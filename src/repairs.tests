@@ -367,10 +367,13 @@ const same_author = "Týž Táž Tíž Titíž Tentýž Tatáž Idem Eadem".word
 const ways_to_repeat: List<Text> = [
   "^ (2019)",
   "^, 2019",
+  "^ 2019",
   "^. 2019",
   "*^* (2019)",
   "\\[^\\] (2019)",
   "^ (ed.) (2019)",
+  "^, (ed.) (2019)",
+  "^ (vyd.) (2019)",
   "^ a kol. (2019)",
   "^ – Malá, Eva (2019)",
   "^ a Malá, Eva (2019)",
