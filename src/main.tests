@@ -608,3 +608,40 @@ test "an entry of Týž is refused at its line" with scenarios {
     "--link ",
   )
 }
+
+test "a joint work isn't linked to one author's own" with scenarios {
+  text = """
+    Svoboda s Malou (2019) píší o hradech.
+
+    Souhlasím s Malou (2019).
+
+    Viz (Svoboda a Malá 2019; Malá 2019).
+
+    O hradech (Svoboda und Malá 2019).
+
+    ## Literatura
+
+    - Malá, Eva (2019). Trhy.
+    - Svoboda, Petr; Malá, Eva (2019). Hrady.
+    """
+
+  changes = """
+    a.md:3: [Malou (2019)] (mala2019): is linked
+    a.md:5: [Svoboda a Malá 2019] (svoboda2019): is linked
+    a.md:5: [Malá 2019] (mala2019): is linked
+    a.md:11: entry mala2019: gets its key
+    a.md:12: entry svoboda2019: gets its key
+
+    """
+
+  warnings = """
+    a.md:1: warning: "Malou (2019)" isn't linked, and fits mala2019, svoboda2019
+    a.md:7: warning: "Malá 2019" isn't linked, and fits mala2019, svoboda2019
+
+    """
+
+  with_article(text, () => {
+    expect run_command("--link a.md") == CommandResult { stdout: changes + warnings }
+    expect run_command("--check {each("", "--link ")}a.md") == CommandResult { stdout: warnings }
+  })
+}
