@@ -224,3 +224,63 @@ test "an article is refused exactly when a plain citation would change its meani
     expect is_refused == not stays
   }
 }
+
+// Each may come between a surname and a citation, and says whether the surname is then one of the
+// three words before it, with no year between.
+const gaps: List<(Text, Bool)> = [
+  (" s ", true),
+  (" — ", true),
+  (" + ", true),
+  (" und\n", true),
+  (" ml. a ", true),
+  (", *spolu* se ", true),
+  (" s česko-německým ", true),
+  (" píše spolu s ", false),
+  (" 1999 s ", false),
+]
+
+// Returns true if the mention's first name and someone else with this surname both wrote the book.
+fn Mention.wrote_with(self, surname: Surname, book: Book) -> Bool {
+  first = Mention { names: @names[..1], et_al: false, dates: [] }
+  for at, writer in book.writers {
+    others = book.writers[..at] + book.writers[at + 1..]
+    is_named = first.could_mean((book.year, ""), Book { ..book, writers: [writer] })
+    if is_named and others.any(other => other.surname == surname) { return true }
+  }
+
+  false
+}
+
+test "a citation is linked exactly when no name just before it points to a joint work" (seed: u64) {
+  var rng = random.new(seed)
+  for _ in 0..20 {
+    drafted = List.filled_by(2 + rng.below(5), _ => any_book(edit rng))
+    keys = keys_of(drafted)
+    books = as_repaired(drafted, repair(manuscript([], drafted, keys), czech()).text)
+    mention = any_mention(books, edit rng)
+    neighbor = Surname.all[rng.below(3)]
+    (gap, is_near) = gaps[rng.below(gaps.size)]
+
+    var linked = List<Text>(), left = List<List<Text>>()
+    if gap.contains("1999") { left.push([]) }
+    for date in mention.dates {
+      var fits = look_up(mention, date, books)
+      is_single = fits.size == 1
+      for at, book in books {
+        is_joint = book.year == date.0 and mention.wrote_with(neighbor, book)
+        if is_single and is_near and is_joint { fits.push_unique(keys[at]) }
+      }
+
+      if fits is [key] { linked.push(key) } else { left.push(fits.sorted()) }
+    }
+
+    prose = "({neighbor.nominative}{gap}{paragraph(mention, books, false, false)[1..]}"
+    once = repair(manuscript([prose], books, keys), czech(), link: true) catch _ { continue }
+    expect once.text.split_text("](#ref-")[1..].map(rest => Text(rest.cut(')').0)).sorted()
+      == linked.sorted()
+    expect keys_warned_of(once) == left
+
+    twice = repair(once.text, czech(), link: true)
+    expect twice.changes == [] and keys_warned_of(twice) == left
+  }
+}
