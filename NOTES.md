@@ -69,6 +69,9 @@ None.
 - A plain year goes on with a series after a comma, a semicolon or a conjunction, with only pages between. After "s. 5, " it's a page, unless it has a suffix or pages of its own. After a linked lone year with no author right before it, it has that entry's surnames.
 - Links of any kind, addresses and HTML tags aren't searched for plain citations.
 - A citation that fits one entry stays plain, with its warning, and doesn't stop the repair, if a label couldn't hold its names, as for "Svoboda a Jan Novák" where the entry has only "Novák, J.". So it does if a link there would change what a reader sees: right after `!`, `^`, `]` or a backslash, inside a word, across the edge of an emphasis or a tag, in a block of HTML or in front matter.
+- The three words before a citation are counted from its first name, within its paragraph, and those of a further year from the names of its series. Punctuation is no word, a number is one, and so is "česko-německý". A name of several words counts by its last.
+- The first author there is anyone whom the citation could name, so "Svoboda s Malou" could mean a work of Svoboda and any Malá, and "Svoboda s Evou Malou" only one with Eva. A joint work counts whatever its suffix, and is listed only beside a single entry that fits.
+- If such a citation has a suffix, the article is refused where the repair changes which of the joint works have it.
 - The title in "v knize Hrady (2019b)" is no author's name, so that's a suffixed year without names.
 - A suffixed year without names that fits no entry is warned of only in parentheses.
 - Files are UTF-8. The report's line numbers are those from before the repair.

@@ -42,6 +42,8 @@ If the repair would change which entries a plain citation fits, the article is r
 
 A plain citation is names and then a year, as in `Novák a Malá 2019a`, `Novák et al., 2019` or `Nováka (2019, s. 15)`, or a further year, as in `Novák 2018, s. 5; 2019`. One that fits no entry is warned of only if it names an author of the bibliography, or is in parentheses with its names. A suffixed year without names, as in `ve své studii (2019b)`, is warned of and never linked.
 
+A citation that fits one entry stays plain if one of the three words before it, with no year between, names a coauthor of its first author in another entry of that year. So "Svoboda s Malou (2019)" isn't linked to Malá's own work if they have a joint one, and its warning lists both.
+
 ## The article
 A citation is a link to `#ref-KEY`. An entry is a list item that begins with that anchor, its authors and its year. Readers see neither key. So this:
 
@@ -71,7 +73,8 @@ becomes this, with a warning that `vsi` is never cited:
 - A plain citation's year has to come right after its names. Forms such as "Novákova studie (2019)", "Novák (ed.) 2019" and "Novák [2019]" aren't seen, unless the year has a suffix. Nor is the b of "2019a, b" while that stays plain, or any plain citation inside an entry.
 - A suffixed citation that fits no entry stops the repair even if the suffixes that change are another author's. One without a suffix only gets its warning.
 - A first name that no namesake has isn't checked, so "Karel Novák (2019)" is linked to Jan Novák's work if the bibliography has no Karel Novák. An entry that gives only initials has no first name to check.
-- Names reach back over any capitalized word that's joined to them, so "v Praze, Novák (2019)" fits no entry. They don't reach over "s", so "Novák s Malou (2019)" is read as Malá's.
+- Names reach back over any capitalized word that's joined to them, so "v Praze, Novák (2019)" fits no entry. They don't reach over "s", so "Novák s Malou (2019)" is read as Malá's, and never linked to their joint work.
+- Such a citation is still linked to her own work if the coauthor's name is further than three words away, is misspelled or is in a link to something else, or if the joint work has no entry of that year. It stays plain even if the name is near by chance, as in "Mlčí i Novák. Zato Malá (2019)".
 - A citation stays plain, with its warning, where a link would break the markup, or where a label couldn't hold its names. Indented code counts as prose, and does get links.
 - A second suffix isn't seen after another word, as in "2019a až c" or "2019a i b", beyond h, or where the next sentence begins with a number or a small letter. An a is seen only after a comma, as in "(2019b, a)". A letter that's no suffix may be refused, as in "Novák 2019a; b) archiv", so reword that.
 - Beside a link, the program looks for a suffix after the year, a name that's joined to the authors, a namesake's first name, and the names that a lone year belongs to. Other text beside a link isn't checked.
@@ -115,6 +118,7 @@ These are only tested too: the order itself; finding where a series ends, and an
 
 **Linking.** Proved:
 - A plain citation is chosen for a link only if it has names, and exactly one entry fits the names, the year and the suffix that were read from it.
+- It isn't chosen if another entry of that year is recognized as a joint work of its first author and someone who's named just before it. Finding those names, and recognizing such a work, are only tested.
 - An entry fits only if it has that year, any suffix that was read, and the surnames that were recognized, in their order. Without "et al.", it has no other authors.
 - The step that inserts anchors and link marks keeps the rest of the text, byte for byte.
 - A new key is none of those that were found in the article or given before it.

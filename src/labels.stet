@@ -11,7 +11,7 @@ pub data Work { byline: Byline, year: Text }
 // "Et al." is only used of a work that has at least this many authors.
 const min_authors_for_et_al = 3
 
-fn could_be(shown: Person, author: Person) -> Bool {
+pub fn could_be(shown: Person, author: Person) -> Bool {
   shown.surname == author.surname
     and (shown.initials == author.initials or shown.initials == "" or author.initials == "")
 }

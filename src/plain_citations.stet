@@ -15,7 +15,8 @@ import ./wording_parser
 import ./years { Year }
 
 // `label` is what its link would hold, and `span` is where that is in the article. `fits` has keys,
-// in the repaired order. Where its names may mislead, `by_suffix` has those that its year and
+// in the repaired order, and if there's one, also those of any joint works that it could mean.
+// Where its names may mislead, `by_suffix` has those that its year and
 // suffix could mean. `is_evident` says that it's a citation even if it fits no entry.
 pub data PlainCitation {
   span: Span,
@@ -59,22 +60,30 @@ pub fn find(
     dated = datings.read(paragraph, tokens, all_years, edit reader)
     for at, dating in dated {
       if paragraph.link_at(dating.year.start) is not none { continue }
-      is_enclosed = enclosed[prose.count_before(tokens, dating.names_start())]
+      before = tokens[..prose.count_before(tokens, dating.names_start())]
+      is_enclosed = enclosed[before.size]
+      nearby = reader.nearby_surnames(before, end_of_years_before(all_years, dating.names_start()))
       end = closing_parenthesis(tokens, dating, dated.get(at + 1)) else dating.year.end
-      if finder.citation(paragraph, dating, end, is_enclosed) is some(it) { found.push(it) }
+      if finder.citation(paragraph, dating, end, is_enclosed, nearby) is some(it) { found.push(it) }
     }
   }
 
   found
 }
 
-// `is_enclosed` says that it stands in parentheses, names and all.
+fn end_of_years_before(all_years: [Year], offset: Int) -> Int {
+  all_years[..all_years.partition_point(year => year.end <= offset)].last()?.end else 0
+}
+
+// `is_enclosed` says that it stands in parentheses, names and all. `nearby` are the surnames that
+// the words just before those names could be.
 fn Finder.citation(
   self,
   paragraph: Paragraph,
   dating: Dating,
   end: Int,
   is_enclosed: Bool,
+  nearby: [Text],
 ) -> PlainCitation? {
   // A link goes to the only entry that fits, and never from a year without names.
   claim if result is some(found) and found.can_be_linked {
@@ -92,6 +101,13 @@ fn Finder.citation(
     }
   }
 
+  // Nor is there a link if its first author wrote another work of that year with someone nearby.
+  claim if result is some(found) and found.can_be_linked {
+    every at, entry in @bibliography.entries {
+      if @is_joint(dating.names, nearby, dating.year.name, at) { entry.key == found.fits[0] }
+    }
+  }
+
   year = dating.year
   suffix = suffix_in(paragraph, year)
   is_evident = is_enclosed or dating.names?.has_author() == true
@@ -101,8 +117,9 @@ fn Finder.citation(
   if names is none and suffix == "" { return none }
 
   fits = @fitting(names, year.name, suffix)
+  joint = @joint_works(names, nearby, year.name, fits)
   words = Span { start: dating.start(), end }
-  link = if names is not none and fits is [only] {
+  link = if names is not none and fits is [only] and joint.is_empty() {
     @link(paragraph, dating, end, only)
   } else {
     none
@@ -118,17 +135,55 @@ fn Finder.citation(
     span: Span { start: paragraph.start + span.start, end: paragraph.start + span.end },
     label: paragraph.typed[span.start..span.end],
     line: @lines.line_at(paragraph.start + span.start),
-    fits: fits.map(at => @bibliography.entries[at].key),
-    by_suffix: @by_suffix(year.name, suffix, fits),
+    fits: @keys_to_list(fits, joint),
+    by_suffix: @by_suffix(year.name, suffix, fits, joint),
     is_evident,
     can_be_linked: link is not none,
   }
 }
 
+// Finds the work of "Svoboda s Malou (2019)", whose names were read as Malá's alone. Returns
+// positions in the bibliography, apart from those in `fits`.
+fn Finder.joint_works(
+  self,
+  names: PlainNames?,
+  nearby: [Text],
+  year: Str,
+  fits: [Int],
+) -> List<Int> {
+  claim every at in 0..@bibliography.entries.size {
+    result.has(at) == (@is_joint(names, nearby, year, at) and not fits.has(at))
+  }
+
+  var found = List<Int>()
+  if nearby.is_empty() { return found }  // This only saves time.
+  for at in 0..@bibliography.works.size {
+    if @is_joint(names, nearby, year, at) and not fits.has(at) { found.push(at) }
+  }
+
+  found
+}
+
+fn Finder.is_joint(self, names: PlainNames?, nearby: [Text], year: Str, entry: Int) -> Bool {
+  @bibliography.works[entry].year == year
+    and names is some(given)
+    and given.wrote_with(nearby, @bibliography, entry)
+}
+
+// Joint works are listed only where they're what keeps a citation from being linked.
+fn Finder.keys_to_list(self, fits: [Int], joint: [Int]) -> List<Text> {
+  if fits.size == 1 and not joint.is_empty() { @keys((fits + joint).sorted()) } else { @keys(fits) }
+}
+
 // Names that fit no entry may be a slip, so then any work with this year and suffix could be meant.
-fn Finder.by_suffix(self, year: Str, suffix: Str, fits: [Int]) -> List<Text> {
-  if suffix == "" or not fits.is_empty() { return [] }
-  @fitting(none, year, suffix).map(at => @bibliography.entries[at].key)
+// Otherwise only a joint one could.
+fn Finder.by_suffix(self, year: Str, suffix: Str, fits: [Int], joint: [Int]) -> List<Text> {
+  if suffix == "" or (joint.is_empty() and not fits.is_empty()) { return [] }
+  @keys(@fitting(none, year, suffix).filter(at => fits.is_empty() or joint.has(at)))
+}
+
+fn Finder.keys(self, positions: [Int]) -> List<Text> {
+  positions.map(at => @bibliography.entries[at].key)
 }
 
 // Returns what a link to `entry` would hold. That has to be read as a label, so the Jan of "Jan

@@ -276,3 +276,50 @@ test "a suffix that's left plain keeps its works, whatever names come before it"
     }
   }
 }
+
+const joint_shelf: List<Text> = [
+  "Forum 2000; Malá, Eva (2019)",
+  "Malá, Eva (2018)",
+  "Malá, Eva (2019)",
+  "Malá, Eva; Žák, Ivo (2019)",
+  "Svoboda, Petr; Malá, Jana (2019)",
+]
+
+test "a coauthor's name just before a citation keeps it plain" {
+  (prose, keys) = each(
+    ("Žáka s Malou (2019)", "2, 3"),
+    ("Svobodou, Žákem s Malou (2019)", "2, 3, 4"),
+    ("Forum 2000 s Malou (2019)", "0, 2"),
+    ("Mlčí i Žák. Zato Malá (2019)", "2, 3"),
+    ("Žák s [Malou (2018](#ref-1), 2019)", "2, 3"),
+  )
+
+  repaired = repair(article_of(prose, joint_shelf), czech(), link: true)
+  expect with_links(prose, joint_shelf) == prose
+  expect repaired.warnings[0].message.ends_with("isn't linked, and fits {keys}")
+}
+
+test "no other word before a citation keeps it plain" {
+  prose = each(
+    "Žák s Malou (2018)",
+    "Svoboda s Evou Malou (2019)",
+    "Malá, tedy Malá (2019)",
+    "žák s Malou (2019)",
+    "Žák\n\ns Malou (2019)",
+    "[Malá a Žák 2019](#ref-3), Malá (2019)",
+  )
+
+  expect with_links(prose, joint_shelf).count("#ref-") == prose.count("#ref-") + 1
+}
+
+test "a joint work's suffix can't go stale in a citation that's left plain" {
+  own = ["Malá, Eva (2019a). A", "Malá, Eva (2019b). B"]
+  namesake = each(0, 2)
+  others = ["Malá, Jana (2019a). A", "Malá, Jana (2019b). B"][..namesake]
+  joint = ["Žák, Ivo; Malá, Eva (2019a). Vsi", "Žák, Ivo; Malá, Eva (2019b). Hrady"]
+  entries = own[..] + joint + others
+  link = each(false, true)
+  expect repair(article_of("Žák s Malou (2019a)", entries), czech(), link) fails Refusal { .. }
+  expect repair(article_of("Žák s Malou (2019)", entries), czech(), link) succeeds
+  expect repair(article_of("Spolu s Malou (2019a)", entries), czech(), link) succeeds
+}

@@ -16,6 +16,9 @@ const et_al_phrases = references.et_al_phrases
   .flat_map(phrase => [phrase.replace(".", " ."), phrase.replace(".", "")])
   .flat_map(phrase => [", {phrase}", phrase])
 
+// A coauthor's name may be this many words before a citation, as in "Svoboda spolu s Malou".
+const nearby_words = 3
+
 // A name that's spelled out has the namesakes' first names that it could be a form of.
 pub type FirstName = initial(Text) | spelled(List<GivenName>)
 
@@ -54,6 +57,29 @@ pub fn PlainNames.fit(self, bibliography: Bibliography, entry: Int) -> Bool {
   }
 
   labels.fits(Byline { people, et_al: @et_al }, authors)
+}
+
+// Returns true if the first of these names, and someone else who has one of `surnames`, could both
+// be among the authors of the entry at this position.
+pub fn PlainNames.wrote_with(
+  self,
+  surnames: [Text],
+  bibliography: Bibliography,
+  entry: Int,
+) -> Bool {
+  first = @people[0]
+  authors = bibliography.works[entry].byline.people
+  for at, author in authors {
+    if not first.surnames.has(author.surname) { continue }
+    own = bibliography.entries[entry].reference.authors[at].given
+    shown = Person { surname: author.surname, initials: first.initials_among(own) else continue }
+    others = authors[..at] + authors[at + 1..]
+    if labels.could_be(shown, author) and others.any(other => surnames.has(other.surname)) {
+      return true
+    }
+  }
+
+  false
 }
 
 // Returns the initials that are shown for an author with these first names, or none if a name
@@ -130,6 +156,19 @@ pub fn NameReader.names(edit self, tokens: [Token], year: Str, earliest: Int = 0
   })
 
   PlainNames { people: people.last_items(count else counts[0]), et_al }
+}
+
+// Returns the surnames that any of the last three words of `tokens` could name, however they're
+// joined to what follows. A name that ends before the offset `earliest` doesn't count.
+pub fn NameReader.nearby_surnames(edit self, tokens: [Token], earliest: Int) -> List<Text> {
+  var found = List<Text>(), count = 0
+  for at, token in reverse tokens {
+    if words.starts_with_word(token.text) and not is_hyphenated(tokens[at..]) { count += 1 }
+    if count > nearby_words or token.end < earliest { break }
+    if @known_surname(tokens[..at + 1]) is some((surnames, _)) { found.append(surnames) }
+  }
+
+  found
 }
 
 fn NameReader.has_entry(self, names: PlainNames, year: Str) -> Bool {
@@ -254,13 +293,17 @@ fn before_word(tokens: [Token]) -> [Token]? {
 
   var at = tokens.size - 1
   if not words.starts_with_word((try tokens.last()).text) { return none }
-  while tokens[..at + 1] is [.., word, hyphen, next]
-      and hyphen.text is "-" | "\u{2010}" | "\u{2011}"
-      and words.starts_with_word(word.text)
-      and word.end == hyphen.start
-      and hyphen.end == next.start {
-    at -= 2
-  }
+  while at >= 2 and is_hyphenated(tokens[at - 2..]) { at -= 2 }
 
   if words.is_capitalized(tokens[at].text) { tokens[..at] } else { none }
+}
+
+// Returns true if `tokens` begin with a word that goes on after a hyphen.
+fn is_hyphenated(tokens: [Token]) -> Bool {
+  tokens is [word, hyphen, next, ..]
+    and hyphen.text is "-" | "\u{2010}" | "\u{2011}"
+    and words.starts_with_word(word.text)
+    and words.starts_with_word(next.text)
+    and word.end == hyphen.start
+    and hyphen.end == next.start
 }
