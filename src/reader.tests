@@ -200,13 +200,17 @@ fn Article.names_for(self, keys: [Int]) -> Names {
   shortest_names(cited[0], years, @books)
 }
 
-// A series keeps its order if the new one would call for other names, or leave a year unclear.
+// A series keeps its order if the new one would call for other names, leave a year unclear, or move
+// a period up to the one that ends its sentence.
 fn Article.ordered(self) -> Article {
   var ordered = self
-  for edit series in ordered.series {
+  for at, edit series in ordered.series {
     keys = series.keys.sorted_by(key => (Int(@books[key].year), @suffixes[key]))
     has_same_names = @names_for(keys).text(0) == @names_for(series.keys).text(0)
-    if has_same_names and @is_clear(keys) { series.keys = keys }
+    is_last = @series[at + 1..].all(later => later.inside != series.inside)
+    doubles_period =
+      is_last and series.pages.text.ends_with(".") and keys.last() != series.keys.last()
+    if has_same_names and @is_clear(keys) and not doubles_period { series.keys = keys }
   }
 
   ordered

@@ -136,6 +136,7 @@ test "a series keeps its order if two periods would meet" {
     "[Novák 2015]#2, *s. 5 n.*; [2010]#1. Dále",
     "*[Novák 2015, s. 5 n.]#2; [2010]#1*.",
     "[Novák 2010]#1. [b. r.]#0",
+    "[Novák 2015, s. 5 n.]#2, [2010, s. 7 n.]#1.",
   )
 
   expect_order(prose, prose)
