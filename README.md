@@ -74,7 +74,7 @@ becomes this, with a warning that `vsi` is never cited:
 - A suffixed citation that fits no entry stops the repair even if the suffixes that change are another author's. One without a suffix only gets its warning.
 - A first name that no namesake has isn't checked, so "Karel Novák (2019)" is linked to Jan Novák's work if the bibliography has no Karel Novák. An entry that gives only initials has no first name to check.
 - Names reach back over any capitalized word that's joined to them, so "v Praze, Novák (2019)" fits no entry. They don't reach over "s", so "Novák s Malou (2019)" is read as Malá's, and never linked to their joint work.
-- Such a citation is still linked to her own work if the coauthor's name is further than three words away, is misspelled or is in a link to something else, or if the joint work has no entry of that year. It stays plain even if the name is near by chance, as in "Mlčí i Novák. Zato Malá (2019)".
+- "Novák s Malou (2019)" is still linked to her own work if the coauthor's name is further than three words away, is misspelled or is in a link to something else, or if the joint work has no entry of that year. It stays plain even if the name is near by chance, as in "Mlčí i Novák. Zato Malá (2019)".
 - A citation stays plain, with its warning, where a link would break the markup, or where a label couldn't hold its names. Indented code counts as prose, and does get links.
 - A second suffix isn't seen after another word, as in "2019a až c" or "2019a i b", beyond h, or where the next sentence begins with a number or a small letter. An a is seen only after a comma, as in "(2019b, a)". A letter that's no suffix may be refused, as in "Novák 2019a; b) archiv", so reword that.
 - Beside a link, the program looks for a suffix after the year, a name that's joined to the authors, a namesake's first name, and the names that a lone year belongs to. Other text beside a link isn't checked.

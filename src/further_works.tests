@@ -206,10 +206,10 @@ const after_suffixes = "|)|.|. Další věta|, s. 5| píše|: 7| (s. 5)".split('
 // Returns the titles that a reader finds for the two suffixes in an article's first citation.
 fn titles_cited(text: Str, joiner: Str) -> List<Text> {
   shown = markdown.without_link_targets(text).split_in(ascii_set("[]*")).join("")
-  letters = shown.split_text("Novák 2019")[1]
-  [letters[..1], letters[1 + joiner.size..][..1]].map(letter => {
-    Text(text.split_text("(2019{letter}). ")[1].cut('\n').0)
-  })
+  letters = shown.split_text("Novák 2019")[1].replace("2019", "")
+  [letters[..1], letters[1 + joiner.size..][..1]]
+    .map(letter => { Text(text.split_text("(2019{letter}). ")[1].cut('\n').0) })
+    .sorted()
 }
 
 test "two suffixes of one year are refused, or cite the same two works afterward" (seed: u64) {
@@ -226,7 +226,8 @@ test "two suffixes of one year are refused, or cite the same two works afterward
       "[Novák 2019a](#ref-0){joiner}{second}{rest}",
       "[Novák 2019a{joiner}](#ref-0){second}{rest}",
       "[Novák 2019a{joiner}{second}{rest}](#ref-0)",
-    ][rng.below(4)]
+      "[Novák 2019a](#ref-0){joiner}[2019b](#ref-1)",  // Pages would move between the two.
+    ][rng.below(5)]
 
     text = article_of(prose, entries.map(entry => entry[..]))
     repaired = repair(text, czech(), link: true) catch refusal {

@@ -15,9 +15,9 @@ import ./wording_parser
 import ./years { Year }
 
 // `label` is what its link would hold, and `span` is where that is in the article. `fits` has keys,
-// in the repaired order, and if there's one, also those of any joint works that it could mean.
-// Where its names may mislead, `by_suffix` has those that its year and
-// suffix could mean. `is_evident` says that it's a citation even if it fits no entry.
+// in the repaired order. Beside a single one, it has those of any joint works that could be meant.
+// Where the names may mislead, `by_suffix` has the keys that the year and its suffix could mean.
+// `is_evident` says that it's a citation even if it fits no entry.
 pub data PlainCitation {
   span: Span,
   label: Text,

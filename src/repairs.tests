@@ -379,6 +379,7 @@ const ways_to_repeat: List<Text> = [
   "^ a Malá, Eva (2019)",
   "^ — Malá, Eva (2019)",
   "Malá, Eva; ^ (2019)",
+  "Malý, Jan (2019)",  // This one has its name, and may move.
 ]
 
 // Returns the entry in which a reader finds the name of this title's author.
