@@ -1,6 +1,8 @@
 import random
+import server/scenarios { CommandResult, read_file, run_command }
 import ./alphabet { czech }
-import ./helpers { article_of }
+import ./helpers { article_of, swapped_entries, swapped_manuscript_entries }
+import ./main { expect_refused, with_article }
 import ./remarks { Remark }
 import ./repairs { Refusal, repair }
 
@@ -141,6 +143,32 @@ test "text after a year is refused exactly when it reads as a suffix" {
   for text in pages_and_words { expect problems_in(link + text, year) == [] }
 }
 
+test "a suffix outside its link is refused" with scenarios {
+  prose = each(
+    "Hrady stály na kopcích ([Novák 2019](#ref-hrady)b), vsi u řek ([Novák 2019a](#ref-vsi)).",
+    "Viz [Novák 2019a](#ref-vsi), b.\n\nO hradech [Novák 2019b](#ref-hrady).",
+  )
+
+  expect_refused("{prose}\n\n{swapped_entries}", "suffix")
+}
+
+test "pages and words may follow a link, and a name may end with a capital" with scenarios {
+  text = """
+    Viz [Novák 2019](#ref-hrady), s. 5, a [Karel IV. 1350](#ref-zivot), f. 12.
+
+    Píše o tom [Deník N 2019](#ref-denik), a to podrobně.
+
+    - <a id="ref-denik"></a>Deník N (2019). Zprávy.
+    - <a id="ref-zivot"></a>Karel IV. (1350). Život.
+    - <a id="ref-hrady"></a>Novák, Jan (2019). Hrady.
+    """
+
+  with_article(text, () => {
+    expect run_command("a.md") == CommandResult {}
+    expect read_file("a.md") == text
+  })
+}
+
 test "after a suffix, as typed or as repaired, more ways lead to a second one" {
   text =
     each("–b", " — c", "--h", "/b-c", "; b)", " a b ", ", b. Dále", ", b. V Praze", "–<i>b</i>")
@@ -149,6 +177,36 @@ test "after a suffix, as typed or as repaired, more ways lead to a second one" {
   problems = problems_with(article_of(prose, ["Novák, Jan (2019). B", entry]))
   has_suffix = typed != "" or entry.starts_with("Novák")
   expect if has_suffix { is_refused_for_suffix(problems) } else { problems == [] }
+}
+
+test "a second suffix is refused, however it's joined on" with scenarios {
+  rest = each("–b).", "/b).", "; b).", " a b).", ", b. Další věta)")
+  message = "the letter after this link reads as a suffix, so put it in a link or reword the text"
+  expect_refused("O obojím (Novák 2019a{rest}\n\n{swapped_manuscript_entries}", message, "--link ")
+}
+
+test "a second suffix is refused after a link that was typed" with scenarios {
+  prose = "Viz [Novák 2019a](#ref-vsi) a b. Další věta cituje [Nováka 2019b](#ref-hrady)."
+  expect_refused("{prose}\n\n{swapped_entries}", "suffix")
+}
+
+test "other letters may follow a link, and a suffix that stays is only warned of" with scenarios {
+  text = """
+    Viz [Novák 2019a](#ref-hrady), f. 12.
+
+    Píše o tom [Novák 2019b](#ref-vsi), a to podrobně.
+
+    Jsou dva zdroje: a) [Malá 2001](#ref-trhy); b) archiv.
+
+    O hradech (Novak 2019a).
+
+    - <a id="ref-trhy"></a>Malá, Eva (2001). Trhy.
+    - <a id="ref-hrady"></a>Novák, Jan (2019a). Hrady.
+    - <a id="ref-vsi"></a>Novák, Jan (2019b). Vsi.
+    """
+
+  stdout = "a.md:7: warning: \"Novak 2019a\" isn't linked, and fits no entry\n"
+  with_article(text, () => { expect run_command("a.md") == CommandResult { stdout } })
 }
 
 test "a hyphen joins a suffix if the label's year is a word, or is going to be" {
@@ -198,6 +256,10 @@ test "a second suffix is refused wherever its link ends" {
   for end in [text.size, text.cut(',').0.size, text.cut('b').0.size + 1] {
     expect problems_in("[{text[..end]}](#ref-0){text[end..]}").size == 1
   }
+}
+
+test "a second suffix is refused with its period too" with scenarios {
+  expect_refused("Viz [Novák 2019a, b.](#ref-vsi)\n\n{swapped_entries}", "second")
 }
 
 const suffix_joiners = "–|—|-|--|\u{2011}|&ndash;| – |/|, |,\n|; | a |, a ".split('|').map(Text)

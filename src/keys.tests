@@ -1,5 +1,7 @@
+import server/scenarios { CommandResult, read_file, run_command }
 import ./alphabet { czech }
 import ./helpers { entry_line }
+import ./main { expect_refused, with_article }
 import ./repairs { Refusal, repair }
 
 fn keyed(text: Str) -> Text {
@@ -38,6 +40,18 @@ test "a key that's used anywhere is followed by the first free number" {
 
   expect new_keys("# Literatura\n- Žák, P. (2019)\n- Zak, A. (2019)\n- Žák, J. (2019)\n{use}")
     == ["zak2019", "zak2019-3", "zak2019-4"]
+}
+
+test "a new key never gives an entry to a link that had none" with scenarios {
+  text = """
+    O hradech ([Novák 2019](#ref-novak2019)).
+
+    ## Bibliografie
+
+    - Novák, Petr (2019). Vsi.
+    """
+
+  expect_refused(text, "novak2019", "--link ")
 }
 
 test "a longer key, or one of another document, leaves a key free" {
@@ -82,6 +96,25 @@ test "a list with one key gets the rest, and nothing else changes" {
   text =
     "- úkol\n\nText.\n\n*   <!-- a --> Žák (2019)\r\n  - část\r\n{entry_line("x", "Malá (2001)")}"
   expect keyed(text) == text.replace("Žák", "<a id=\"ref-zak2019\"></a>Žák")
+}
+
+test "new keys are reported first, and count as changes" with scenarios {
+  text = "# Literatura\n- Žák (2019)\n- Adam (2019)\n"
+  stdout = """
+    a.md:2: entry zak2019: gets its key
+    a.md:3: entry adam2019: gets its key
+    a.md:2: the bibliography is put in order
+    a.md:2: warning: entry zak2019: never cited
+    a.md:3: warning: entry adam2019: never cited
+
+    """
+
+  with_article(text, () => {
+    expect run_command("--check --link a.md") == CommandResult { exit_code: 1, stdout }
+    expect run_command("--link a.md") == CommandResult { stdout }
+    expect read_file("a.md")
+      == "# Literatura\n{entry_line("adam2019", "Adam (2019)")}{entry_line("zak2019", "Žák (2019)")}"
+  })
 }
 
 test "an item that isn't an entry, or has a misplaced anchor, is refused" {

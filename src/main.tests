@@ -1,20 +1,30 @@
-// These tests run the real main on a simulated machine.
+// These tests run the real main on a simulated machine, for its options, its exit codes and saving.
+// A run that shows one rule is among the other tests of that rule.
 import server/scenarios {
   CommandResult, check_all_or_nothing, check_concurrent, read_file, run_command, write_file,
 }
-import ./helpers { article_of, entry_line }
+import ./helpers { article_of, entry_line, swapped_entries, swapped_manuscript_entries }
 
 const draft = article_of("[Novák 2019: 5](#ref-0)", ["Novák, Jan (2019)", "Novák, Petr (2019)"])
 const repaired = draft.replace("[Novák", "[J. Novák")
 const change = "a.md:1: [Novák 2019: 5] (0): becomes [J. Novák 2019: 5]\n"
 const warning = "a.md:4: warning: entry 1: never cited\n"
 
-fn with_article(text: Str, scene: fn()) {
+pub fn with_article(text: Str, scene: fn()) {
   scenarios.run(main, autostart: false, files: [("a.md", text)], scene)
 }
 
 fn refusal(message: Str) -> CommandResult {
   CommandResult { exit_code: 2, stderr: "{message}\ncitefix: nothing was changed\n" }
+}
+
+// `word` has to be in the error, and the article has to stay as it was.
+pub fn expect_refused(text: Str, word: Str, options: Str = "") {
+  with_article(text, () => {
+    result = run_command("{options}a.md")
+    expect result.exit_code == 2 and result.stdout == "" and result.stderr.contains(word)
+    expect read_file("a.md") == text
+  })
 }
 
 test "repairs the article in place" with scenarios {
@@ -99,157 +109,6 @@ test "whatever fails, the article is the old one or the repaired one" with scena
   with_article(draft, () => check_all_or_nothing("a.md"))
 }
 
-const suffixed =
-  entry_line("vsi", "Novák, Jan (2019a). Vsi.") + entry_line("hrady", "Novák, Jan (2019b). Hrady.")
-
-fn expect_refused(text: Str, word: Str, options: Str = "") {
-  with_article(text, () => {
-    result = run_command("{options}a.md")
-    expect result.exit_code == 2 and result.stdout == "" and result.stderr.contains(word)
-    expect read_file("a.md") == text
-  })
-}
-
-test "a suffix outside its link is refused" with scenarios {
-  prose = each(
-    "Hrady stály na kopcích ([Novák 2019](#ref-hrady)b), vsi u řek ([Novák 2019a](#ref-vsi)).",
-    "Viz [Novák 2019a](#ref-vsi), b.\n\nO hradech [Novák 2019b](#ref-hrady).",
-  )
-
-  expect_refused("{prose}\n\n{suffixed}", "suffix")
-}
-
-test "a second suffix is refused with its period too" with scenarios {
-  expect_refused("Viz [Novák 2019a, b.](#ref-vsi)\n\n{suffixed}", "second")
-}
-
-test "pages and words may follow a link, and a name may end with a capital" with scenarios {
-  text = """
-    Viz [Novák 2019](#ref-hrady), s. 5, a [Karel IV. 1350](#ref-zivot), f. 12.
-
-    Píše o tom [Deník N 2019](#ref-denik), a to podrobně.
-
-    - <a id="ref-denik"></a>Deník N (2019). Zprávy.
-    - <a id="ref-zivot"></a>Karel IV. (1350). Život.
-    - <a id="ref-hrady"></a>Novák, Jan (2019). Hrady.
-    """
-
-  with_article(text, () => {
-    expect run_command("a.md") == CommandResult {}
-    expect read_file("a.md") == text
-  })
-}
-
-test "a link that's joined to another work's author is warned of" with scenarios {
-  text = """
-    O hradech (Malá a [Novák 2019](#ref-hrady)).
-
-    Malá & Novák ([2019](#ref-hrady)) píší o hradech.
-
-    Viz [Malá a Novák 2019](#ref-vsi) a [Novák 2019](#ref-hrady).
-
-    Píše o tom Svoboda a [Novák (2019)](#ref-hrady).
-
-    - <a id="ref-vsi"></a>Malá, Eva; Novák, Jan (2019). Vsi.
-    - <a id="ref-hrady"></a>Novák, Jan (2019). Hrady.
-    """
-
-  doubt = "the text before it names Malá too, so check that it's clear whose work this is"
-  stdout = "a.md:1: warning: [Novák 2019] (hrady): {doubt}\n"
-    + "a.md:3: warning: [2019] (hrady): {doubt}\n"
-  with_article(text, () => {
-    expect run_command("a.md") == CommandResult { stdout }
-    expect read_file("a.md") == text
-  })
-}
-
-test "a namesake's first name before a citation is warned of" with scenarios {
-  text = """
-    Petr [Novák (2019)](#ref-hrady) píše o hradech.
-
-    Podle Petra Nováka ([2018](#ref-pole)) ubylo polí.
-
-    Jan Novák ([2018](#ref-pole)) píše i o vsích ([P. Novák 2019](#ref-vsi)).
-
-    - <a id="ref-pole"></a>Novák, Jan (2018). Pole.
-    - <a id="ref-hrady"></a>Novák, Jan (2019). Hrady.
-    - <a id="ref-vsi"></a>Novák, Petr (2019). Vsi.
-    """
-
-  doubt = "belongs to another Novák, so check that the key is right"
-  stdout = "a.md:1: [Novák (2019)] (hrady): becomes [J. Novák (2019)]\n"
-    + "a.md:1: warning: [Novák (2019)] (hrady): \"Petr\" {doubt}\n"
-    + "a.md:3: warning: [2018] (pole): \"Petra\" {doubt}\n"
-  with_article(text, () => {
-    expect run_command("a.md") == CommandResult { stdout }
-    expect read_file("a.md") == text.replace("[Novák (", "[J. Novák (")
-  })
-}
-
-test "an author without a comma is refused" with scenarios {
-  text = """
-    Viz [Novák 2019](#ref-hrady).
-
-    - <a id="ref-hrady"></a>Novák, Jan (2019). Hrady.
-    - <a id="ref-pole"></a>Novák P. (2019). Pole.
-    """
-
-  expect_refused(text, "comma")
-}
-
-test "a stray <!-- doesn't hide the next paragraph" with scenarios {
-  text = """
-    Šipka <!-- míří vlevo.
-
-    O hradech ([Novák 2019](#ref-hrady)).
-
-    <!-- vyřazeno:
-
-    ([Novák 2019](#ref-neni)) -->
-
-    O vsích ([Novák 2019b](#ref-vsi)).
-
-    - <a id="ref-hrady"></a>Novák, Jan (2019a). Hrady.
-    - <a id="ref-vsi"></a>Novák, Jan (2019b). Vsi.
-    """
-
-  with_article(text, () => {
-    stdout = "a.md:3: [Novák 2019] (hrady): becomes [Novák 2019a]\n"
-    expect run_command("--check a.md") == CommandResult { exit_code: 1, stdout }
-  })
-}
-
-test "a new key never gives an entry to a link that had none" with scenarios {
-  text = """
-    O hradech ([Novák 2019](#ref-novak2019)).
-
-    ## Bibliografie
-
-    - Novák, Petr (2019). Vsi.
-    """
-
-  expect_refused(text, "novak2019", "--link ")
-}
-
-test "new keys are reported first, and count as changes" with scenarios {
-  text = "# Literatura\n- Žák (2019)\n- Adam (2019)\n"
-  stdout = """
-    a.md:2: entry zak2019: gets its key
-    a.md:3: entry adam2019: gets its key
-    a.md:2: the bibliography is put in order
-    a.md:2: warning: entry zak2019: never cited
-    a.md:3: warning: entry adam2019: never cited
-
-    """
-
-  with_article(text, () => {
-    expect run_command("--check --link a.md") == CommandResult { exit_code: 1, stdout }
-    expect run_command("--link a.md") == CommandResult { stdout }
-    expect read_file("a.md")
-      == "# Literatura\n{entry_line("adam2019", "Adam (2019)")}{entry_line("zak2019", "Žák (2019)")}"
-  })
-}
-
 test "a plain citation is warned of without --link too" with scenarios {
   text = """
     Viz [Novák 2019a](#ref-hrady).
@@ -276,7 +135,7 @@ test "a plain citation is warned of without --link too" with scenarios {
 
 test "a plain citation never comes to mean another work" with scenarios {
   prose = "O vsích píše [Novák (2019a)](#ref-vsi), a také o hradech (Novák 2019b, s. 5)."
-  expect_refused("{prose}\n\n{suffixed}", "linked")
+  expect_refused("{prose}\n\n{swapped_entries}", "linked")
 }
 
 test "an article that's refused gets no keys" with scenarios {
@@ -554,59 +413,9 @@ test "a series is put in order only if it plainly ends" with scenarios {
   })
 }
 
-const unkeyed = "## Literatura\n\n- Novák, Jan (2019a). Vsi.\n- Novák, Jan (2019b). Hrady.\n"
-
 test "a citation that fits no entry is refused if its suffix would go stale" with scenarios {
   prose = each("U Prahy, Novák (2019a) vsi pomíjí.", "O vsích (Novak 2019a).")
-  expect_refused("{prose}\n\n{unkeyed}", "linked", "--link ")
-}
-
-test "a second suffix is refused, however it's joined on" with scenarios {
-  rest = each("–b).", "/b).", "; b).", " a b).", ", b. Další věta)")
-  message = "the letter after this link reads as a suffix, so put it in a link or reword the text"
-  expect_refused("O obojím (Novák 2019a{rest}\n\n{unkeyed}", message, "--link ")
-}
-
-test "a second suffix is refused after a link that was typed" with scenarios {
-  prose = "Viz [Novák 2019a](#ref-vsi) a b. Další věta cituje [Nováka 2019b](#ref-hrady)."
-  expect_refused("{prose}\n\n{suffixed}", "suffix")
-}
-
-test "other letters may follow a link, and a suffix that stays is only warned of" with scenarios {
-  text = """
-    Viz [Novák 2019a](#ref-hrady), f. 12.
-
-    Píše o tom [Novák 2019b](#ref-vsi), a to podrobně.
-
-    Jsou dva zdroje: a) [Malá 2001](#ref-trhy); b) archiv.
-
-    O hradech (Novak 2019a).
-
-    - <a id="ref-trhy"></a>Malá, Eva (2001). Trhy.
-    - <a id="ref-hrady"></a>Novák, Jan (2019a). Hrady.
-    - <a id="ref-vsi"></a>Novák, Jan (2019b). Vsi.
-    """
-
-  stdout = "a.md:7: warning: \"Novak 2019a\" isn't linked, and fits no entry\n"
-  with_article(text, () => { expect run_command("a.md") == CommandResult { stdout } })
-}
-
-test "an entry of Týž is refused at its line" with scenarios {
-  text = """
-    O polích (Novák 2010) a o vsích (Svoboda 2015).
-
-    ## Literatura
-
-    - Novák, Jan (2010). Pole.
-    - Týž (2019). Hrady.
-    - Svoboda, Petr (2015). Vsi.
-    """
-
-  expect_refused(
-    text,
-    "a.md:6: error: this entry can't get a key: write the author's name",
-    "--link ",
-  )
+  expect_refused("{prose}\n\n{swapped_manuscript_entries}", "linked", "--link ")
 }
 
 test "a joint work isn't linked to one author's own" with scenarios {

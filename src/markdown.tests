@@ -1,3 +1,6 @@
+import server/scenarios { CommandResult, run_command }
+import ./main { with_article }
+
 expect Source("č `ř` ``a`b`` \\[ ~a <b>").visible == "č ```` ``````` \\\\ ~a <b>"
 expect Source("a<!-- `\n-->b <!-- c").visible == "a          b <!-- c"
 expect Source("a ` b\n\nc ` d").visible == "a ` b\n\nc ` d"
@@ -93,6 +96,28 @@ test "a comment reaches past a blank line exactly when it begins its line" {
   for ending in ["-->", "<!-- c -->"] {
     expect shows_link("{opening}{newline}{indent}[a](#ref-a) {ending}") == not before.is_blank()
   }
+}
+
+test "a stray <!-- doesn't hide the next paragraph" with scenarios {
+  text = """
+    Šipka <!-- míří vlevo.
+
+    O hradech ([Novák 2019](#ref-hrady)).
+
+    <!-- vyřazeno:
+
+    ([Novák 2019](#ref-neni)) -->
+
+    O vsích ([Novák 2019b](#ref-vsi)).
+
+    - <a id="ref-hrady"></a>Novák, Jan (2019a). Hrady.
+    - <a id="ref-vsi"></a>Novák, Jan (2019b). Vsi.
+    """
+
+  with_article(text, () => {
+    stdout = "a.md:3: [Novák 2019] (hrady): becomes [Novák 2019a]\n"
+    expect run_command("--check a.md") == CommandResult { exit_code: 1, stdout }
+  })
 }
 
 expect not shows_link("\u{feff}<!--\n\n[a](#ref-a) -->")

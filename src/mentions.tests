@@ -1,7 +1,9 @@
 // Tries each way of naming authors outside a link, with a key that's right and with each that
 // isn't.
+import server/scenarios { CommandResult, read_file, run_command }
 import ./alphabet { czech }
 import ./helpers { article_of }
+import ./main { with_article }
 import ./repairs { Refusal, Repair, repair }
 
 table Team   | entry: Str {
@@ -75,6 +77,29 @@ test "a joined name is warned of exactly when it begins another entry of that ye
   }
 }
 
+test "a link that's joined to another work's author is warned of" with scenarios {
+  text = """
+    O hradech (Malá a [Novák 2019](#ref-hrady)).
+
+    Malá & Novák ([2019](#ref-hrady)) píší o hradech.
+
+    Viz [Malá a Novák 2019](#ref-vsi) a [Novák 2019](#ref-hrady).
+
+    Píše o tom Svoboda a [Novák (2019)](#ref-hrady).
+
+    - <a id="ref-vsi"></a>Malá, Eva; Novák, Jan (2019). Vsi.
+    - <a id="ref-hrady"></a>Novák, Jan (2019). Hrady.
+    """
+
+  doubt = "the text before it names Malá too, so check that it's clear whose work this is"
+  stdout = "a.md:1: warning: [Novák 2019] (hrady): {doubt}\n"
+    + "a.md:3: warning: [2019] (hrady): {doubt}\n"
+  with_article(text, () => {
+    expect run_command("a.md") == CommandResult { stdout }
+    expect read_file("a.md") == text
+  })
+}
+
 test "a name that isn't joined to the authors isn't warned of" {
   before = each("Malá, ", "Malá; ", "Malá i ", "Malá a také ", "`Malá` a ", "<!-- Malá --> a ")
   expect doubts_in(before + each(ways_to_cite), ["Novák, Jan (2019)", "Malá, Eva (2019)"]) == []
@@ -114,6 +139,29 @@ test "a first name is warned of exactly when it's a namesake's, and can't be the
     expected: List<Text> = if is_wrong { [belongs_to_another(word)] } else { [] }
     for citation in ways_to_cite[..2] { expect doubts_in("{word} {citation}", entries) == expected }
   }
+}
+
+test "a namesake's first name before a citation is warned of" with scenarios {
+  text = """
+    Petr [Novák (2019)](#ref-hrady) píše o hradech.
+
+    Podle Petra Nováka ([2018](#ref-pole)) ubylo polí.
+
+    Jan Novák ([2018](#ref-pole)) píše i o vsích ([P. Novák 2019](#ref-vsi)).
+
+    - <a id="ref-pole"></a>Novák, Jan (2018). Pole.
+    - <a id="ref-hrady"></a>Novák, Jan (2019). Hrady.
+    - <a id="ref-vsi"></a>Novák, Petr (2019). Vsi.
+    """
+
+  doubt = "belongs to another Novák, so check that the key is right"
+  stdout = "a.md:1: [Novák (2019)] (hrady): becomes [J. Novák (2019)]\n"
+    + "a.md:1: warning: [Novák (2019)] (hrady): \"Petr\" {doubt}\n"
+    + "a.md:3: warning: [2018] (pole): \"Petra\" {doubt}\n"
+  with_article(text, () => {
+    expect run_command("a.md") == CommandResult { stdout }
+    expect read_file("a.md") == text.replace("[Novák (", "[J. Novák (")
+  })
 }
 
 const jan_and_petr: List<Text> = ["Novák, Jan (2019)", "Žák, Ivo; NOVÁK, Petr (2001)"]

@@ -1,4 +1,6 @@
+import server/scenarios
 import ./alphabet { czech }
+import ./main { expect_refused }
 
 fn summary(text: Str) -> Text {
   reference = parse(markdown.Source(text).visible, czech())
@@ -119,12 +121,41 @@ test "a list in which commas only part the authors is refused for that" {
   expect summary("{list} (2019)") fails :no_comma
 }
 
+test "an author without a comma is refused" with scenarios {
+  text = """
+    Viz [Novák 2019](#ref-hrady).
+
+    - <a id="ref-hrady"></a>Novák, Jan (2019). Hrady.
+    - <a id="ref-pole"></a>Novák P. (2019). Pole.
+    """
+
+  expect_refused(text, "comma")
+}
+
 test "a name that doesn't end with a surname and its initial is an institution's" {
   name =
     each("Deník N", "Karel IV.", "Škoda a.s.", "Forum 2000", "ČSÚ.", "Gen-Z.", "N. N.", "U.S.A.")
   for place in places.filter(place => place != "^ 2019.") {
     expect summary(place.replace("^", name)).contains(name.trim_suffix("."))
   }
+}
+
+test "an entry of Týž is refused at its line" with scenarios {
+  text = """
+    O polích (Novák 2010) a o vsích (Svoboda 2015).
+
+    ## Literatura
+
+    - Novák, Jan (2010). Pole.
+    - Týž (2019). Hrady.
+    - Svoboda, Petr (2015). Vsi.
+    """
+
+  expect_refused(
+    text,
+    "a.md:6: error: this entry can't get a key: write the author's name",
+    "--link ",
+  )
 }
 
 test "a name that only begins like \"Týž\" or \"Idem\" is read" {
