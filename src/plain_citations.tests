@@ -1,6 +1,8 @@
 import random
+import server/scenarios { CommandResult, read_file, run_command }
 import ./alphabet { czech }
-import ./helpers { article_of }
+import ./helpers { article_of, swapped_entries, swapped_manuscript_entries }
+import ./main { expect_refused, with_article }
 import ./repairs { Refusal, repair }
 
 // These are in order, so a repair changes nothing.
@@ -157,6 +159,30 @@ test "a plain citation is warned of on its line, and cites nothing" {
     ]
 }
 
+test "a plain citation is warned of without --link too" with scenarios {
+  text = """
+    Viz [Novák 2019a](#ref-hrady).
+
+    Viz Novák 2019b, s. 5.
+
+    Píše o tom i ve své studii (2019b).
+
+    - <a id="ref-hrady"></a>Novák, Jan (2019a). Hrady.
+    - <a id="ref-vsi"></a>Novák, Jan (2019b). Vsi.
+    """
+
+  stdout = """
+    a.md:3: warning: "Novák 2019b" isn't linked, and fits vsi
+    a.md:5: warning: "2019b" isn't linked, and fits vsi
+    a.md:8: warning: entry vsi: never cited
+
+    """
+
+  with_article(text, () => {
+    expect run_command("--check a.md") == CommandResult { stdout }
+  })
+}
+
 test "keys are listed in the repaired order" {
   warnings = repair(article_of("Žák 2019", ["Žák (2019). B", "Žák (2019). A"]), czech()).warnings
   expect warnings[0].message.ends_with("fits 1, 0")
@@ -183,6 +209,16 @@ test "an article is refused if a plain citation would come to fit other entries"
   expect repair(article_of("\n{prose}", entries), czech()) fails Refusal {
     problems: [Remark { line: 2, message }],
   }
+}
+
+test "a plain citation never comes to mean another work" with scenarios {
+  prose = "O vsích píše [Novák (2019a)](#ref-vsi), a také o hradech (Novák 2019b, s. 5)."
+  expect_refused("{prose}\n\n{swapped_entries}", "linked")
+}
+
+test "a citation that fits no entry is refused if its suffix would go stale" with scenarios {
+  prose = each("U Prahy, Novák (2019a) vsi pomíjí.", "O vsích (Novak 2019a).")
+  expect_refused("{prose}\n\n{swapped_manuscript_entries}", "linked", "--link ")
 }
 
 test "a repair goes ahead around a plain citation whose meaning stays" {
@@ -214,6 +250,119 @@ test "a link runs from the names to the year, or to the end of its parentheses" 
   for key in 0..shelf.size { prose = prose.replace("](#ref-{key})", "") }
   prose = prose.replace("[viz", "⟨").replace("[", "").replace("⟨", "[viz")
   expect with_links(prose) == expected
+}
+
+test "a manuscript is linked and repaired once and for all" with scenarios {
+  text = """
+    Podle Nováka (2019b, s. 15) rostla města podél řek.
+    Hrady stály jinde (Novák 2019a: 7; Chalupa a Malá 2020).
+
+    ## Literatura
+
+    - Novák, Jan (2019a). *Vsi*.
+    - Novák, Jan (2019b). *Města*.
+    - Chalupa, Ivo; Malá, Eva (2020). *Trhy*.
+    """
+
+  stdout = """
+    a.md:1: [Nováka (2019b, s. 15)] (novak2019-2): is linked
+    a.md:2: [Novák 2019a] (novak2019): is linked
+    a.md:2: [Chalupa a Malá 2020] (chalupa2020): is linked
+    a.md:6: entry novak2019: gets its key
+    a.md:7: entry novak2019-2: gets its key
+    a.md:8: entry chalupa2020: gets its key
+    a.md:1: [Nováka (2019b, s. 15)] (novak2019-2): becomes [Nováka (2019a, s. 15)]
+    a.md:2: [Novák 2019a] (novak2019): becomes [Novák 2019b]
+    a.md:6: the bibliography is put in order
+    a.md:6: entry novak2019: 2019a becomes 2019b
+    a.md:7: entry novak2019-2: 2019b becomes 2019a
+
+    """
+
+  after = """
+    Podle [Nováka (2019a, s. 15)](#ref-novak2019-2) rostla města podél řek.
+    Hrady stály jinde ([Novák 2019b](#ref-novak2019): 7; [Chalupa a Malá 2020](#ref-chalupa2020)).
+
+    ## Literatura
+
+    - <a id="ref-chalupa2020"></a>Chalupa, Ivo; Malá, Eva (2020). *Trhy*.
+    - <a id="ref-novak2019-2"></a>Novák, Jan (2019a). *Města*.
+    - <a id="ref-novak2019"></a>Novák, Jan (2019b). *Vsi*.
+    """
+
+  with_article(text, () => {
+    expect run_command("--link a.md") == CommandResult { stdout }
+    expect read_file("a.md") == after
+    expect run_command("--check --link a.md") == CommandResult {}
+  })
+}
+
+test "only a citation that fits one entry is linked" with scenarios {
+  text = """
+    [Novák (2019)](#ref-novak2019) píše o hradech.
+
+    Petr Novák (2019) píše o vsích.
+
+    Jiní váhají (Novák 2019).
+
+    Jinak soudí Svoboda a Novák (2019).
+
+    Román Babička (1855) zmiňují i další (Bílý 2017).
+
+    Mlčí o tom K. Novák (2019).
+
+    - Novák, Petr (2019). Vsi.
+    - <a id="ref-novak2019"></a>Novák, Jan (2019). Hrady.
+    """
+
+  stdout = """
+    a.md:3: [Petr Novák (2019)] (novak2019-2): is linked
+    a.md:13: entry novak2019-2: gets its key
+    a.md:1: [Novák (2019)] (novak2019): becomes [J. Novák (2019)]
+    a.md:13: the bibliography is put in order
+    a.md:5: warning: "Novák 2019" isn't linked, and fits novak2019, novak2019-2
+    a.md:7: warning: "Svoboda a Novák (2019)" isn't linked, and fits no entry
+    a.md:9: warning: "Bílý 2017" isn't linked, and fits no entry
+    a.md:11: warning: "K. Novák (2019)" isn't linked, and fits no entry
+
+    """
+
+  with_article(text, () => {
+    expect run_command("--link a.md") == CommandResult { stdout }
+  })
+}
+
+test "series are linked, and pages, code, links and entries aren't" with scenarios {
+  text = """
+    Viz ([Novák 2017](#ref-pole), s. 2018; 2019).
+
+    Podle Čapka et al. (2018, v tisku) tomu tak není.
+
+    Zápis `Novák 2018` a [web Novák 2018](https://example.org) <!-- Novák 2018 --> zůstanou.
+
+    - Čapek, Josef; Malá, Eva; Bílý, Karel (2018). Cesty.
+    - Čapek, Josef; Malá, Eva; Bílý, Karel (v tisku). Mosty.
+    - <a id="ref-pole"></a>Novák, Jan (2017). Pole.
+    - Novák, Jan (2018). Vsi.
+    - Novák, Jan (2019). Hrady. Navazuje na Novák 2018.
+    """
+
+  stdout = """
+    a.md:1: [2019] (novak2019): is linked
+    a.md:3: [Čapka et al. (2018] (capek2018): is linked
+    a.md:3: [v tisku] (capekvtisku): is linked
+    a.md:7: entry capek2018: gets its key
+    a.md:8: entry capekvtisku: gets its key
+    a.md:10: entry novak2018: gets its key
+    a.md:11: entry novak2019: gets its key
+    a.md:10: warning: entry novak2018: never cited
+
+    """
+
+  with_article(text, () => {
+    expect run_command("--check --link a.md") == CommandResult { exit_code: 1, stdout }
+    expect read_file("a.md") == text
+  })
 }
 
 test "a first name that a label can't hold stays before the link" {
@@ -297,6 +446,43 @@ test "a coauthor's name just before a citation keeps it plain" {
   repaired = repair(article_of(prose, joint_shelf), czech(), link: true)
   expect with_links(prose, joint_shelf) == prose
   expect repaired.warnings[0].message.ends_with("isn't linked, and fits {keys}")
+}
+
+test "a joint work isn't linked to one author's own" with scenarios {
+  text = """
+    Svoboda s Malou (2019) píší o hradech.
+
+    Souhlasím s Malou (2019).
+
+    Viz (Svoboda a Malá 2019; Malá 2019).
+
+    O hradech (Svoboda und Malá 2019).
+
+    ## Literatura
+
+    - Malá, Eva (2019). Trhy.
+    - Svoboda, Petr; Malá, Eva (2019). Hrady.
+    """
+
+  changes = """
+    a.md:3: [Malou (2019)] (mala2019): is linked
+    a.md:5: [Svoboda a Malá 2019] (svoboda2019): is linked
+    a.md:5: [Malá 2019] (mala2019): is linked
+    a.md:11: entry mala2019: gets its key
+    a.md:12: entry svoboda2019: gets its key
+
+    """
+
+  warnings = """
+    a.md:1: warning: "Malou (2019)" isn't linked, and fits mala2019, svoboda2019
+    a.md:7: warning: "Malá 2019" isn't linked, and fits mala2019, svoboda2019
+
+    """
+
+  with_article(text, () => {
+    expect run_command("--link a.md") == CommandResult { stdout: changes + warnings }
+    expect run_command("--check {each("", "--link ")}a.md") == CommandResult { stdout: warnings }
+  })
 }
 
 test "no other word before a citation keeps it plain" {

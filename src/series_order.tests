@@ -1,6 +1,8 @@
 import random
+import server/scenarios { CommandResult, read_file, run_command }
 import ./alphabet { czech }
 import ./helpers { article_of, entry_line }
+import ./main { with_article }
 import ./repairs { repair }
 
 // These are in order, and the keys are their positions.
@@ -47,6 +49,92 @@ test "pages go with their year, and the rest stays where it is" {
   )
 
   expect_order(before, after)
+}
+
+test "a series whose suffixes swap is put in order" with scenarios {
+  text = """
+    S tím nesouhlasí Durdík (1999a, 1999b).
+
+    ## Literatura
+
+    - Durdík, Tomáš (1999a). Ilustrovaná encyklopedie.
+    - Durdík, Tomáš (1999b). Hrady kastelového typu.
+    """
+
+  stdout = """
+    a.md:1: [Durdík (1999a] (durdik1999): is linked
+    a.md:1: [1999b] (durdik1999-2): is linked
+    a.md:5: entry durdik1999: gets its key
+    a.md:6: entry durdik1999-2: gets its key
+    a.md:1: [Durdík (1999a] (durdik1999): becomes [Durdík (1999b]
+    a.md:1: [1999b] (durdik1999-2): becomes [1999a]
+    a.md:1: the series is put in order: 1999a, 1999b
+    a.md:5: the bibliography is put in order
+    a.md:5: entry durdik1999: 1999a becomes 1999b
+    a.md:6: entry durdik1999-2: 1999b becomes 1999a
+
+    """
+
+  with_article(text, () => {
+    expect run_command("--link a.md") == CommandResult { stdout }
+    expect read_file("a.md")?.cut('\n').0
+      == "S tím nesouhlasí [Durdík (1999a](#ref-durdik1999-2), [1999b](#ref-durdik1999))."
+    expect run_command("--check --link a.md") == CommandResult {}
+  })
+}
+
+const three_years = entry_line("pole", "Novák, Jan (2010). Pole.")
+  + entry_line("vsi", "Novák, Jan (2015). Vsi.")
+  + entry_line("hrady", "Novák, Jan (2019). Hrady.")
+
+test "a series that's out of order counts as a change" with scenarios {
+  text = "Viz [Novák 2019](#ref-hrady); [2010](#ref-pole) a [2015](#ref-vsi).\n\n{three_years}"
+  stdout = "a.md:1: the series is put in order: 2010, 2015, 2019\n"
+  with_article(text, () => {
+    expect run_command("--check a.md") == CommandResult { exit_code: 1, stdout }
+    expect run_command("a.md") == CommandResult { stdout }
+    expect read_file("a.md")
+      == "Viz [Novák 2010](#ref-pole); [2015](#ref-vsi) a [2019](#ref-hrady).\n\n{three_years}"
+  })
+}
+
+test "a reordered series is reported after the other changes of its first line" with scenarios {
+  text = """
+    Viz ([Novák v tisku](#ref-mosty), [2019](#ref-hrady), [b. r.](#ref-lesy)) a ([Novák 2019](#ref-trhy)).
+
+    Novák ([2015](#ref-vsi),
+    [2010](#ref-pole)) píše o krajině.
+
+    - <a id="ref-lesy"></a>Novák, Jan (b. r.). Lesy.
+    {three_years}- <a id="ref-mosty"></a>Novák, Jan (v tisku). Mosty.
+    - <a id="ref-trhy"></a>Novák, Petr (2019). Trhy.
+    """
+
+  stdout = """
+    a.md:1: [Novák v tisku] (mosty): becomes [J. Novák v tisku]
+    a.md:1: [Novák 2019] (trhy): becomes [P. Novák 2019]
+    a.md:1: the series is put in order: b. r., 2019, v tisku
+    a.md:3: the series is put in order: 2010, 2015
+
+    """
+
+  with_article(text, () => {
+    expect run_command("a.md") == CommandResult { stdout }
+    expect run_command("--check a.md") == CommandResult {}
+  })
+}
+
+test "citations with names of their own never change places" with scenarios {
+  text = """
+    Viz ([Novák 2019](#ref-hrady); [Novák 2010](#ref-pole); [Malá 2001](#ref-trhy)).
+
+    Novák ([2019](#ref-hrady)) soudí jinak než Novák ([2010](#ref-pole), [2015](#ref-vsi)).
+
+    - <a id="ref-trhy"></a>Malá, Eva (2001). Trhy.
+    {three_years}
+    """
+
+  with_article(text, () => { expect run_command("--check a.md") == CommandResult {} })
 }
 
 test "a series keeps its order if a page might end up with another year" {
@@ -129,6 +217,45 @@ test "any other series keeps its order" {
   expect_order_in(frame, is_ordered: false)
 }
 
+test "a series is put in order only if it plainly ends" with scenarios {
+  text = """
+    Viz ([Novák 2019](#ref-hrady); [2010](#ref-pole), díl I, s. 35).
+
+    Viz ([Novák 2019](#ref-hrady); [2010](#ref-pole), Abb. 3).
+
+    Viz ([Novák 2019](#ref-hrady); [2010](#ref-pole), 123 pozn. 4).
+
+    Viz ([Novák 2019](#ref-hrady); [2010](#ref-pole): e1234).
+
+    Viz ([Novák 2019](#ref-hrady); [2010](#ref-pole), s. 12, Obr. 3).
+
+    Viz ([Novák 2019](#ref-hrady); [2010](#ref-pole), 2. Aufl.).
+
+    Viz ([Novák 2019](#ref-hrady); [2010](#ref-pole) a jinde).
+
+    Viz [Novák 2019](#ref-hrady), s. 5n.; [2010](#ref-pole).
+
+    Viz ([Novák 2019](#ref-hrady); [2010](#ref-pole), s. 35).
+
+    Viz ([Novák 2019](#ref-hrady); [2010](#ref-pole); [Malá 2001](#ref-trhy)).
+
+    Viz [Novák 2019](#ref-hrady), [2010](#ref-pole) a [Malá 2001](#ref-trhy).
+
+    Viz [Novák 2019](#ref-hrady); [2010](#ref-pole), s. 5. Jinde nic.
+
+    [Novák (2019](#ref-hrady), [2010)](#ref-pole) píše o krajině.
+
+    - <a id="ref-trhy"></a>Malá, Eva (2001). Trhy.
+    - <a id="ref-pole"></a>Novák, Jan (2010). Pole.
+    - <a id="ref-hrady"></a>Novák, Jan (2019). Hrady.
+    """
+
+  stdout = [17, 19, 21, 23, 25].map(line => "a.md:{line}: the series is put in order: 2010, 2019\n")
+  with_article(text, () => {
+    expect run_command("--check a.md") == CommandResult { exit_code: 1, stdout: stdout.join("") }
+  })
+}
+
 test "a series keeps its order if two periods would meet" {
   prose = each(
     "[Novák 2015]#2, s. 5n.; [2010]#1.",
@@ -153,6 +280,19 @@ test "a series keeps its order if a year of it is plain" {
   )
 
   expect_order(prose, prose)
+}
+
+test "a series with a plain year keeps its order until that's linked" with scenarios {
+  text = "Viz ([Novák 2019](#ref-hrady), [2015](#ref-vsi), 2010).\n\n{three_years}"
+  warnings = "a.md:1: warning: \"2010\" isn't linked, and fits pole\n"
+    + "a.md:3: warning: entry pole: never cited\n"
+  changes =
+    "a.md:1: [2010] (pole): is linked\n" + "a.md:1: the series is put in order: 2010, 2015, 2019\n"
+  with_article(text, () => {
+    expect run_command("a.md") == CommandResult { stdout: warnings }
+    expect read_file("a.md") == text
+    expect run_command("--link a.md") == CommandResult { stdout: changes }
+  })
 }
 
 test "a series keeps its order if a second run would refuse it, or find another series" {
