@@ -1,6 +1,8 @@
+import server/scenarios { CommandResult, run_command }
 import ./alphabet { czech }
 import ./articles
 import ./helpers { entry_line }
+import ./main { with_article }
 
 fn sorted_keys(text: Str) -> List<Text> {
   sorted(articles.parse(text, czech()).entries, czech()).map(entry => entry.key)
@@ -68,6 +70,33 @@ test "suffixes run through all the lists" {
   bibliography = Bibliography(articles.parse(text, czech()).entries, czech())
   expect bibliography.entries.map(entry => "{entry.key} {entry.suffix}")
     == ["z a", "adam ", "a b", "b c"]
+}
+
+test "the suffixes of a forthcoming work reach other lists, and citations in entries"
+    with scenarios {
+  text = """
+    Viz [Chalupa v tisku](#ref-vsi) a [Hynek 2001](#ref-recenze).
+
+    ## Prameny
+
+    - <a id="ref-vsi"></a>Chalupa, Ivo (v tisku). Vsi.
+
+    ## Literatura
+
+    - <a id="ref-hrady"></a>Chalupa, Ivo (v tisku). Hrady.
+    - <a id="ref-recenze"></a>Hynek, Jan (2001). Recenze: [Chalupa v tisku](#ref-hrady).
+    """
+
+  stdout = """
+    a.md:1: [Chalupa v tisku] (vsi): becomes [Chalupa v tisku-a]
+    a.md:5: entry vsi: v tisku becomes v tisku-a
+    a.md:9: the bibliography is put in order
+    a.md:9: entry hrady: v tisku becomes v tisku-b
+    a.md:10: [Chalupa v tisku] (hrady): becomes [Chalupa v tisku-b]
+
+    """
+
+  with_article(text, () => { expect run_command("a.md") == CommandResult { stdout } })
 }
 
 test "a link's address isn't part of the title" {

@@ -1,5 +1,7 @@
+import server/scenarios { CommandResult, run_command }
 import ./alphabet { czech }
 import ./helpers { article_of }
+import ./main { with_article }
 import ./repairs { repair }
 
 fn doubts_in(prose: Str) -> List<Text> {
@@ -29,6 +31,26 @@ test "a coauthor who's added to a sentence" {
   expect doubts_in("podle [Žáka a kol. (2019)](#ref-3)")
     == ["added Malá in the nominative, so check the grammar"]
   expect doubts_in("podle [Žáka, Malé a kol. (2019)](#ref-3) ([Žák et al. 2019](#ref-4))") == []
+}
+
+test "a coauthor who's added after a declared form is warned of" with scenarios {
+  text = """
+    Souhlasím s [Koněm et al. (2019, s. 5)](#ref-hrady).
+
+    <!-- forms of Kůň: Koně, Koněm -->
+
+    - <a id="ref-vsi"></a>Kůň, Jan; Černá, Eva; Bílý, Ivo (2019). Vsi.
+    - <a id="ref-hrady"></a>Kůň, Jan; Malá, Eva; Bílý, Ivo (2019). Hrady.
+    """
+
+  stdout = """
+    a.md:1: [Koněm et al. (2019, s. 5)] (hrady): becomes [Koněm, Malá et al. (2019, s. 5)]
+    a.md:1: warning: [Koněm et al. (2019, s. 5)] (hrady): added Malá in the nominative, so check the grammar
+    a.md:5: warning: entry vsi: never cited
+
+    """
+
+  with_article(text, () => { expect run_command("a.md") == CommandResult { stdout } })
 }
 
 test "a first name that's outside the link" {

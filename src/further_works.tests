@@ -209,6 +209,36 @@ test "other letters may follow a link, and a suffix that stays is only warned of
   with_article(text, () => { expect run_command("a.md") == CommandResult { stdout } })
 }
 
+test "a letter after a link may begin an item, a word or an abbreviation" with scenarios {
+  text = """
+    Jsou dva zdroje: a) [Malá 2001](#ref-trhy) a b) archiv.
+
+    Viz ([Novák 2019a](#ref-hrady), e-mail autorovi).
+
+    Viz ([Novák 2019b](#ref-vsi), d. II).
+
+    Jsou dva výklady ([Novák 2019b](#ref-vsi); a) starší, b) novější).
+
+    - <a id="ref-trhy"></a>Malá, Eva (2001). Trhy.
+    - <a id="ref-hrady"></a>Novák, Jan (2019a). Hrady.
+    - <a id="ref-vsi"></a>Novák, Jan (2019b). Vsi.
+    """
+
+  with_article(text, () => { expect run_command("--check a.md") == CommandResult {} })
+}
+
+test "an a is a second suffix after a comma" with scenarios {
+  text = """
+    O obojím ([Novák 2019b](#ref-vsi), a).
+
+    - <a id="ref-trhy"></a>Malá, Eva (2001). Trhy.
+    - <a id="ref-hrady"></a>Novák, Jan (2019a). Hrady.
+    - <a id="ref-vsi"></a>Novák, Jan (2019b). Vsi.
+    """
+
+  expect_refused(text, "suffix")
+}
+
 test "a hyphen joins a suffix if the label's year is a word, or is going to be" {
   (typed, year) = (each("2019", "v tisku", "b. r.-a"), each("2019", "v tisku", "nedatováno"))
   problems = problems_in("[Novák {typed}](#ref-0){each("-", "\u{2011}")}a", year)

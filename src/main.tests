@@ -103,6 +103,22 @@ test "sorts by a supplied alphabet" with scenarios {
   )
 }
 
+test "ch is two letters in an alphabet that lacks it" with scenarios {
+  text = """
+    Viz [Hynek 2001](#ref-pole) a [Chalupa 2019](#ref-vsi).
+
+    - <a id="ref-pole"></a>Hynek, Jan (2001). Pole.
+    - <a id="ref-vsi"></a>Chalupa, Ivo (2019). Vsi.
+    """
+
+  stdout = "a.md:3: the bibliography is put in order\n"
+  with_article(text, () => {
+    write_file("latin.txt", "abcdefghijklmnopqrstuvwxyz".char_list().map(c => "{c}\n").join(""))
+    expect run_command("--check --alphabet latin.txt a.md")
+      == CommandResult { exit_code: 1, stdout }
+  })
+}
+
 test "a file that can't be read" with scenarios {
   mode = each("", "--check ")
   with_article(draft, () => {

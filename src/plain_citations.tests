@@ -485,6 +485,28 @@ test "a joint work isn't linked to one author's own" with scenarios {
   })
 }
 
+test "a coauthor's name counts three words before a citation, and not four" with scenarios {
+  text = """
+    Svoboda se pře s Malou (2019).
+
+    Svoboda spolu s Malou (2019) píše o hradech.
+
+    - <a id="ref-trhy"></a>Malá, Eva (2019). Trhy.
+    - <a id="ref-hrady"></a>Svoboda, Petr; Malá, Eva (2019). Hrady.
+    """
+
+  stdout = """
+    a.md:1: [Malou (2019)] (trhy): is linked
+    a.md:3: warning: "Malou (2019)" isn't linked, and fits trhy, hrady
+    a.md:6: warning: entry hrady: never cited
+
+    """
+
+  with_article(text, () => {
+    expect run_command("--link a.md") == CommandResult { stdout }
+  })
+}
+
 test "no other word before a citation keeps it plain" {
   prose = each(
     "Žák s Malou (2018)",

@@ -1,6 +1,8 @@
+import server/scenarios { CommandResult, run_command }
 import ./alphabet { czech }
 import ./articles
 import ./helpers { article_of }
+import ./main { with_article }
 
 // Returns the text from where the names begin, and then the keys of the entries that they fit.
 fn read_back(text: Str, authors: [Str]) -> Text {
@@ -51,6 +53,32 @@ test "names reach back over every joined word" {
     names = "{before}{joiner}{first_name}Malá"
     expect read_back(names, teams) == "{names}:{keys}"
   }
+}
+
+test "a slash, two hyphens or a semicolon joins names, and \"i\" doesn't" with scenarios {
+  text = """
+    Viz (Novák / Malá 2019).
+
+    Viz (Novák -- Malá 2019).
+
+    Viz (Novák; Malá 2019).
+
+    Viz (Novák i Malá 2019).
+
+    - <a id="ref-hrady"></a>Novák, Jan; Malá, Eva (2019). Hrady.
+    """
+
+  stdout = """
+    a.md:1: [Novák / Malá 2019] (hrady): is linked
+    a.md:3: [Novák -- Malá 2019] (hrady): is linked
+    a.md:5: [Novák; Malá 2019] (hrady): is linked
+    a.md:7: warning: "Malá 2019" isn't linked, and fits no entry
+
+    """
+
+  with_article(text, () => {
+    expect run_command("--link a.md") == CommandResult { stdout }
+  })
 }
 
 expect read_back("Novák-Malá", teams) == "Novák-Malá: 1"

@@ -137,6 +137,38 @@ test "citations with names of their own never change places" with scenarios {
   with_article(text, () => { expect run_command("--check a.md") == CommandResult {} })
 }
 
+test "a series goes on over some conjunctions and marks of pages, and not others" with scenarios {
+  text = """
+    Viz ([Novák 2019](#ref-hrady) & [2010](#ref-pole)).
+
+    Viz ([Novák 2019](#ref-hrady), pp. 5–7 and [2010](#ref-pole)).
+
+    Viz ([Novák 2019](#ref-hrady), § 5 i [2010](#ref-pole)).
+
+    Viz ([Novák 2019](#ref-hrady); [2010](#ref-pole), fol. 3).
+
+    Viz ([Novák 2019](#ref-hrady); [2010, fol. 3](#ref-pole)).
+
+    Viz ([Novák 2019](#ref-hrady) nebo [2010](#ref-pole)).
+
+    - <a id="ref-pole"></a>Novák, Jan (2010). Pole.
+    - <a id="ref-hrady"></a>Novák, Jan (2019). Hrady.
+    """
+
+  stdout = """
+    a.md:1: the series is put in order: 2010, 2019
+    a.md:3: the series is put in order: 2010, 2019
+    a.md:5: the series is put in order: 2010, 2019
+    a.md:9: the series is put in order: 2010, 2019
+    a.md:11: warning: [2010] (pole): the text before it doesn't name Novák, so check that it's clear whose work this is
+
+    """
+
+  with_article(text, () => {
+    expect run_command("--check a.md") == CommandResult { exit_code: 1, stdout }
+  })
+}
+
 test "a series keeps its order if a page might end up with another year" {
   prose = each(
     "[Novák 2015]#2, [2010]#1, s. xii",
