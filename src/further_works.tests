@@ -1,23 +1,21 @@
 import random
 import server/scenarios { CommandResult, read_file, run_command }
 import ./alphabet { czech }
-import ./helpers { article_of, swapped_entries, swapped_manuscript_entries }
+import ./helpers {
+  article_of, repair_twice, repaired_label, swapped_entries, swapped_manuscript_entries,
+}
 import ./main { expect_refused, with_article }
 import ./remarks { Remark }
 import ./repairs { Refusal, repair }
 
-// Repairs a label of Novák 2019b.
-fn repaired(label: Str) -> Text {
-  entries = [
-    "Novák, Jan (2019). B",
-    "Novák, Jan (2019). A",
-    "Novák, Jan (2018)",
-    "Novák, Petr; Malá, Eva (v tisku)",
-    "Malá, Eva (1968)",
-  ]
-  text = repair(article_of("[{label}](#ref-0)", entries), czech()).text
-  text[1..].cut_text("](#ref-0)").0
-}
+// The labels below are of the first of these, which is Novák 2019b.
+const shelf: List<Text> = [
+  "Novák, Jan (2019). B",
+  "Novák, Jan (2019). A",
+  "Novák, Jan (2018)",
+  "Novák, Petr; Malá, Eva (v tisku)",
+  "Malá, Eva (1968)",
+]
 
 test "a label that names a second work is refused" {
   label = each(
@@ -42,7 +40,7 @@ test "a label that names a second work is refused" {
   )
 
   message = "[{label}] (0): this may name a second work, so move that part out of the link"
-  expect repaired(label) fails Refusal { problems: [Remark { line: 1, message }] }
+  expect repaired_label(label, shelf) fails Refusal { problems: [Remark { line: 1, message }] }
 }
 
 test "pages that look like another work stay as they are" {
@@ -62,23 +60,18 @@ test "pages that look like another work stay as they are" {
     " a jinde",
   )
 
-  expect repaired("Novák 2019{kept}") == "Novák 2019b{kept}"
+  expect repaired_label("Novák 2019{kept}", shelf) == "Novák 2019b{kept}"
 }
 
-expect repaired("Novákův rok 1968 (2019)") == "Novákův rok 1968 (2019b)"
+expect repaired_label("Novákův rok 1968 (2019)", shelf) == "Novákův rok 1968 (2019b)"
 
 // Returns the problems with an article that cites one of two works of Novák's in `year`.
 fn problems_in(prose: Str, year: Str = "2019", title: Str = "B") -> List<Text> {
   problems_with(article_of(prose, ["Novák, Jan ({year}). {title}", "Novák, Jan ({year}). A"]))
 }
 
-// If there are none, a second run has to agree.
 fn problems_with(text: Str) -> List<Text> {
-  once = repair(text, czech()) catch refusal {
-    return refusal.problems.map(problem => problem.message)
-  }
-
-  expect repair(once.text, czech()).changes == []
+  _ = repair_twice(text) catch refusal { return refusal.problems.map(problem => problem.message) }
   []
 }
 

@@ -2,7 +2,7 @@
 // isn't.
 import server/scenarios { CommandResult, read_file, run_command }
 import ./alphabet { czech }
-import ./helpers { article_of }
+import ./helpers { article_of, repair_twice }
 import ./main { with_article }
 import ./repairs { Refusal, Repair, repair }
 
@@ -43,9 +43,8 @@ test "a lone year passes in silence exactly when the prose names its authors" {
 
 // Returns the warnings about the prose, which a second run has to repeat.
 fn doubts_in(prose: Str, entries: [Str]) -> List<Text> {
-  once = repair(article_of(prose, entries), czech())
-  twice = repair(once.text, czech())
-  expect twice.text == once.text and doubts_of(twice) == doubts_of(once)
+  (once, twice) = repair_twice(article_of(prose, entries))
+  expect doubts_of(twice) == doubts_of(once)
   doubts_of(once)
 }
 

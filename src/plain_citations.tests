@@ -1,7 +1,7 @@
 import random
 import server/scenarios { CommandResult, read_file, run_command }
 import ./alphabet { czech }
-import ./helpers { article_of, swapped_entries, swapped_manuscript_entries }
+import ./helpers { article_of, prose_of, repair_twice, swapped_entries, swapped_manuscript_entries }
 import ./main { expect_refused, with_article }
 import ./repairs { Refusal, repair }
 
@@ -229,10 +229,9 @@ test "a repair goes ahead around a plain citation whose meaning stays" {
 
 // Returns the prose after --link. A second run has to leave it alone, and warn of as much.
 fn with_links(prose: Str, entries: [Str] = shelf) -> Text {
-  once = repair(article_of(prose, entries), czech(), link: true)
-  twice = repair(once.text, czech(), link: true)
-  expect twice.changes == [] and twice.warnings.size == once.warnings.size
-  once.text.cut_text("\n\n- <a").0
+  (once, twice) = repair_twice(article_of(prose, entries), link: true)
+  expect twice.warnings.size == once.warnings.size
+  prose_of(once.text)
 }
 
 test "a link runs from the names to the year, or to the end of its parentheses" {

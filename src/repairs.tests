@@ -1,7 +1,7 @@
 import random
 import unicode
 import ./alphabet { czech }
-import ./helpers { article_of, entry_line }
+import ./helpers { article_of, entry_line, repair_twice }
 
 fn lines_of(remarks: [Remark]) -> List<Text> { remarks.map(each => "{each.line} {each.message}") }
 
@@ -24,7 +24,7 @@ test "a late reference takes its place, and old citations keep their works and p
     """
 
   line_break = each("\n", "\r\n")
-  repaired = repair(before.replace("\n", line_break), czech())
+  (repaired, _) = repair_twice(before.replace("\n", line_break))
   expect repaired.text == after.replace("\n", line_break)
   expect lines_of(repaired.warnings) == ["6 entry ves: never cited"]
   expect lines_of(repaired.changes) == [
@@ -36,8 +36,6 @@ test "a late reference takes its place, and old citations keep their works and p
     "6 entry ves: 2001a becomes 2001",
     "6 [Novák 2019] (mesta): becomes [Novák 2019b]",
   ]
-
-  expect repair(repaired.text, czech()).changes == []
 }
 
 test "an entry that ends with et al. isn't a work of its named authors alone" {
@@ -125,11 +123,10 @@ fn Repair.has_reordered_series(self) -> Bool {
 }
 
 fn expect_refused_or_settled(text: Str) {
-  repaired = repair(text, czech()) catch _ { return }
+  (repaired, _) = repair_twice(text) catch _ { return }
   is_reordered = repaired.has_reordered_series()
   expect untouchable(repaired.text, is_reordered) == untouchable(text, is_reordered)
   expect repaired.changes.is_empty() == (repaired.text == text)
-  expect repair(repaired.text, czech()).text == repaired.text
 }
 
 test "a damaged article is refused, or repaired once and for all" (damages: [Damage; 3]) {
@@ -227,7 +224,7 @@ test "sorting never makes a comment of a stray <!--" {
   if gap == "\n" and first == "Žák" {
     expect repair(text, czech()) fails Refusal { problems: [Remark { line: 4, .. }] }
   } else {
-    expect repair(repair(text, czech()).text, czech()).changes == []
+    expect repair_twice(text) succeeds
   }
 }
 
@@ -301,10 +298,9 @@ test "garbled text beside links is refused, or repaired for good and warned of o
     text = article_of(prose.join(""), entries)
     expect_refused_or_settled(text)
 
-    once = repair(text, czech()) catch _ { continue }
+    (once, twice) = repair_twice(text) catch _ { continue }
     is_reordered = once.has_reordered_series()
-    expect doubts_about_prose(repair(once.text, czech()), is_reordered)
-      == doubts_about_prose(once, is_reordered)
+    expect doubts_about_prose(twice, is_reordered) == doubts_about_prose(once, is_reordered)
   }
 }
 
@@ -348,9 +344,7 @@ test "a garbled manuscript is refused, or linked and repaired once and for all" 
     text = article_of(prose.join(""), entries)
     expect_refused_or_settled(text)
 
-    once = repair(text, czech(), link: true) catch _ { continue }
-    twice = repair(once.text, czech(), link: true)
-    expect twice.changes == [] and twice.text == once.text
+    (once, twice) = repair_twice(text, link: true) catch _ { continue }
     expect plain_warnings(twice).size == plain_warnings(once).size
 
     var added = List<Remark>()

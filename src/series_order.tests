@@ -1,7 +1,7 @@
 import random
 import server/scenarios { CommandResult, read_file, run_command }
 import ./alphabet { czech }
-import ./helpers { article_of, entry_line }
+import ./helpers { article_of, entry_line, prose_of, repair_twice, repaired_prose }
 import ./main { with_article }
 import ./repairs { repair }
 
@@ -24,9 +24,8 @@ fn with_targets(prose: Str) -> Text {
 
 // A second run has to leave the result alone.
 fn expect_order(before: Str, after: Str, entries: [Str] = shelf) {
-  once = repair(article_of(with_targets(before), entries), czech())
-  expect once.text.cut_text("\n\n- <a").0 == with_targets(after)
-  expect repair(once.text, czech()).changes == []
+  (once, _) = repair_twice(article_of(with_targets(before), entries))
+  expect prose_of(once.text) == with_targets(after)
 }
 
 test "pages go with their year, and the rest stays where it is" {
@@ -476,8 +475,7 @@ test "a garbled series is refused, or ordered for good with each page at its wor
     }
 
     text = article_of(prose, shelf)
-    once = repair(text, czech(), link) catch _ { continue }
-    expect repair(once.text, czech(), link).changes == []
+    (once, _) = repair_twice(text, link) catch _ { continue }
     for page in pages {
       expect once.text.count(page) == 1 and key_with(page, once.text) == key_with(page, text)
     }
@@ -517,8 +515,7 @@ test "whatever names a place in a work stays with its year, and no period is dou
 
     series = "[Novák {links.join("; ")[1..]}"
     (before, after) = [("(", ") ne"), ("Viz ", ". Dále"), ("| ", " | 5 |")][rng.below(3)]
-    once = repair(article_of("{before}{series}{after}", shelf), czech()) catch _ { continue }
-    prose = once.text.cut('\n').0
+    prose = repaired_prose("{before}{series}{after}", shelf) catch _ { continue }
     expect years_with_places(prose[before.size..prose.size - after.size])
       == years_with_places(series)
     expect doubled_periods(prose) <= doubled_periods(series + after)
