@@ -2,7 +2,7 @@ import random
 import server/scenarios { CommandResult, read_file, run_command }
 import ./alphabet { czech }
 import ./helpers {
-  article_of, repair_twice, repaired_label, swapped_entries, swapped_manuscript_entries,
+  article_of, pick, repair_twice, repaired_label, swapped_entries, swapped_manuscript_entries,
 }
 import ./main { expect_refused, with_article }
 import ./remarks { Remark }
@@ -303,18 +303,18 @@ test "two suffixes of one year are refused, or cite the same two works afterward
     var titles = ["Hrady", "Pole", "Trhy", "Vsi"]
     rng.shuffle(edit titles)
     entries = List.filled_by(4, at => "Novák, Jan (2019{"abcd"[at..at + 1]}). {titles[at]}")
-    joiner = suffix_joiners[rng.below(suffix_joiners.size)]
-    second = ["b", "c", "d", "*b*"][rng.below(4)]
-    rest = after_suffixes[rng.below(after_suffixes.size)]
-    prose = [
+    joiner = pick(suffix_joiners, edit rng)
+    second = pick(["b", "c", "d", "*b*"], edit rng)
+    rest = pick(after_suffixes, edit rng)
+    ways = [
       "Novák 2019a{joiner}{second}{rest}",
       "[Novák 2019a](#ref-0){joiner}{second}{rest}",
       "[Novák 2019a{joiner}](#ref-0){second}{rest}",
       "[Novák 2019a{joiner}{second}{rest}](#ref-0)",
       "[Novák 2019a](#ref-0){joiner}[2019b](#ref-1)",  // Pages would move between the two.
-    ][rng.below(5)]
+    ]
 
-    text = article_of(prose, entries.map(entry => entry[..]))
+    text = article_of(pick(ways, edit rng), entries.map(entry => entry[..]))
     repaired = repair(text, czech(), link: true) catch refusal {
       expect refusal.problems is [problem]
         and ["reads as a suffix", "a second work"].any(reason => problem.message.contains(reason))

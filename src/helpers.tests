@@ -1,4 +1,5 @@
 // What the tests of several modules share. The models take no rule from here.
+import random
 import ./alphabet { czech }
 import ./repairs { Repair, repair }
 
@@ -38,3 +39,5 @@ pub const swapped_entries =
 // These are the same two, as a manuscript has them.
 pub const swapped_manuscript_entries =
   "## Literatura\n\n- Novák, Jan (2019a). Vsi.\n- Novák, Jan (2019b). Hrady.\n"
+
+pub fn pick<T: Copy>(choices: [T], edit rng: random.Rng) -> T { choices[rng.below(choices.size)] }

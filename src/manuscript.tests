@@ -2,6 +2,7 @@
 // program. How keyed articles are repaired is left to the other two models.
 import random
 import ./alphabet { czech }
+import ./helpers { pick }
 import ./repairs { Repair, repair }
 
 table Surname | nominative: Str | genitive: Str | in_key: Str {
@@ -67,14 +68,14 @@ fn keys_of(books: [Book]) -> List<Text> {
 }
 
 fn any_suffix(year: Year, edit rng: random.Rng) -> Text {
-  if rng.below(3) > 0 { "" } else { year.before_suffix + ["a", "b"][rng.below(2)] }
+  if rng.below(3) > 0 { "" } else { year.before_suffix + pick(["a", "b"], edit rng) }
 }
 
 fn any_book(edit rng: random.Rng) -> Book {
-  year = Year.all[rng.below(2)]
+  year = pick(Year.all, edit rng)
   writers = List.filled_by(1 + rng.below(1 + rng.below(3)), _ => Writer {
-    surname: Surname.all[rng.below(3)],
-    first_name: FirstName.all[rng.below(3)],
+    surname: pick(Surname.all, edit rng),
+    first_name: pick(FirstName.all, edit rng),
   })
 
   Book { writers, year, suffix: any_suffix(year, edit rng), title: rng.below(9) }
@@ -82,13 +83,13 @@ fn any_book(edit rng: random.Rng) -> Book {
 
 // Its first names are ones that the bibliography has.
 fn any_mention(books: [Book], edit rng: random.Rng) -> Mention {
-  book = books[rng.below(books.size)]
+  book = pick(books, edit rng)
   writers = book.writers.first_items(1 + rng.below(3))
-  further = List.filled_by(rng.below(2), _ => Year.all[rng.below(2)])
+  further = List.filled_by(rng.below(2), _ => pick(Year.all, edit rng))
   var dates: List<(Year, Text)> = [(book.year, if rng.below(2) == 0 { book.suffix } else { "" })]
   for year in further { dates.push((year, any_suffix(year, edit rng))) }
   Mention {
-    names: writers.map(writer => (writer, Shown.all[rng.below(3)])),
+    names: writers.map(writer => (writer, pick(Shown.all, edit rng))),
     et_al: writers.size < book.writers.size and rng.below(4) > 0,
     dates,
   }
@@ -258,8 +259,8 @@ test "a citation is linked exactly when no name just before it points to a joint
     keys = keys_of(drafted)
     books = as_repaired(drafted, repair(manuscript([], drafted, keys), czech()).text)
     mention = any_mention(books, edit rng)
-    neighbor = Surname.all[rng.below(3)]
-    (gap, is_near) = gaps[rng.below(gaps.size)]
+    neighbor = pick(Surname.all, edit rng)
+    (gap, is_near) = pick(gaps, edit rng)
 
     var linked = List<Text>(), left = List<List<Text>>()
     if gap.contains("1999") { left.push([]) }

@@ -1,7 +1,9 @@
 import random
 import server/scenarios { CommandResult, read_file, run_command }
 import ./alphabet { czech }
-import ./helpers { article_of, prose_of, repair_twice, swapped_entries, swapped_manuscript_entries }
+import ./helpers {
+  article_of, pick, prose_of, repair_twice, swapped_entries, swapped_manuscript_entries,
+}
 import ./main { expect_refused, with_article }
 import ./repairs { Refusal, repair }
 
@@ -411,12 +413,12 @@ test "a suffix that's left plain keeps its works, whatever names come before it"
   for _ in 0..30 {
     suffixes = ["", "a", "b", "c"]
     entries = List.filled_by(1 + rng.below(3), _ => {
-      "Žák, Jan Petr (2019{suffixes[rng.below(4)]}). Díl {rng.below(9)}"
+      "Žák, Jan Petr (2019{pick(suffixes, edit rng)}). Díl {rng.below(9)}"
     })
 
-    year = "2019{suffixes[1 + rng.below(3)]}"
-    frame = ["Viz # (%).", "(# %, s. 5)", "(# 2018; %)"][rng.below(3)]
-    prose = frame.replace("#", typed_names[rng.below(typed_names.size)]).replace("%", year)
+    year = "2019{pick(suffixes[1..], edit rng)}"
+    frame = pick(["Viz # (%).", "(# %, s. 5)", "(# 2018; %)"], edit rng)
+    prose = frame.replace("#", pick(typed_names, edit rng)).replace("%", year)
     text = article_of(prose, entries.map(entry => entry[..]))
     repaired = repair(text, czech(), link) catch _ { continue }
     if repaired.text.starts_with(prose) {

@@ -3,6 +3,7 @@
 // "et al.", years of every kind, several lists, series, and citations inside entries.
 import random
 import ./alphabet { czech }
+import ./helpers { pick }
 import ./repairs { repair }
 
 // The rows of these four tables are in the bibliography's order.
@@ -227,18 +228,18 @@ fn Article.look_up(self, names: Names, key: Int) -> List<Int> {
 
 // An article draws on only a few of the names and years, so that its books often clash.
 fn draft(edit rng: random.Rng) -> Article {
-  surnames = List.filled_by(2, _ => Surname.all[rng.below(Surname.all.size)])
-  first_names = List.filled_by(3, _ => FirstName.all[rng.below(FirstName.all.size)])
-  years = List.filled_by(2, _ => Year.all[rng.below(Year.all.size)])
+  surnames = List.filled_by(2, _ => pick(Surname.all, edit rng))
+  first_names = List.filled_by(3, _ => pick(FirstName.all, edit rng))
+  years = List.filled_by(2, _ => pick(Year.all, edit rng))
   most_writers = 1 + rng.below(4)
   books = List.filled_by(1 + rng.below(10), _ => Book {
     writers: List.filled_by(1 + rng.below(most_writers), _ => Writer {
-      surname: surnames[rng.below(2)],
-      first_name: first_names[rng.below(3)],
+      surname: pick(surnames, edit rng),
+      first_name: pick(first_names, edit rng),
     }),
     et_al: rng.below(6) == 0,
-    year: years[rng.below(2)],
-    title: Title.all[rng.below(2)],
+    year: pick(years, edit rng),
+    title: pick(Title.all, edit rng),
     list: rng.below(3),
   })
 
@@ -262,7 +263,7 @@ fn draft_series(books: [Book], edit rng: random.Rng) -> Series {
     keys: [first] + later.filter(key => is_careless or have_same_writers(book, books[key])),
     before: Names { book, count: 1 + rng.below(book.writers.size), mask: rng.below(16) },
     is_inflected: rng.below(2) == 0,
-    pages: Pages.all[rng.below(Pages.all.size)],
+    pages: pick(Pages.all, edit rng),
     inside: if rng.below(4) == 0 { rng.below(books.size) } else { none },
   }
 }

@@ -1,7 +1,7 @@
 import random
 import unicode
 import ./alphabet { czech }
-import ./helpers { article_of, entry_line, repair_twice }
+import ./helpers { article_of, entry_line, pick, repair_twice }
 
 fn lines_of(remarks: [Remark]) -> List<Text> { remarks.map(each => "{each.line} {each.message}") }
 
@@ -163,10 +163,9 @@ test "a garbled label is refused, or repaired once and for all with its page" (s
 
   var rng = random.new(seed)
   for _ in 0..50 {
-    var scraps_used =
-      List.filled_by(1 + rng.below(5), _ => label_scraps[rng.below(label_scraps.size)])
+    var scraps_used = List.filled_by(1 + rng.below(5), _ => pick(label_scraps, edit rng))
     scraps_used.insert(rng.below(scraps_used.size + 1), page)
-    label = label_starts[rng.below(label_starts.size)] + scraps_used.join("")
+    label = pick(label_starts, edit rng) + scraps_used.join("")
     text = article_of("[{label}](#ref-{rng.below(entries.size)})", entries)
     expect_refused_or_settled(text)
 
@@ -231,7 +230,7 @@ test "sorting never makes a comment of a stray <!--" {
 const comment_scraps: List<Text> = [" <!-- a", "\n  <!-- a", " -->", " <!-- a -->", "\n", "\n  a"]
 
 fn comments(edit rng: random.Rng) -> Text {
-  List.filled_by(rng.below(3), _ => comment_scraps[rng.below(comment_scraps.size)]).join("")
+  List.filled_by(rng.below(3), _ => pick(comment_scraps, edit rng)).join("")
 }
 
 test "an article with comments anywhere is refused, or repaired once and for all" (seed: u64) {
@@ -294,7 +293,7 @@ test "garbled text beside links is refused, or repaired for good and warned of o
 
   var rng = random.new(seed)
   for _ in 0..50 {
-    prose = List.filled_by(2 + rng.below(6), _ => prose_scraps[rng.below(prose_scraps.size)])
+    prose = List.filled_by(2 + rng.below(6), _ => pick(prose_scraps, edit rng))
     text = article_of(prose.join(""), entries)
     expect_refused_or_settled(text)
 
@@ -339,8 +338,7 @@ test "a garbled manuscript is refused, or linked and repaired once and for all" 
 
   var rng = random.new(seed)
   for _ in 0..50 {
-    prose =
-      List.filled_by(2 + rng.below(9), _ => manuscript_scraps[rng.below(manuscript_scraps.size)])
+    prose = List.filled_by(2 + rng.below(9), _ => pick(manuscript_scraps, edit rng))
     text = article_of(prose.join(""), entries)
     expect_refused_or_settled(text)
 
@@ -385,15 +383,12 @@ fn entry_naming(title: Str, text: Str) -> Text {
 test "no work comes to stand under another author" (seed: u64, link: Bool) {
   var rng = random.new(seed)
   for _ in 0..20 {
-    word = same_author[rng.below(same_author.size)]
-    typed = [word, unicode.upper(word), unicode.lower(word), unicode.nfd(word)][rng.below(4)]
+    word = pick(same_author, edit rng)
+    typed = pick([word, unicode.upper(word), unicode.lower(word), unicode.nfd(word)], edit rng)
     var entries = ["Adam", "Novák", "Svoboda", "Žák"].map(name => "{name}, Jan (2010)")
     rng.shuffle(edit entries)
     at = 1 + rng.below(entries.size)
-    entries.insert(
-      at,
-      ways_to_repeat[rng.below(ways_to_repeat.size)].replace("^", typed) + ". Hrady",
-    )
+    entries.insert(at, pick(ways_to_repeat, edit rng).replace("^", typed) + ". Hrady")
 
     text = article_of("", entries.map(entry => entry[..]))
     repaired = repair(text, czech(), link) catch Refusal(refusal) {

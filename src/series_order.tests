@@ -1,7 +1,7 @@
 import random
 import server/scenarios { CommandResult, read_file, run_command }
 import ./alphabet { czech }
-import ./helpers { article_of, entry_line, prose_of, repair_twice, repaired_prose }
+import ./helpers { article_of, entry_line, pick, prose_of, repair_twice, repaired_prose }
 import ./main { with_article }
 import ./repairs { repair }
 
@@ -417,7 +417,7 @@ test "a series comes out as if it had been typed in order" (seed: u64) {
   var rng = random.new(seed)
   for _ in 0..20 {
     series = List.filled_by(1 + rng.below(5), at => {
-      pages = page_forms[rng.below(page_forms.size)].replace("#", "{at + 1}")
+      pages = pick(page_forms, edit rng).replace("#", "{at + 1}")
       key = rng.below(shelf.size)
       if rng.below(2) == 0 {
         Cited { key, inside: pages, outside: "" }
@@ -426,7 +426,7 @@ test "a series comes out as if it had been typed in order" (seed: u64) {
       }
     })
 
-    gaps = series.map(_ => separators[rng.below(separators.size)])
+    gaps = series.map(_ => pick(separators, edit rng))
     frame = rng.below(frames.size)
     sorted = if frames[frame].2 == open_end { series } else { series.sorted_by(cited => cited.key) }
     repaired = repair(article_of(series_text(series, gaps, frame), shelf), czech())
@@ -446,7 +446,7 @@ const scraps = """
 
 fn garbage(edit rng: random.Rng) -> Text {
   if rng.below(4) > 0 { return "" }
-  List.filled_by(1 + rng.below(2), _ => scraps[rng.below(scraps.size)]).join("")
+  List.filled_by(1 + rng.below(2), _ => pick(scraps, edit rng)).join("")
 }
 
 // Returns the key of the link that holds `page`, or else of the last one before it.
@@ -467,9 +467,9 @@ test "a garbled series is refused, or ordered for good with each page at its wor
     for at in 0..2 + rng.below(2) {
       key = rng.below(shelf.size)
       page = ", s. 90{at}"
-      (inside, outside) = [(page[..], ""), ("", page[..]), ("", "")][rng.below(3)]
+      (inside, outside) = pick([(page[..], ""), ("", page[..]), ("", "")], edit rng)
       if inside != outside { pages.push(page) }
-      prose.add(if at == 0 { "[Novák " } else { separators[rng.below(separators.size)] + "[" })
+      prose.add(if at == 0 { "[Novák " } else { pick(separators, edit rng) + "[" })
       prose.add("{garbage(edit rng)}{year_texts[key]}{inside}{garbage(edit rng)}](#ref-{key})")
       prose.add(outside + garbage(edit rng))
     }
@@ -493,7 +493,7 @@ const place_ends = "||||n.| a d.| vlevo| pozn. 4|. Aufl.| <i>passim</i>".split('
 
 fn any_place(edit rng: random.Rng) -> Text {
   parts = [place_leads, place_words, place_numbers, place_ends]
-  parts.map(choices => choices[rng.below(choices.size)]).join("")
+  parts.map(choices => pick(choices, edit rng)).join("")
 }
 
 // Returns each year with all that a reader sees after it, apart from periods.
@@ -514,7 +514,7 @@ test "whatever names a place in a work stays with its year, and no period is dou
     })
 
     series = "[Novák {links.join("; ")[1..]}"
-    (before, after) = [("(", ") ne"), ("Viz ", ". Dále"), ("| ", " | 5 |")][rng.below(3)]
+    (before, after) = pick([("(", ") ne"), ("Viz ", ". Dále"), ("| ", " | 5 |")], edit rng)
     prose = repaired_prose("{before}{series}{after}", shelf) catch _ { continue }
     expect years_with_places(prose[before.size..prose.size - after.size])
       == years_with_places(series)
