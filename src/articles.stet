@@ -124,7 +124,7 @@ pub fn bibliography_items(source: Source) -> List<Item> {
 }
 
 fn is_bibliography_title(title: Str) -> Bool {
-  shown = markdown.without_emphasis(markdown.without_html(title))
+  shown = markdown.without_markup(title)
   bibliography_titles.has(unicode.nfc(unicode.lower(unicode.words(shown).join(" "))))
 }
 

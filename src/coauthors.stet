@@ -23,12 +23,12 @@ pub fn after_names(text: Str, is_inflected: Bool) -> More {
     return if is_initial or not is_inflected { :named } else { :nobody }
   }
 
-  plain = tokens.filter(token => token is not "*" | "_")
-  at = plain.find_where(token => not links.has(token) and not pronouns.has(token))
+  shown = tokens.filter(token => token is not "*" | "_")
+  at = shown.find_where(token => not links.has(token) and not pronouns.has(token))
     else return :nobody
-  word = plain[at]
+  word = shown[at]
   if et_al_words.has(word) { return :unnamed }
   if at == 0 { return :nobody }
   if team_words.has(word) or team_stems.any(stem => word.starts_with(stem)) { return :unnamed }
-  if words.is_capitalized(word) and links.has(plain[at - 1]) { :named } else { :nobody }
+  if words.is_capitalized(word) and links.has(shown[at - 1]) { :named } else { :nobody }
 }

@@ -72,7 +72,7 @@ pub fn has_suffix_outside(wording: Wording, cited: Work, after: Str) -> Bool {
 // This finds the b of "2019a–b" and of "2019a a b". `text` follows the first suffix, so a letter
 // there is likelier to be one than after a bare year.
 pub fn adds_suffix(text: Str) -> Bool {
-  shown = markdown.without_emphasis(markdown.without_html(Source(text).visible))
+  shown = markdown.without_markup(Source(text).visible)
   var rest = shown[..], is_joined = false
   loop {
     (token, after) = words.next_token(words.skip_spaces(rest))

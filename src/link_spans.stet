@@ -1,9 +1,7 @@
 // Decides where a link's brackets can go without changing what a reader sees.
-import ./markdown { Source, Span }
+import ./markdown { Source, Span, emphasis }
 import ./prose
 import ./words
-
-const emphasis = ascii_set("*_")
 
 // Returns `span` with the marks that it takes to hold each emphasis whole, as in "*Novák* 2019".
 // Returns none if no link can hold it. `text` is its paragraph.

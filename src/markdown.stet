@@ -1,5 +1,6 @@
 // Finds what Markdown doesn't treat as text, and the items of its lists.
 import html
+import ./words { digits }
 
 // `visible` is `text` with its comments blanked, and its code and escapes overwritten by their
 // first character. They have the same size, so what's found in one can be cut from the other.
@@ -15,9 +16,9 @@ spec fn is_kept_or_hidden(byte: u8, shown: u8) -> Bool {
 // where a line begins that's only part of it because no blank line comes between.
 pub data Item { start: Int, end: Int, unindented: Int? = none }
 
+pub const emphasis = ascii_set("*_")
 const markup = ascii_set("\\`~<")
 const margin = ascii_set(" \t>")
-const digits = ascii_set_where(c => c is '0'..='9')
 
 pub fn Source.new(text: Str) -> Source {
   var visible = ""
@@ -311,31 +312,31 @@ fn heading_title(line: Str, paragraph: Str) -> Text? {
 }
 
 pub fn without_comments(text: Str) -> Text {
-  var plain = "", done = 0
+  var kept = "", done = 0
   while text[done..].cut_text("<!--") is (before, some(_)) {
     at = done + before.size
     size = comment_size(text, at)
-    plain.add(if size is none { text[done..at + 1] } else { before })
+    kept.add(if size is none { text[done..at + 1] } else { before })
     done = at + (size else 1)
   }
 
-  plain + text[done..]
+  kept + text[done..]
 }
 
 // Drops tags, and decodes references such as "&amp;". The < of "a < b" stays.
 pub fn without_html(text: Str) -> Text {
-  var plain = "", rest = text
+  var kept = "", rest = text
   while rest.cut('<') is (before, some(inside)) {
-    plain.add(before)
+    kept.add(before)
     if after_tag(inside) is some(after) {
       rest = after
     } else {
-      plain.add("<")
+      kept.add("<")
       rest = inside
     }
   }
 
-  html.unescape(plain + rest)
+  html.unescape(kept + rest)
 }
 
 // `text` is what follows a <.
@@ -348,29 +349,32 @@ fn after_tag(text: Str) -> Str? {
 
 pub fn without_emphasis(text: Str) -> Text { text.replace("*", "").replace("_", "") }
 
+// Drops tags and emphasis, and decodes character references.
+pub fn without_markup(text: Str) -> Text { without_emphasis(without_html(text)) }
+
 // Drops each "[^1]".
 pub fn without_footnote_marks(text: Str) -> Text {
-  var plain = "", rest = text
+  var kept = "", rest = text
   while rest.cut_text("[^") is (before, some(inside)) and inside.cut(']').1 is some(after) {
-    plain.add(before)
+    kept.add(before)
     rest = after
   }
 
-  plain + rest
+  kept + rest
 }
 
 // Drops the second part of each "[text](address)" and "[text][name]".
 pub fn without_link_targets(text: Str) -> Text {
-  var plain = "", depth = 0
+  var kept = "", depth = 0
   for c in text.chars {
-    if c is '(' | '[' and (depth > 0 or plain.ends_with("]")) {
+    if c is '(' | '[' and (depth > 0 or kept.ends_with("]")) {
       depth += 1
     } else if depth == 0 {
-      plain.push_char(c)
+      kept.push_char(c)
     } else if c is ')' | ']' {
       depth -= 1
     }
   }
 
-  plain
+  kept
 }

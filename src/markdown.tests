@@ -122,3 +122,5 @@ test "a stray <!-- doesn't hide the next paragraph" with scenarios {
 
 expect not shows_link("\u{feff}<!--\n\n[a](#ref-a) -->")
 expect Source("a <!-- b\n\nc <!-- d --> e").visible == "a <!-- b\n\nc            e"
+
+expect without_markup("*<b>Žák</b>* &amp; _a < b_") == "Žák & a < b"

@@ -23,7 +23,7 @@ pub data Findings { verdict: Verdict, wrong_first_name: Text? = none }
 
 // Judges the prose before a lone year. `cited` is a position in the bibliography.
 pub fn before_year(markup: Str, cited: Int, bibliography: Bibliography, forms: Forms) -> Findings {
-  prose = plain(markup)
+  prose = markdown.without_markup(markup)
   mention = last_mention(prose, bibliography.entries[cited].reference, forms)
     else return Findings { verdict: :unnamed }
   Findings {
@@ -40,17 +40,15 @@ pub fn before_names(
   bibliography: Bibliography,
   forms: Forms,
 ) -> Findings {
-  prose = plain(markup)
+  prose = markdown.without_markup(markup)
   author = bibliography.entries[cited].reference.authors[0]
-  before_author = without_first_names(prose, author, forms) + plain(lead)
+  before_author = without_first_names(prose, author, forms) + markdown.without_markup(lead)
   name = name_joined_to(words.last_words(before_author, 2))
   Findings {
     verdict: verdict_on_neighbor(name, cited, bibliography, forms),
     wrong_first_name: wrong_first_name(prose, cited, bibliography, forms),
   }
 }
-
-fn plain(markup: Str) -> Text { markdown.without_emphasis(markdown.without_html(markup)) }
 
 fn verdict_on_mention(
   prose: Str,

@@ -1,12 +1,9 @@
 // Finds the pages that follow a year, so that they can move with it.
 import ./link_spans
-import ./markdown { Span }
+import ./markdown { Span, emphasis }
 import ./pages
 import ./prose { Token, spelling, without }
-import ./words
-
-const emphasis = ascii_set("*_")
-const digits = ascii_set_where(c => c is '0'..='9')
+import ./words { digits }
 
 // These mean "and the following", and their period belongs to the pages.
 const onward = "n nn an f ff sq sqq ad násl".words().map(Text)

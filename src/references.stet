@@ -57,7 +57,7 @@ pub fn parse(text: Str, alphabet: Alphabet) -> Reference {
   found = years.find_all(text)
 
   // The year of "Týž 2019: Hrady" would be taken for part of a name.
-  if found.first() is some(first) and is_same_author(plain(text[..first.lead_start])) {
+  if found.first() is some(first) and is_same_author(normalized(text[..first.lead_start])) {
     fail Problem.no_name
   }
 
@@ -66,7 +66,7 @@ pub fn parse(text: Str, alphabet: Alphabet) -> Reference {
     fail Problem.full_date
   }
 
-  lead = plain(text[..year.lead_start])
+  lead = normalized(text[..year.lead_start])
   head = lead.trim_end_chars(ascii_set(" ([\\,.:"))
   period = if lead[head.size..].starts_with(".") { "." } else { "" }  // It may be an initial's.
   before_et_al = et_al_phrases.filter_map(phrase => head.strip_suffix(" {phrase.trim_suffix(".")}"))
@@ -82,7 +82,7 @@ pub fn parse(text: Str, alphabet: Alphabet) -> Reference {
 // The one in "Novák, Jan; ČSÚ 2019: Města" is, since the title comes next.
 fn ends_authors(year: Year, text: Str) -> Bool {
   if year.is_first_edition { return false }
-  head = plain(text[..year.lead_start]).replace(" – ", ";")
+  head = normalized(text[..year.lead_start]).replace(" – ", ";")
   last_author = head.cut_last(';').1 else head
   last_author.has(',')
     or head.bytes.last() is some('(' | '[' | '\\' | '.' | ':')
@@ -97,9 +97,9 @@ fn begins_title(text: Str) -> Bool {
   }
 }
 
-// Drops emphasis, and leaves one ordinary space between words.
-fn plain(text: Str) -> Text {
-  unicode.nfc(unicode.words(markdown.without_emphasis(markdown.without_html(text))).join(" "))
+// Drops markup, and leaves one ordinary space between words.
+fn normalized(text: Str) -> Text {
+  unicode.nfc(unicode.words(markdown.without_markup(text)).join(" "))
 }
 
 // A surname may be copied into a link, so it can't be left with any markup that would break one.

@@ -98,7 +98,7 @@ fn first_edition_start(up_to_year: Str) -> Int? {
 
 // Pages can't follow a link that has its own separator, or that closes the series' parentheses.
 fn pages_outside(head: Str, tail: Str, visible_after: Str, after: Str) -> Span? {
-  shown = markdown.without_emphasis(markdown.without_html(tail))
+  shown = markdown.without_markup(tail)
   if shown != "" and not (shown == ")" and head.has('(')) { return none }
 
   span = page_spans.after_link(visible_after)

@@ -3,6 +3,7 @@ import html
 import unicode
 import ./coauthors
 import ./inflection { Forms }
+import ./markdown { emphasis }
 import ./pages
 import ./references { Author, Reference }
 import ./wordings { Name, Wording, spelling }
@@ -19,8 +20,6 @@ pub table Problem | message: Str {
 const separators: List<Text> = [
   ", a", ", and", ", &", ",", "a", "and", "&amp;", "&", "–", "--", "-", "/", ";",
 ]
-
-const emphasis = ascii_set("*_")
 
 pub fn parse(label: Str, reference: Reference, forms: Forms) -> Wording {
   claim if succeeds { result.text() == label }

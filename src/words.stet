@@ -18,6 +18,7 @@ pub fn skip_spaces(text: Str) -> Str {
   }
 }
 
+pub const digits = ascii_set_where(c => c is '0'..='9')
 const soft_hyphen: Char = '\u{ad}'
 const reference_chars = ascii_set_where(c => c is 'a'..='z' | 'A'..='Z' | '0'..='9' | '#')
 
@@ -32,18 +33,18 @@ pub fn is_word_char(c: Char) -> Bool {
 // Names are compared by this. It ignores case, and whatever a reader can hardly see: the kind of
 // apostrophe or hyphen, and how a character is encoded.
 pub fn name_key(name: Str) -> Text {
-  var plain = ""
+  var key = ""
   for c in html.unescape(name).chars {
     if c is '’' | '‘' | '´' {
-      plain.push('\'')
+      key.push('\'')
     } else if unicode.category(c) is :dash_punctuation {
-      plain.push('-')
+      key.push('-')
     } else if not unicode.is_default_ignorable(c) {
-      plain.push_char(c)
+      key.push_char(c)
     }
   }
 
-  unicode.name_key(plain)
+  unicode.name_key(key)
 }
 
 pub fn starts_with_word(text: Str) -> Bool { text.first_chars(1).char_list().any(is_word_char) }

@@ -1,12 +1,11 @@
 // Finds years in a text, and writes their suffixes.
-import ./words
+import ./words { digits }
 
 // What may stand in place of a year. A hyphen joins a suffix to it, as in "v tisku-a".
 const unknown: List<Text> = ["b. r.", "b. d.", "n. d.", "s. a.", "s. d.", "nedat.", "nedatováno"]
 const forthcoming: List<Text> = ["v tisku", "in press"]
 const undated = unknown + forthcoming
 
-const digits = ascii_set_where(c => c is '0'..='9')
 const suffix_letters = ascii_set_where(c => c is 'a'..='z')
 
 // A year is at `start..suffix_start`, and its suffix runs from there to `end`. `name` is the same
