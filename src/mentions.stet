@@ -5,6 +5,7 @@ import ./bibliography { Bibliography }
 import ./inflection { Forms }
 import ./labels { Byline }
 import ./markdown
+import ./name_joiners
 import ./references { Author, GivenName, Reference }
 import ./wording_parser
 import ./wordings { Name }
@@ -159,8 +160,8 @@ fn last_name_in(text: Str) -> Str? {
 
 // Finds the Malá of "Malá a ".
 fn name_joined_to(text: Str) -> Str? {
-  [.., word, "a" | "and" | "&" | "–"] = words.tokens(text) else return none
-  if words.is_capitalized(word) { word } else { none }
+  [.., word, joiner] = words.tokens(text) else return none
+  if name_joiners.before_link.has(joiner) and words.is_capitalized(word) { word } else { none }
 }
 
 // Splits off the word with which `prose` ends, unless its paragraph has ended too. "Jean-Paul" and

@@ -5,12 +5,10 @@ import ./bibliography { Bibliography }
 import ./inflection { Forms, is_feminine_of }
 import ./labels { Byline, Person }
 import ./mentions
+import ./name_joiners
 import ./prose { Token, spelling, without }
 import ./references { GivenName }
 import ./words
-
-// These have a space between their tokens, and the longest come first.
-const joiners = ", a|, and|, &|,|a|and|&|–|- -|-|\u{2010}|\u{2011}|/".split('|').map(Text)
 
 const et_al_phrases = references.et_al_phrases
   .flat_map(phrase => [phrase.replace(".", " ."), phrase.replace(".", "")])
@@ -139,7 +137,7 @@ pub fn NameReader.names(edit self, tokens: [Token], year: Str, earliest: Int = 0
 
     // The Karel of "Svoboda a Karel Novák" may be nobody's first name, but Svoboda is still joined.
     before = without_first_names(left)
-    if joiners.filter_map(joiner => without(before, joiner)).first() is some(joined) {
+    if before_joiner(before) is some(joined) {
       rest = joined
     } else {
       counts.push(people.size)
@@ -156,6 +154,10 @@ pub fn NameReader.names(edit self, tokens: [Token], year: Str, earliest: Int = 0
   })
 
   PlainNames { people: people.last_items(count else counts[0]), et_al }
+}
+
+fn before_joiner(tokens: [Token]) -> [Token]? {
+  name_joiners.in_plain_citation.filter_map(joiner => without(tokens, joiner)).first()
 }
 
 // Returns the surnames that any of the last three words of `tokens` could name, however they're

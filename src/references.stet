@@ -3,6 +3,7 @@ import unicode
 import ./alphabet { Alphabet }
 import ./labels { Byline, Person, Work }
 import ./markdown
+import ./name_joiners
 import ./words
 import ./years { Year }
 
@@ -105,7 +106,11 @@ fn normalized(text: Str) -> Text {
 // A surname may be copied into a link, so it can't be left with any markup that would break one.
 fn parse_author(text: Str, alphabet: Alphabet) -> Author {
   without_brackets = text.split_in(ascii_set("[]\\")).join("")
-  written = without_brackets.trim().trim_prefix("a ").trim_prefix("and ").trim_prefix("& ")
+  var written = without_brackets.trim()
+  for conjunction in name_joiners.conjunctions {
+    if written.strip_prefix(conjunction)?.strip_prefix(" ") is some(rest) { written = rest }
+  }
+
   var name = written.trim_suffix(".")
   for role in roles {
     name = name.trim_suffix(" ({role}.)").trim_suffix(".")
@@ -129,7 +134,7 @@ fn parse_author(text: Str, alphabet: Alphabet) -> Author {
 fn is_same_author(name: Str) -> Bool {
   parts = unicode.words(name.trim_suffix(","))
   is_alone =
-    parts.get(1) is none | some("a" | "and" | "&" | "-" | "—" | "/") or parts[1].starts_with("(")
+    parts.size < 2 or name_joiners.after_same_author.has(parts[1]) or parts[1].starts_with("(")
   is_alone and parts.first() is some(word) and same_author.has(words.name_key(word))
 }
 

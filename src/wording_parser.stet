@@ -4,6 +4,7 @@ import unicode
 import ./coauthors
 import ./inflection { Forms }
 import ./markdown { emphasis }
+import ./name_joiners
 import ./pages
 import ./references { Author, Reference }
 import ./wordings { Name, Wording, spelling }
@@ -16,10 +17,6 @@ pub table Problem | message: Str {
   no_year         | "the entry's year has to be inside the link"
   joined_pages    | "put a space between the year and its pages"
 }
-
-const separators: List<Text> = [
-  ", a", ", and", ", &", ",", "a", "and", "&amp;", "&", "–", "--", "-", "/", ";",
-]
 
 pub fn parse(label: Str, reference: Reference, forms: Forms) -> Wording {
   claim if succeeds { result.text() == label }
@@ -148,7 +145,7 @@ fn could_be_initial(word: Str, author: Author) -> Bool {
 fn skip_separator(text: Str) -> Str? {
   claim if result is some(left) { text.ends_with(left) }
 
-  for separator in separators {
+  for separator in name_joiners.in_label {
     rest = words.skip_phrase(words.skip_spaces(text), separator) else continue
     is_part_of_word =
       words.starts_with_word(separator.last_bytes(1)) and words.starts_with_word(rest)
