@@ -2,6 +2,7 @@
 import unicode
 import ./articles { Citation, Entry, Passage }
 import ./bibliography { Bibliography, names_identify }
+import ./conjunctions
 import ./doubts
 import ./further_works
 import ./inflection { Forms }
@@ -144,12 +145,20 @@ spec fn is_series(readings: [Reading]) -> Bool {
   }
 }
 
-// Returns true if the text between two citations is no more than pages and a conjunction.
+// The text between citations isn't decoded, so these letters of "&nbsp;" look like a word. Those of
+// "&amp;" aren't let through, so it ends a series.
+const space_name = "nbsp"
+
+// Returns true if the text between two citations is no more than pages and a conjunction. Only its
+// words are looked at, so numbers pass, and so do "&" and "§".
 fn only_joins(gap: Str) -> Bool {
   gap.count("\n") <= 1
     and not gap.has(')')
     and unicode.split_where(gap, c => not unicode.is_letter(c)).all(word => {
-      word is "" | "a" | "i" | "and" | "s" | "str" | "p" | "pp" | "n" | "nbsp"
+      word == ""
+        or word == space_name
+        or conjunctions.spelled.has(word)
+        or pages.may_be_in_series(word)
     })
 }
 

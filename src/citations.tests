@@ -55,13 +55,24 @@ test "a series goes on only with the same coauthors" {
 }
 
 test "a series goes on over pages, a conjunction and a line break" {
-  gap = each(", ", " a ", " i ", ": 5–7; ", ", s.&nbsp;5 n., ", ",\n", ",\r\n", ",\n> ")
+  gap = each(", ", " a ", " i ", ": 5–7; ", " & ", ", s.&nbsp;5 n., ", ",\n", ",\r\n", ",\n> ")
   expect repaired_prose("[Novák 2018](#ref-0){gap}[2019](#ref-2)", namesakes)
     .starts_with("[J. Novák 2018a]")
 }
 
 test "a series ends with its paragraph, its parentheses or other words" {
-  gap = each("\n\n", "\r\n\r\n", ",\n \n", "\n>\n> ", ") a (", ", ale též ", "; Malá ")
+  gap = each(
+    "\n\n",
+    "\r\n\r\n",
+    ",\n \n",
+    "\n>\n> ",
+    ") a (",
+    ", ale též ",
+    "; Malá ",
+    " &amp; ",
+    ", S. 5; ",
+    ", s. 5 nn.; ",
+  )
   message = "[2019] (2): the year alone is unclear here, so put the names inside the link"
   expect repaired_prose("[Novák 2018](#ref-0){gap}[2019](#ref-2)", namesakes) fails Refusal {
     problems: [Remark { line: 1 + gap.count("\n"), message }],

@@ -1,5 +1,6 @@
 // Finds the years in a paragraph that aren't pages, and the names that each belongs to.
 import ./bibliography { Bibliography }
+import ./conjunctions
 import ./pages
 import ./plain_names { NameReader, PlainName, PlainNames }
 import ./prose { Link, Paragraph, Token }
@@ -62,11 +63,11 @@ pub fn read(
 }
 
 fn ends_series(gap: [Token]) -> Bool {
-  not gap.all(token => pages.may_be_in_lists(token.text) or token.text == "&")
+  not gap.all(token => pages.may_be_in_lists(token.text) or conjunctions.all.has(token.text))
 }
 
 fn is_joined(gap: [Token]) -> Bool {
-  gap.last() is some(last) and last.text is "," | ";" | "a" | "i" | "and" | "&"
+  gap.last() is some(last) and (last.text is "," | ";" or conjunctions.all.has(last.text))
 }
 
 // Returns true if a plain year goes on from a link. `own_pages` end it, and `after` follows it.

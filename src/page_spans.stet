@@ -1,12 +1,10 @@
 // Finds the pages that follow a year, so that they can move with it.
+import ./conjunctions
 import ./link_spans
 import ./markdown { Span, emphasis }
 import ./pages
 import ./prose { Token, spelling, without }
 import ./words { digits }
-
-// These mean "and the following", and their period belongs to the pages.
-const onward = "n nn an f ff sq sqq ad násl".words().map(Text)
 
 // `text` is the rest of a label after its year. All of that is pages, apart from a separator and
 // whatever closes something that began before the year.
@@ -14,7 +12,7 @@ pub fn in_label(text: Str) -> Span {
   start = closers_size(text)
   all = prose.tokens(text[start..start + balanced_size(text[start..])])
   var tokens = all[..]
-  if tokens.last()?.text is some("a" | "i" | "and" | "&") { tokens = tokens[..tokens.size - 1] }
+  if tokens is [.., last] and conjunctions.all.has(last.text) { tokens = tokens[..tokens.size - 1] }
   if tokens.last()?.text is some("," | ";" | ":" | ".") and not ends_with_onward(tokens) {
     tokens = tokens[..tokens.size - 1]
   }
@@ -32,7 +30,8 @@ pub fn after_link(text: Str) -> Span {
     before_mark = without_mark(lead)
     joiner = spelling(before_mark else lead)
     is_range = count > 0 and joiner is "–" | "-" | "- -" | "až" | "/"
-    is_listed = joiner is "," | ":" or (count > 0 and joiner is ";" | "a" | "i" | "and")
+    is_listed =
+      joiner is "," | ":" or (count > 0 and (joiner == ";" or conjunctions.spelled.has(joiner)))
     if not (is_range or is_listed or (before_mark is not none and joiner == "")) { break }
 
     is_marked = before_mark is not none or (is_range and is_marked)
@@ -69,7 +68,7 @@ pub fn may_be_left(found: Str, rest: Str) -> Bool {
         or (other_words <= 1 and not is_year and not counts_something(tokens[at + 1..]))
     }
 
-    if words.is_capitalized(token) and token is not "S" | "Str" { return false }
+    if words.is_capitalized(token) and not pages.is_abbreviation(token) { return false }
     if words.starts_with_word(token) and not pages.may_be_in_lists(token) { other_words += 1 }
   }
 
@@ -84,11 +83,12 @@ fn counts_something(after: [Text]) -> Bool {
     [] => return false
   }
 
-  word == "%" or (words.starts_with_word(word) and word is not "a" | "i" | "and" | "až")
+  word == "%"
+    or (words.starts_with_word(word) and not conjunctions.spelled.has(word) and word != "až")
 }
 
 fn without_mark(tokens: [Token]) -> [Token]? {
-  for mark in ["s .", "str .", "p .", "pp .", "§"] {
+  for mark in pages.movable_marks {
     if without(tokens, mark) is some(rest) { return rest }
   }
 
@@ -102,13 +102,14 @@ fn onward_size(tokens: [Token]) -> Int {
     if is_joined and ends_with_onward(tokens[..size + 1]) { return size }
   }
 
-  if tokens.get(1) is some(next) and onward.has(next.text) { 1 } else { 0 }
+  if tokens.get(1) is some(next) and pages.onward.has(next.text) { 1 } else { 0 }
 }
 
+// The period of "5 n." belongs to the pages.
 fn ends_with_onward(tokens: [Token]) -> Bool {
   tokens is [.., word, period]
     and period.text == "."
-    and onward.has(word.text.trim_start_chars(digits))
+    and pages.onward.has(word.text.trim_start_chars(digits))
 }
 
 // Measures the marks and tags with which an emphasis ends at the start of `text`.

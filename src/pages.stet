@@ -1,14 +1,33 @@
-// Tells a page number from a year, by the text that comes before it.
+// Has the words that mark pages, and tells a page number from a year by the text before it.
+import ./conjunctions
 import ./words
 
-// What comes before a page, or before a column, a note or another part of a work.
-const abbreviations = "s str S Str p pp sl col fol č pozn".words().map(Text)
+// Only these keep a series going, show that the number before them is a year, or move with a year
+// from outside its link.
+const usual_abbreviations = "s str p pp".words().map(Text)
+
+// What comes before a page, or before a column, a note or another part of a work. The number after
+// any of these is no year.
+const abbreviations = usual_abbreviations + "S Str sl col fol č pozn".words().map(Text)
 
 const marks =
   abbreviations + ": § strana strany straně stranu stranách page pages".words().map(Text)
 
+// Pages after a link can move if they begin with one of these. Each has a space between its tokens.
+pub const movable_marks = usual_abbreviations.map(word => "{word} .") + ["§"]
+
+// These mean "and the following". A list of pages goes on only after the usual ones, and a series
+// only after "n".
+const usual_onward = "n nn f ff násl".words().map(Text)
+pub const onward = usual_onward + "an sq sqq ad".words().map(Text)
+
 // What may come between the numbers of a list of pages.
-const joiners = ". , - – * _ > a i až and n nn f ff násl".words().map(Text)
+const joiners = ". , - – * _ > až".words().map(Text) + conjunctions.spelled + usual_onward
+
+pub fn is_abbreviation(token: Str) -> Bool { abbreviations.has(token) }
+
+// Returns true if this word of a year's pages may come before the next link of its series.
+pub fn may_be_in_series(word: Str) -> Bool { usual_abbreviations.has(word) or word == "n" }
 
 // Returns true if a number after `before` could be a page, as it could after "s. " or "s. 5, ".
 // `before` starts after the names, so a colon by itself may only lead to the year.
@@ -41,21 +60,21 @@ pub fn is_number(token: Str) -> Bool {
 // Returns true if `text` begins with "s. 5" or the like. After a year, that s looks like a suffix.
 pub fn begin(text: Str) -> Bool {
   (word, some(rest)) = text.cut('.') else return false
-  abbreviations.has(word) and words.tokens(rest).first() is some(page) and is_number(page)
+  is_abbreviation(word) and words.tokens(rest).first() is some(page) and is_number(page)
 }
 
 // Returns true if the text after a year begins with ": 5" or ", s.".
 pub fn follow_in(text: Str) -> Bool {
   match words.tokens(text) {
     [":", page, ..] => is_number(page)
-    [",", "s" | "str" | "p" | "pp", ".", ..] => true
+    [",", word, ".", ..] => usual_abbreviations.has(word)
     else => false
   }
 }
 
 // Returns true if prose ends with "s." or the like. In prose, the other marks may mean anything.
 pub fn are_announced_by(prose: Str) -> Bool {
-  words.tokens(prose) is [.., last, "."] and abbreviations.has(last)
+  words.tokens(prose) is [.., last, "."] and is_abbreviation(last)
 }
 
 expect [", s. ", " str.&nbsp;", " 2018: ", ", s. xii, 3a–7 n. a ", " na straně "].all(

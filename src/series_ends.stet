@@ -1,8 +1,7 @@
 // Says whether a series plainly ends. Pages can be written in too many ways to know them all, so
 // any other text after its last year might belong to that work.
+import ./conjunctions
 import ./words
-
-const conjunctions = "a i and &".words().map(Text)
 
 // After an ordinal number, as in "2. Aufl.", these have a capital but begin no sentence.
 const german_parts = "Aufl Auflage Ausg Ausgabe Bd Band Heft Teil".words().map(Text)
@@ -12,11 +11,9 @@ const german_parts = "Aufl Auflage Ausg Ausgabe Bd Band Heft Teil".words().map(T
 pub fn is_plain(rest: [Text], is_before_link: Bool, is_in_parentheses: Bool) -> Bool {
   match rest {
     [] | [")" | ";", ..] => true
-    [joiner, "["] if joiner == "," or is_conjunction(joiner) => is_before_link
+    [joiner, "["] if joiner == "," or conjunctions.all.has(joiner) => is_before_link
     [".", next, ..] if words.continues_sentence(next) or german_parts.has(next) => false
     ["." | "!" | "?" | "…", ..] => not is_in_parentheses
     else => false
   }
 }
-
-pub fn is_conjunction(token: Str) -> Bool { conjunctions.has(token) }

@@ -1,5 +1,6 @@
 // Cuts a citation into what moves when its series is put in order, and what stays.
 import ./articles { Citation }
+import ./conjunctions
 import ./datings
 import ./markdown { Source, Span }
 import ./page_spans
@@ -69,7 +70,7 @@ pub fn Slot.new(
     outside,
     is_clear: not page_spans.may_be_left(all_pages, rest)
       and (is_last or not prose.tokens(rest).any(token => token.text[0].is_digit()))
-      and shown_tokens(tail).filter(words.starts_with_word).all(series_ends.is_conjunction)
+      and shown_tokens(tail).filter(words.starts_with_word).all(word => conjunctions.all.has(word))
       and not ends_sentence(year.text + all_pages, rest)
       and not (is_alone and years.ends_with_first_edition(citation.visible_before)),
     has_plain_year: datings.has_year_after(year.pages_inside + tail, nearby)
@@ -110,7 +111,8 @@ fn pages_outside(head: Str, tail: Str, visible_after: Str, after: Str) -> Span? 
 // list. Pages may go on past either.
 fn rest_of_clause(visible_after: Str, after: Str) -> Text {
   last = words.tokens(visible_after).last() else ""
-  goes_on = last is "[" | "(" | "," | ";" | ":" | "–" | "-" | "§" | "a" | "i" | "and" | "&"
+  goes_on = last is "[" | "(" | "," | ";" | ":" | "–" | "-" | "§"
+    or conjunctions.all.has(last)
     or pages.are_announced_by(visible_after)
   if goes_on { Source(markdown.up_to_blank_line(after)).visible } else { visible_after }
 }
