@@ -1,7 +1,7 @@
 // Finds the years in a paragraph that aren't pages, and the names that each belongs to.
 import ./bibliography { Bibliography }
 import ./conjunctions
-import ./pages
+import ./pages { Previous }
 import ./plain_names { NameReader, PlainName, PlainNames }
 import ./prose { Link, Paragraph, Token }
 import ./wording_parser
@@ -19,16 +19,13 @@ pub fn Dating.start(self) -> Int {
   if @is_further { @year.start } else { @names_start() }
 }
 
-// The last number that looked like a year.
-type Previous = nothing | year | page
-
 pub fn read(
   paragraph: Paragraph,
   tokens: [Token],
   all_years: [Year],
   edit reader: NameReader,
 ) -> List<Dating> {
-  var found = List<Dating>(), done = 0, previous = Previous.nothing, series: PlainNames? = none
+  var found = List<Dating>(), done = 0, previous = Previous.prose, series: PlainNames? = none
   for year in all_years {
     at = prose.count_before(tokens, year.start)
     if tokens.get(at)?.start != year.start { continue }  // It's the end of a word.
@@ -137,18 +134,22 @@ fn surnames_of(entry: Int, bibliography: Bibliography, start: Int) -> PlainNames
   PlainNames { people, et_al: authors.et_al }
 }
 
-// `gap` has the tokens since the `previous` number.
+// `gap` has the tokens since the `previous` number that looked like a year.
 fn is_page(year: Year, gap: [Token], after: [Token], previous: Previous) -> Bool {
-  start = gap.find_last_where(token => not pages.may_be_in_lists(token.text)).map(at => at + 1)
-  list = prose.spelling(gap[(start else 0)..])
-  before = match if start is none { previous } else { Previous.nothing } {
-    :nothing => list.replace(":", "")  // A colon only leads to pages after a year.
-    :year => "2019 {list}"
-    :page => "s. 1234 {list}"
+  // Any word that's no part of a list of pages cuts the number off from the previous one.
+  other_word = gap.find_last_where(token => not pages.may_be_in_lists(token.text))
+  (list, before_list) = if other_word is some(at) {
+    (gap[at + 1..], Previous.prose)
+  } else {
+    (gap, previous)
   }
 
   // These show that it's a year, in "s. 5, 2019b" and "2018: 5, 2019: 7".
   has_suffix = year.suffix_start < year.end
   has_pages = pages.follow_in(prose.spelling(after.first_items(3)))
-  if has_suffix or has_pages { pages.must_come_after(before) } else { pages.may_come_after(before) }
+  if has_suffix or has_pages {
+    pages.must_come_after(prose.spelling(list), before_list)
+  } else {
+    pages.may_come_after(prose.spelling(list), before_list)
+  }
 }

@@ -1,4 +1,5 @@
 // Finds the pages that follow a year, so that they can move with it.
+import html
 import ./conjunctions
 import ./link_spans
 import ./markdown { Span, emphasis }
@@ -59,7 +60,7 @@ pub fn may_be_left(found: Str, rest: Str) -> Bool {
       if other_words > 0 and lead.has(")") { return false }
 
       // In a sentence, a colon or "s" may lead to any number.
-      is_marked = pages.may_come_after("2019{found} {lead.join(" ")}")
+      is_marked = pages.may_come_after("{without_joined_word(found)} {lead.join(" ")}", :year)
         and not (other_words > 0 and lead.last() is some(":" | "s"))
 
       // The year of a first edition, in its brackets, is as good as a page.
@@ -73,6 +74,12 @@ pub fn may_be_left(found: Str, rest: Str) -> Bool {
   }
 
   false
+}
+
+// A word that no space parts from the year is no mark of pages, since it reads as a suffix.
+fn without_joined_word(after_year: Str) -> Str {
+  (token, rest) = words.next_token(after_year)
+  if words.starts_with_word(html.unescape(token)) { rest } else { after_year }
 }
 
 // Returns true if a number before these tokens is one like the 12 of "12 let" or "12. století".

@@ -105,3 +105,5 @@ test "other numbers aren't taken for pages that are left" {
     )
   )
 }
+
+expect may_be_left(" s. 5", ", 1234") and not may_be_left("s. 5", ", 1234")

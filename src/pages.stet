@@ -29,21 +29,31 @@ pub fn is_abbreviation(token: Str) -> Bool { abbreviations.has(token) }
 // Returns true if this word of a year's pages may come before the next link of its series.
 pub fn may_be_in_series(word: Str) -> Bool { usual_abbreviations.has(word) or word == "n" }
 
+// What stands right before the text that leads to a number.
+pub type Previous =
+  | names  // These are a label's. A colon by itself may only lead from them to the year.
+  | prose  // A colon in a sentence may lead to anything, so it's passed over.
+  | year   // A colon leads to its pages.
+  | page   // Its list goes on without another mark.
+
 // Returns true if a number after `before` could be a page, as it could after "s. " or "s. 5, ".
-// `before` starts after the names, so a colon by itself may only lead to the year.
-pub fn may_come_after(before: Str) -> Bool {
+pub fn may_come_after(before: Str, previous: Previous = :names) -> Bool {
   tokens = words.tokens(before)
-  tokens != [":"] and ends_with_mark(tokens.filter(token => not is_number(token)))
+  if previous == :names and tokens == [":"] { return false }
+  leads_to_page(tokens.filter(token => not is_number(token)), previous)
 }
 
 // Returns true if a number of four digits after `before` can only be a page. After "s. 5, " it
 // could be a year too, but hardly after "s. 1234, ".
-pub fn must_come_after(before: Str) -> Bool {
-  ends_with_mark(words.tokens(before).filter(token => token.size != 4 or not token[0].is_digit()))
+pub fn must_come_after(before: Str, previous: Previous = :names) -> Bool {
+  tokens = words.tokens(before).filter(token => token.size != 4 or not token[0].is_digit())
+  leads_to_page(tokens, previous)
 }
 
-fn ends_with_mark(tokens: [Str]) -> Bool {
-  tokens.last_where(token => not joiners.has(token)) is some(last) and marks.has(last)
+fn leads_to_page(tokens: [Str], previous: Previous) -> Bool {
+  last =
+    tokens.last_where(token => not (joiners.has(token) or (previous == :prose and token == ":")))
+  if last is some(token) { marks.has(token) } else { previous == :page }
 }
 
 pub fn is_part_of_list(token: Str) -> Bool { marks.has(token) or is_number(token) }
@@ -78,8 +88,23 @@ pub fn are_announced_by(prose: Str) -> Bool {
 }
 
 expect [", s. ", " str.&nbsp;", " 2018: ", ", s. xii, 3a–7 n. a ", " na straně "].all(
-  may_come_after
+  before => may_come_after(before)
 )
 
-expect not ["", " (", ": ", ": Města, ", " s kolegy ", ", s. 5; ", " čas. "].any(may_come_after)
+expect not ["", " (", ": ", ": Města, ", " s kolegy ", ", s. 5; ", " čas. "].any(
+  before => may_come_after(before)
+)
+
 expect are_announced_by("viz s.\u{a0}") and not are_announced_by("viz s. 5, ")
+
+test may_come_after {
+  ": ", :names    => false
+  ": ", :prose    => false
+  ": ", :year     => true
+  "s.: ", :prose  => true
+  ", ", :year     => false
+  ", 5 a ", :page => true
+  "; ", :page     => false
+}
+
+expect must_come_after(", ", :page) and not must_come_after(", 5, ", :page)

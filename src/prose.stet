@@ -175,7 +175,9 @@ fn parentheses_size(text: Str) -> Int? {
   none
 }
 
-// Leaves out spaces, emphasis and backslashes. "O’Neill" and "file_name" are one word each.
+// Returns the tokens that a reader sees, decoded and with their offsets. Leaves out spaces,
+// emphasis and backslashes. "O’Neill" and "file_name" are one word each. Use this to read a
+// paragraph or to cut a text, and `words.tokens` to see a text as it's typed.
 pub fn tokens(text: Str) -> List<Token> {
   var found = List<Token>(), rest = words.skip_spaces(text)
   while not rest.is_empty() {

@@ -91,7 +91,9 @@ pub fn last_words(text: Str, count: Int) -> Str {
   text[before.size..]
 }
 
-// Returns the words of `text`, and each of its other characters apart from spaces.
+// Returns the words of `text`, and each of its other characters apart from spaces. Each is
+// as it's typed, so "*" and "&amp;" are tokens, and "O’Neill" is three. Use this for a quick look
+// at a label or a short text, and `prose.tokens` where offsets or decoded words are needed.
 pub fn tokens(text: Str) -> List<Str> {
   var found = List<Str>(), rest = skip_spaces(text)
   while not rest.is_empty() {
