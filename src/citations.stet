@@ -11,6 +11,7 @@ import ./markdown { Source }
 import ./mentions { Findings }
 import ./pages
 import ./remarks { Remark, Report }
+import ./second_suffixes
 import ./wording_parser
 import ./wordings { Wording }
 
@@ -88,15 +89,13 @@ fn understand(citation: Citation, bibliography: Bibliography, forms: Forms) -> R
     fail remark(citation, "this is a page number, so put the link around the year")
   }
 
-  // A second run will find the entry's suffix in the label, so that counts too.
-  has_suffix = wording.suffix != "" or bibliography.entries[entry].suffix != ""
-  if further_works.are_named_in(wording, bibliography.works[entry], bibliography.works)
-      or (has_suffix and further_works.adds_suffix(wording.pages)) {
+  second_suffix = second_suffixes.find(wording, bibliography.entries[entry], citation.visible_after)
+  if second_suffix == :inside_link
+      or further_works.are_named_in(wording, bibliography.works[entry], bibliography.works) {
     fail remark(citation, "this may name a second work, so move that part out of the link")
   }
 
-  if further_works.has_suffix_outside(wording, bibliography.works[entry], citation.visible_after)
-      or (has_suffix and further_works.adds_suffix(wording.pages + citation.visible_after)) {
+  if second_suffix == :after_link {
     message = "the letter after this link reads as a suffix, so put it in a link or reword the text"
     fail remark(citation, message)
   }
