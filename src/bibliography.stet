@@ -67,6 +67,11 @@ pub fn Bibliography.find(self, key: Str) -> Int? {
   @positions.get(key)
 }
 
+// `key` has to be one that's been found before.
+pub fn Bibliography.entry(self, key: Str) -> read Entry {
+  @entries[@find(key) else panic("an unknown key stops the repair")]
+}
+
 // Entries are compared by these fields, from first to last.
 type Place {
   list: Int,

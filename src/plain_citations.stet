@@ -1,4 +1,4 @@
-// Finds the citations that aren't links, and the entries that each of them fits.
+// Finds the citations that aren't links, and links those that can only mean one entry.
 import scan { LineIndex }
 import ./articles { Entry }
 import ./bibliography { Bibliography }
@@ -7,34 +7,26 @@ import ./inflection { Forms }
 import ./insertions { Insertion }
 import ./link_spans
 import ./markdown { Source, Span }
+import ./meanings { Matcher, Meaning }
 import ./pages
-import ./plain_names { NameReader, PlainNames }
+import ./plain_names { NameReader }
 import ./prose { Paragraph, Token }
 import ./remarks { Remark }
 import ./wording_parser
 import ./years { Year }
 
-// `label` is what its link would hold, and `span` is where that is in the article. `fits` has keys,
-// in the repaired order. Beside a single one, it has those of any joint works that could be meant.
-// Where the names may mislead, `by_suffix` has the keys that the year and its suffix could mean.
-// `is_evident` says that it's a citation even if it fits no entry.
+// `label` is what its link would hold, and `span` is where that is in the article. `is_evident`
+// says that it's a citation even if it fits no entry.
 pub data PlainCitation {
   span: Span,
   label: Text,
   line: Int,
-  fits: List<Text>,
-  by_suffix: List<Text>,
+  meaning: Meaning,
   is_evident: Bool,
   can_be_linked: Bool,
 }
 
-// `suffixes` are those that the bibliography's entries have in the article.
-type Finder {
-  lines: LineIndex,
-  bibliography: read Bibliography,
-  forms: read Forms,
-  suffixes: List<Text>,
-}
+type Finder { lines: LineIndex, matcher: Matcher, forms: read Forms }
 
 // `entries` are those of `text`, which may not have the bibliography's order and suffixes yet.
 pub fn find(
@@ -44,12 +36,10 @@ pub fn find(
   forms: Forms,
 ) -> List<PlainCitation> {
   claim every citation in result {
-    if citation.can_be_linked { citation.fits.size == 1 }
+    if citation.can_be_linked { citation.meaning.candidates.size == 1 }
   }
 
-  typed = Map.of(entries, entry => (entry.key, entry.suffix))
-  suffixes = bibliography.entries.map(entry => typed.get(entry.key) else panic("they're the same"))
-  finder = Finder { lines: LineIndex(text), bibliography, forms, suffixes }
+  finder = Finder { lines: LineIndex(text), matcher: Matcher(entries, bibliography), forms }
   var reader = NameReader(bibliography, forms), found = List<PlainCitation>()
   for paragraph in prose.paragraphs(Source(text)) {
     all_years = years.find_all(paragraph.shown)
@@ -87,111 +77,72 @@ fn Finder.citation(
 ) -> PlainCitation? {
   // A link goes to the only entry that fits, and never from a year without names.
   claim if result is some(found) and found.can_be_linked {
-    dating.names is not none and found.fits.size == 1 and every at, entry in @bibliography.entries {
-      if @fits(dating.names, dating.year.name, suffix_in(paragraph, dating.year), at) {
-        entry.key == found.fits[0]
+    dating.names is not none
+      and found.meaning.candidates.size == 1
+      and every at, entry in @matcher.bibliography.entries {
+        if @matcher.fits(dating.names, dating.year.name, suffix_in(paragraph, dating.year), at) {
+          entry.key == found.meaning.candidates[0]
+        }
       }
-    }
   }
 
   claim if result is some(found) and found.can_be_linked {
-    any at, entry in @bibliography.entries {
-      found.fits.first() == entry.key
-        and @fits(dating.names, dating.year.name, suffix_in(paragraph, dating.year), at)
+    any at, entry in @matcher.bibliography.entries {
+      found.meaning.candidates.first() == entry.key
+        and @matcher.fits(dating.names, dating.year.name, suffix_in(paragraph, dating.year), at)
     }
   }
 
   // Nor is there a link if its first author wrote another work of that year with someone nearby.
   claim if result is some(found) and found.can_be_linked {
-    every at, entry in @bibliography.entries {
-      if @is_joint(dating.names, nearby, dating.year.name, at) { entry.key == found.fits[0] }
+    every at, entry in @matcher.bibliography.entries {
+      if @matcher.is_joint(dating.names, nearby, dating.year.name, at) {
+        entry.key == found.meaning.candidates[0]
+      }
     }
   }
 
-  year = dating.year
-  suffix = suffix_in(paragraph, year)
+  suffix = suffix_in(paragraph, dating.year)
   is_evident = is_enclosed or dating.names?.has_author() == true
 
   // In "v knize Hrady (2019b)", the suffix is a better guide than the title.
   names = if is_evident { dating.names } else { none }
   if names is none and suffix == "" { return none }
 
-  fits = @fitting(names, year.name, suffix)
-  joint = @joint_works(names, nearby, year.name, fits)
-  words = Span { start: dating.start(), end }
-  link = if names is not none and fits is [only] and joint.is_empty() {
-    @link(paragraph, dating, end, only)
+  meaning = @matcher.meaning(names, nearby, dating.year.name, suffix)
+  link = if names is not none and meaning.candidates is [key] {
+    @link(paragraph, dating, end, key)
   } else {
     none
   }
 
-  span = if names is none {
-    Span { start: year.start, end: year.end }
-  } else {
-    link else link_spans.around(paragraph.typed, words) else words
-  }
-
+  span = link else quoted_span(paragraph, dating, end, has_names: names is not none)
   PlainCitation {
     span: Span { start: paragraph.start + span.start, end: paragraph.start + span.end },
     label: paragraph.typed[span.start..span.end],
     line: @lines.line_at(paragraph.start + span.start),
-    fits: @keys_to_list(fits, joint),
-    by_suffix: @by_suffix(year.name, suffix, fits, joint),
+    meaning,
     is_evident,
     can_be_linked: link is not none,
   }
 }
 
-// Finds the work of "Svoboda s Malou (2019)", whose names were read as Malá's alone. Returns
-// positions in the bibliography, apart from those in `fits`.
-fn Finder.joint_works(
-  self,
-  names: PlainNames?,
-  nearby: [Text],
-  year: Str,
-  fits: [Int],
-) -> List<Int> {
-  claim every at in 0..@bibliography.entries.size {
-    result.has(at) == (@is_joint(names, nearby, year, at) and not fits.has(at))
+// Returns what a warning quotes of a citation that gets no link.
+fn quoted_span(paragraph: Paragraph, dating: Dating, end: Int, has_names: Bool) -> Span {
+  if not has_names {
+    return Span { start: dating.year.start, end: dating.year.end }
   }
 
-  var found = List<Int>()
-  if nearby.is_empty() { return found }  // This only saves time.
-  for at in 0..@bibliography.works.size {
-    if @is_joint(names, nearby, year, at) and not fits.has(at) { found.push(at) }
-  }
-
-  found
+  span = Span { start: dating.start(), end }
+  link_spans.around(paragraph.typed, span) else span
 }
 
-fn Finder.is_joint(self, names: PlainNames?, nearby: [Text], year: Str, entry: Int) -> Bool {
-  @bibliography.works[entry].year == year
-    and names is some(given)
-    and given.wrote_with(nearby, @bibliography, entry)
-}
-
-// Joint works are listed only where they're what keeps a citation from being linked.
-fn Finder.keys_to_list(self, fits: [Int], joint: [Int]) -> List<Text> {
-  if fits.size == 1 and not joint.is_empty() { @keys((fits + joint).sorted()) } else { @keys(fits) }
-}
-
-// Names that fit no entry may be a slip, so then any work with this year and suffix could be meant.
-// Otherwise only a joint one could.
-fn Finder.by_suffix(self, year: Str, suffix: Str, fits: [Int], joint: [Int]) -> List<Text> {
-  if suffix == "" or (joint.is_empty() and not fits.is_empty()) { return [] }
-  @keys(@fitting(none, year, suffix).filter(at => fits.is_empty() or joint.has(at)))
-}
-
-fn Finder.keys(self, positions: [Int]) -> List<Text> {
-  positions.map(at => @bibliography.entries[at].key)
-}
-
-// Returns what a link to `entry` would hold. That has to be read as a label, so the Jan of "Jan
+// Returns what a link to `key` would hold. That has to be read as a label, so the Jan of "Jan
 // Novák" stays outside if the entry has only "Novák, J.".
-fn Finder.link(self, paragraph: Paragraph, dating: Dating, end: Int, entry: Int) -> Span? {
+fn Finder.link(self, paragraph: Paragraph, dating: Dating, end: Int, key: Str) -> Span? {
   if not paragraph.is_markdown { return none }
 
-  reference = @bibliography.entries[entry].reference
+  reference = @matcher.bibliography.entry(key).reference
   surname_start = (try dating.names).people[0].surname_start
   for start in [dating.start(), max(dating.start(), surname_start)] {
     span = link_spans.around(paragraph.typed, Span { start, end }) else continue
@@ -201,38 +152,6 @@ fn Finder.link(self, paragraph: Paragraph, dating: Dating, end: Int, entry: Int)
   }
 
   none
-}
-
-// Returns positions in the bibliography.
-fn Finder.fitting(self, names: PlainNames?, year: Str, suffix: Str) -> List<Int> {
-  claim every at in result { 0 <= at < @bibliography.entries.size }
-  claim every at in 0..@bibliography.entries.size {
-    result.has(at) == @fits(names, year, suffix, at)
-  }
-
-  // No link goes to a work of another year, or with another suffix than the one that was typed.
-  claim every at in result {
-    @bibliography.works[at].year == year and (suffix == "" or suffix == @suffixes[at])
-  }
-
-  var found = List<Int>()
-  for at in 0..@bibliography.works.size {
-    invariant every earlier in found {
-      0 <= earlier < at
-        and @bibliography.works[earlier].year == year
-        and (suffix == "" or suffix == @suffixes[earlier])
-    }
-
-    if @fits(names, year, suffix, at) { found.push(at) }
-  }
-
-  found
-}
-
-fn Finder.fits(self, names: PlainNames?, year: Str, suffix: Str, entry: Int) -> Bool {
-  if @bibliography.works[entry].year != year { return false }
-  if suffix != "" and suffix != @suffixes[entry] { return false }
-  if names is some(given) { given.fit(@bibliography, entry) } else { true }
 }
 
 fn suffix_in(paragraph: Paragraph, year: Year) -> Str {
@@ -264,7 +183,7 @@ fn in_parentheses(tokens: [Token]) -> List<Bool> {
 pub fn linked(text: Str, citations: [PlainCitation], edit changes: List<Remark>) -> Text {
   var marks = List<Insertion>()
   for citation in citations {
-    key = citation.fits[0]
+    key = citation.meaning.candidates[0]
     marks.push(Insertion { at: citation.span.start, text: "[" })
     marks.push(Insertion { at: citation.span.end, text: "]({articles.target_start}{key})" })
     changes.push(Remark { line: citation.line, message: "[{citation.label}] ({key}): is linked" })
@@ -274,28 +193,19 @@ pub fn linked(text: Str, citations: [PlainCitation], edit changes: List<Remark>)
 }
 
 pub fn PlainCitation.warning(self) -> Remark? {
-  if @fits.is_empty() and not @is_evident { return none }
-  Remark { line: @line, message: "\"{@label}\" isn't linked, and fits {listed(@fits)}" }
+  candidates = @meaning.candidates
+  if candidates.is_empty() and not @is_evident { return none }
+  Remark { line: @line, message: "\"{@label}\" isn't linked, and fits {listed(candidates)}" }
 }
 
 // `after` are the same citations as `before`, in the repaired article.
 pub fn changed_meanings(before: [PlainCitation], after: [PlainCitation]) -> List<Remark> {
-  claim result.is_empty() == every at, citation in before {
-    citation.fits == (after.get(at)?.fits else [])
-      and citation.by_suffix == (after.get(at)?.by_suffix else [])
-  }
+  claim result.is_empty()
+    == every at, citation in before { citation.meaning == (after.get(at)?.meaning else Meaning {}) }
 
   var problems = List<Remark>()
   for at, citation in before {
-    fits = after.get(at)?.fits else []
-    by_suffix = after.get(at)?.by_suffix else []
-    (was, now) = if fits == citation.fits {
-      (citation.by_suffix, by_suffix)
-    } else {
-      (citation.fits, fits)
-    }
-
-    if now == was { continue }
+    (was, now) = citation.meaning.difference(after.get(at)?.meaning else Meaning {}) else continue
     change = "the repair would make it fit {listed(now)} in place of {listed(was)}"
     message = "\"{citation.label}\" isn't linked, and {change}, so link it or reword it"
     problems.push(Remark { line: citation.line, message })

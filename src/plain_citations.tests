@@ -107,7 +107,7 @@ fn last_in(prose: Str) -> Text {
   entries = articles.parse(text, czech()).entries
   found = find(text, entries, Bibliography(entries, czech()), Forms([], text))
   last = found.filter(citation => not citation.label.contains("2018")).last() else return ""
-  "{last.label} = {listed(last.fits)}"
+  "{last.label} = {listed(last.meaning.candidates)}"
 }
 
 test "a further year has the names of its series, linked or not" {

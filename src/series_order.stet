@@ -1,6 +1,6 @@
 // Puts the years of each series in order, once their labels have been repaired.
 import ./alphabet { Alphabet }
-import ./articles { Citation, Entry, Passage }
+import ./articles { Citation, Passage }
 import ./bibliography { Bibliography, YearPlace }
 import ./citations
 import ./inflection { Forms }
@@ -121,7 +121,7 @@ fn Sorter.slots(self, series: Passage, size: Int) -> List<Slot>? {
 
   var found = List<Slot>()
   for at, citation in series.citations[..size] {
-    reference = @entry(citation.key).reference
+    reference = @bibliography.entry(citation.key).reference
     wording = wording_parser.parse(citation.label, reference, @forms) catch _ { return none }
     after = series.text_after(at)
     found.push(Slot(citation, wording, after, is_first: at == 0, is_last: at == size - 1))
@@ -161,17 +161,13 @@ fn Sorter.is_settled(self, series: Passage, size: Int) -> Bool {
     and citations.series_size(series.citations, @bibliography, @forms) == size
 }
 
-fn Sorter.entry(self, key: Str) -> read Entry {
-  @bibliography.entries[@bibliography.find(key) else panic("an unknown key stops the repair")]
-}
-
 fn Sorter.year_of(self, key: Str) -> Text {
-  entry = @entry(key)
+  entry = @bibliography.entry(key)
   entry.reference.year.name + entry.suffix
 }
 
 // The suffix's size comes first, since aa follows z.
 fn Sorter.place(self, key: Str) -> (YearPlace, Int, Text) {
-  entry = @entry(key)
+  entry = @bibliography.entry(key)
   (YearPlace(entry.reference.year, @alphabet), entry.suffix.size, entry.suffix)
 }
