@@ -4,8 +4,8 @@ import ./articles { Citation, Passage }
 import ./bibliography { Bibliography, YearPlace }
 import ./citations
 import ./inflection { Forms }
-import ./markdown { Source }
-import ./remarks { Remark, Report }
+import ./obstacles { Reordering, Series }
+import ./remarks { Remark }
 import ./slots { CitedYear, Slot }
 import ./wording_parser
 
@@ -62,7 +62,8 @@ fn Sorter.reordered(self, passage: Passage, start: Int, end: Int) -> Passage? {
   }
 
   old_slots = try @slots(before, size)
-  if not old_slots[size - 1].ends_plainly { return none }
+  typed = Series(before, old_slots)
+  if not typed.ends_plainly() { return none }
 
   years = old_slots.map(slot => slot.year).sorted_by(year => @place(year.key))
   after = filled(before, old_slots, years)
@@ -70,50 +71,13 @@ fn Sorter.reordered(self, passage: Passage, start: Int, end: Int) -> Passage? {
   prove keys(passage.citations[start..end])
     == old_slots.map(slot => slot.year).map(year => year.key)
 
-  // Reading it again shows whether the pages are clear in their new places too.
   new_slots = try @slots(after, size)
-  for at, year in years {
-    (from, to) = (old_slots[at], new_slots[at])
-    if from.has_plain_year or to.has_plain_year or not to.year.reads_as(year) { return none }
-    if year != from.year and (to.has_two_periods or not (from.is_clear and to.is_clear)) {
-      return none
-    }
-  }
-
-  // A line break can't move to another block, and a link that spans two is no link to Markdown.
-  if before.citations[..size].any(it => it.label.has('\n'))
-      or years.any(it => it.pages_outside.has('\n')) {
-    line = line_before(passage, start)
-    if not (is_one_block(line, before, old_slots) and is_one_block(line, after, new_slots)) {
-      return none
-    }
-  }
-
-  if @is_settled(after, size) { after } else { none }
+  sorted = Series(after, new_slots)
+  reordering = Reordering { typed, sorted, years, surroundings: passage, start }
+  if reordering.has_obstacle(@bibliography, @forms) { none } else { after }
 }
 
-// Returns the start of the line on which the citation at this position begins.
-fn line_before(passage: Passage, at: Int) -> Text {
-  from = passage.citations[..at + 1].find_last_where(citation => citation.before.has('\n')) else 0
-  text =
-    Passage { citations: passage.citations[from..at], end: passage.citations[at].before }.text()
-  text.cut_last('\n').1 else text
-}
-
-// Returns true if the lines of the series are in one paragraph, which could go on after them.
-fn is_one_block(line: Str, series: Passage, places: [Slot]) -> Bool {
-  after = series.text_after(places.size - 1)
-  pages_end = places[places.size - 1].outside?.end else 0
-  text = Passage {
-    citations: series.citations[..places.size],
-    end: after[..pages_end + after.bytes[pages_end..].find_or_end('\n')],
-  }.text()
-
-  // The paragraph may be in a numbered list, where a line such as "5) " begins an item.
-  Source("1. {line}{text[series.citations[0].before.size..]}\ntext").paragraphs().size == 1
-}
-
-// Cuts up the first `size` citations.
+// Cuts up the first `size` citations. Returns none if a second run would refuse one's label.
 fn Sorter.slots(self, series: Passage, size: Int) -> List<Slot>? {
   claim if result is some(all) {
     all.size == size and every at, slot in all { slot.year.key == series.citations[at].key }
@@ -123,8 +87,7 @@ fn Sorter.slots(self, series: Passage, size: Int) -> List<Slot>? {
   for at, citation in series.citations[..size] {
     reference = @bibliography.entry(citation.key).reference
     wording = wording_parser.parse(citation.label, reference, @forms) catch _ { return none }
-    after = series.text_after(at)
-    found.push(Slot(citation, wording, after, is_first: at == 0, is_last: at == size - 1))
+    found.push(Slot(citation, wording, series.text_after(at)))
   }
 
   found
@@ -148,17 +111,6 @@ fn filled(series: Passage, places: [Slot], years: [CitedYear]) -> Passage {
   }
 
   moved
-}
-
-// Returns true if a second run would find a series of this size, and neither refuse nor reword it.
-// The names may not suit the new first year, as "Jan Novák" doesn't suit an entry of "Novák, J.".
-fn Sorter.is_settled(self, series: Passage, size: Int) -> Bool {
-  var report = Report {}
-  alone = Passage { citations: series.citations[..size], end: "" }
-  _ = citations.relabeled(alone, @bibliography, @forms, edit report)
-  report.problems.is_empty()
-    and report.changes.is_empty()
-    and citations.series_size(series.citations, @bibliography, @forms) == size
 }
 
 fn Sorter.year_of(self, key: Str) -> Text {

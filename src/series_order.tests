@@ -4,6 +4,7 @@ import ./alphabet { czech }
 import ./helpers { article_of, entry_line, pick, prose_of, repair_twice, repaired_prose }
 import ./main { with_article }
 import ./repairs { repair }
+import ./markdown
 
 // These are in order, and the keys are their positions.
 const shelf: List<Text> = [

@@ -1,22 +1,20 @@
 // Cuts a citation into what moves when its series is put in order, and what stays.
 import ./articles { Citation }
-import ./conjunctions
-import ./datings
-import ./markdown { Source, Span }
+import ./markdown { Span }
 import ./page_spans
-import ./pages
-import ./prose
-import ./series_ends
 import ./wordings { Wording }
-import ./words
 import ./years
 
 // A year, with all that it takes along. `text` has its suffix, and any first edition before it.
 pub data CitedYear { text: Text, pages_inside: Text, pages_outside: Text, target: Text, key: Text }
 
+pub fn CitedYear.pages(self) -> Text { @pages_inside + @pages_outside }
+
+pub fn CitedYear.with_pages(self) -> Text { @text + @pages() }
+
 // Returns true if a reader sees the same, wherever the link ends.
 pub fn CitedYear.reads_as(self, other: CitedYear) -> Bool {
-  @text == other.text and @pages_inside + @pages_outside == other.pages_inside + other.pages_outside
+  @text == other.text and @pages() == other.pages()
 }
 
 // The place of a year in a series. Its label is `{head}{year}{closers}{pages}{tail}`.
@@ -25,21 +23,12 @@ pub data Slot {
   head: Text,
   closers: Text,
   tail: Text,
-  outside: Span?,         // This is where pages go in the text after the link, if any can.
-  is_clear: Bool,         // Nothing that stays could belong to the year.
-  has_plain_year: Bool,   // A year without a link is its neighbor in the series.
-  ends_plainly: Bool,     // A series that ended here would plainly end.
-  has_two_periods: Bool,  // What moves ends with a period, and what stays begins with one.
+  outside: Span?,  // This is where pages go in the text after the link, if any can.
+  has_names: Bool,
 }
 
-// `after` is the text up to the next citation, which is of the same series unless this `is_last`.
-pub fn Slot.new(
-  citation: Citation,
-  wording: Wording,
-  after: Str,
-  is_first: Bool,
-  is_last: Bool,
-) -> Slot {
+// `after` is the text up to the next citation.
+pub fn Slot.new(citation: Citation, wording: Wording, after: Str) -> Slot {
   claim result.year.key == citation.key and result.year.target == citation.target
 
   label = citation.label
@@ -57,37 +46,8 @@ pub fn Slot.new(
     key: citation.key,
   }
 
-  nearby = if is_last { rest_of_clause(citation.visible_after, after) } else { Text(after) }
-  rest = tail + nearby[(outside?.end else 0)..]
-  all_pages = year.pages_inside + year.pages_outside
-  is_alone = wording.names.is_empty()
-  next = shown_tokens(tail + citation.visible_after[(outside?.end else 0)..])
-  Slot {
-    year,
-    head,
-    closers: wording.pages[..inside.start],
-    tail,
-    outside,
-    is_clear: not page_spans.may_be_left(all_pages, rest)
-      and (is_last or not prose.tokens(rest).any(token => token.text[0].is_digit()))
-      and shown_tokens(tail).filter(words.starts_with_word).all(word => conjunctions.all.has(word))
-      and not ends_sentence(year.text + all_pages, rest)
-      and not (is_alone and years.ends_with_first_edition(citation.visible_before)),
-    has_plain_year: datings.has_year_after(year.pages_inside + tail, nearby)
-      or (is_first and is_alone and datings.has_year_before(citation.visible_before)),
-    ends_plainly: series_ends.is_plain(
-      next,
-      is_before_link: citation.visible_after.size > after.size,
-      is_in_parentheses: citation.ends_in_parentheses or tail.has(')'),
-    ),
-    has_two_periods: markdown.without_emphasis(year.text + all_pages).ends_with(".")
-      and next.first() == ".",
-  }
-}
-
-// Leaves out comments and emphasis.
-fn shown_tokens(text: Str) -> List<Text> {
-  prose.tokens(prose.shown(text)).map(token => token.text)
+  closers = wording.pages[..inside.start]
+  Slot { year, head, closers, tail, outside, has_names: not wording.names.is_empty() }
 }
 
 // Finds the bracket in "Novák [1925] 2019".
@@ -107,20 +67,8 @@ fn pages_outside(head: Str, tail: Str, visible_after: Str, after: Str) -> Span? 
   if has_comment { none } else { span }
 }
 
-// `visible_after` stops at any bracket, and at a wrapped line such as "15) ", which could begin a
-// list. Pages may go on past either.
-fn rest_of_clause(visible_after: Str, after: Str) -> Text {
-  last = words.tokens(visible_after).last() else ""
-  goes_on = last is "[" | "(" | "," | ";" | ":" | "–" | "-" | "§"
-    or conjunctions.all.has(last)
-    or pages.are_announced_by(visible_after)
-  if goes_on { Source(markdown.up_to_blank_line(after)).visible } else { visible_after }
-}
-
-// The period of "b. r." or "s. 5 n." may be its sentence's too.
-fn ends_sentence(moving: Str, rest: Str) -> Bool {
-  moving.ends_with(".") and words.is_capitalized(words.skip_spaces(rest))
-}
+// Returns the end of the label and the text `after` the link, without the pages that move.
+pub fn Slot.what_stays(self, after: Str) -> Text { @tail + after[(@outside?.end else 0)..] }
 
 // Returns this slot's citation with another year in it.
 pub fn Slot.filled(self, citation: Citation, year: CitedYear) -> Citation {
@@ -128,7 +76,7 @@ pub fn Slot.filled(self, citation: Citation, year: CitedYear) -> Citation {
   claim result.key == year.key and result.target == year.target
   claim result.label.starts_with(@head + year.text + @closers + year.pages_inside)
 
-  inside = if @outside is none { year.pages_inside + year.pages_outside } else { year.pages_inside }
+  inside = if @outside is none { year.pages() } else { year.pages_inside }
   Citation {
     ..citation,
     label: "{@head}{year.text}{@closers}{inside}{@tail}",
