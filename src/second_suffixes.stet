@@ -20,7 +20,10 @@ pub fn find(wording: Wording, entry: Entry, after: Str) -> Place? {
   if has_suffix and has_letter(:suffix, wording.pages) { return :inside_link }
 
   if markdown.without_emphasis(wording.pages).is_empty() {
-    if is_attached(after, wording, entry) or has_letter(:year_at_end, after) { return :after_link }
+    text = shown(:year_at_end, after)
+    if is_attached(text, wording, entry) or begins_with_letter(:year_at_end, text) {
+      return :after_link
+    }
   }
 
   if has_suffix and has_letter(:suffix, wording.pages + after) { :after_link } else { none }
@@ -60,10 +63,11 @@ fn reads_as_suffix(start: Start, joiners: Int, letter: Str, rest: Str) -> Bool {
   }
 }
 
+fn has_letter(start: Start, typed: Str) -> Bool { begins_with_letter(start, shown(start, typed)) }
+
 // Returns true if `text` begins with any joiners, and then a letter that reads as a suffix.
-fn has_letter(start: Start, text: Str) -> Bool {
-  whole = shown(start, text)
-  var rest = whole[..], joiners = 0
+fn begins_with_letter(start: Start, text: Str) -> Bool {
+  var rest = text, joiners = 0
   loop {
     (token, after) = words.next_token(words.skip_spaces(rest))
     if could_be_suffix(token) and reads_as_suffix(start, joiners, token, after) { return true }
@@ -73,8 +77,8 @@ fn has_letter(start: Start, text: Str) -> Bool {
 }
 
 // This finds the b of "[Novák 2019]b" and of "[Novák v tisku]-b", where any letter counts.
-fn is_attached(after: Str, wording: Wording, entry: Entry) -> Bool {
-  match shown(:year_at_end, after).first_chars(2).char_list() {
+fn is_attached(text: Str, wording: Wording, entry: Entry) -> Bool {
+  match text.first_chars(2).char_list() {
     [first, ..] if unicode.is_letter(first) => true
     ['-' | '\u{2010}' | '\u{2011}', next] =>
       unicode.is_letter(next) and takes_hyphen(wording, entry)
